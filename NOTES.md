@@ -1,0 +1,15 @@
+# Notes
+
+## Open questions about the spec
+- **Who may use the mailbox?** The spec doesn't say, but a forged confirmation would lose a notice. So the operator lists the volunteers, each with a key, and every datagram is signed. Nothing is encrypted.
+- **Does holding a notice confirm it?** Yes. A summary that decodes confirms the notices in it, wherever the phone got them. Sending a notice confirms nothing.
+- **How many failures are "repeated"?** Three. The phone numbers its attempts, so a datagram that the network repeats doesn't count twice.
+- **May a phone post a notice that it carries for someone else?** No. Only the author posts, though the notice may pass between phones before that.
+
+## Rules that must always hold
+1. A summary that fails to decode never acknowledges anything.
+2. I'm only recorded as having a notice if my own phone said that it holds it.
+3. A notice remains until all its addressees confirm it or it expires, even if the server crashes.
+4. Every reply fits my datagram limit, and a small limit never keeps a notice from me.
+5. I get the most urgent of my missing notices first.
+6. Summaries can't keep failing forever: repeated failures fall back to explicit lists.
