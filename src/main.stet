@@ -1,0 +1,71 @@
+// inbox --listen HOST:PORT --data FOLDER
+//
+// A UDP mailbox for flood volunteers' supply notices. PROTOCOL.md has the wire format.
+import cli
+import net
+import serving
+import system
+import tasks
+import server/saved_state
+import ./answers
+import ./envelope
+import ./mailbox { database }
+
+// While this many requests wait for the disk, later ones queue in the socket or are lost.
+const max_requests_at_once = 1_024
+
+data Options is cli.Cli {
+  listen: net.Address,  // where phones send their datagrams
+  data: cli.File,       // the folder that holds the mailbox
+}
+
+data Datagram { sender: net.Peer, bytes: List<u8> }
+
+fn next_datagram(socket: net.Socket) -> tasks.Next<Datagram> {
+  var bytes = List<u8>()
+  match Udp.receive(socket, edit bytes, envelope.max_datagram_size) {
+    :ok(_, sender) => :ok(Datagram { sender, bytes })
+    :refused | :timed_out => :not_yet
+    :closed | :canceled | :malformed => :done
+  }
+}
+
+fn handle_datagram(socket: net.Socket, datagram: Datagram) {
+  call = envelope.open(datagram.bytes) else return
+  reply = answers.answer(call.caller, call.request)
+
+  // If the reply is lost, here or on the way, the phone asks again.
+  _ = Udp.reply(socket, datagram.sender, call.seal(reply))
+}
+
+// Gives each datagram a task of its own. Returns true if it was canceled, and false if the socket
+// failed.
+fn serve(socket: net.Socket) -> Bool {
+  tasks.workers<Datagram>(
+    max_tasks: max_requests_at_once,
+    limits: tasks.request_limits,
+    () => next_datagram(socket),
+    datagram => handle_datagram(socket, datagram),
+  )
+  tasks.is_canceled()
+}
+
+fn run(address: net.Address) -> u8 {
+  _serving = serving.begin()
+  socket = net.listen_udp(address.host, address.port)
+  Console.line("ready")
+  was_told_to_stop = tasks.cancel_when(() => serve(socket), () => { _ = Signal.wait_for_term() })
+  if was_told_to_stop { return 0 }
+  Log.line("the socket failed")
+  1
+}
+
+// The exit code is 2 for a bad option, 3 if the data is in use, 4 if it's damaged, and 1 for any
+// other failure.
+fn main() -> u8 {
+  system.private_file_modes()
+  options = cli.read<Options>("inbox")
+  with saved_state.Store = database.open_in(options.data.path()) {
+    database.upkeep().run(() => run(options.listen))
+  }
+}

@@ -1,0 +1,29 @@
+// Notices for the other tests, written out as PROTOCOL.md describes them.
+import sha256
+import ./notice { NoticeId, Volunteer }
+
+pub const amina: Volunteer = 1
+pub const bilal: Volunteer = 2
+pub const chand: Volunteer = 3
+
+// 2027-03-02 09:00 UTC, which is about a day after a scene begins.
+pub const tomorrow: u32 = 1_803_978_000
+
+pub fn notice_bytes(
+  text: Str,
+  to: [Volunteer] = [bilal],
+  urgency: u8 = 2,
+  expires: u32 = tomorrow,
+  author: Volunteer = amina,
+) -> List<u8> {
+  var bytes = List<u8>()
+  bytes.put_be16(author)
+  bytes.push(urgency)
+  bytes.put_be32(expires)
+  bytes.push(u8(to.size))
+  for addressee in to { bytes.put_be16(addressee) }
+  bytes.extend(text)
+  bytes
+}
+
+pub fn id_of(bytes: [u8]) -> NoticeId { sha256.sha256(bytes).be64(0) else panic("it has 32 bytes") }
