@@ -4,11 +4,14 @@ A phone sends a request in one UDP datagram, and gets at most one datagram back.
 Numbers are unsigned and big-endian, and `name:4` is a field of four bytes. A time is in seconds since 1970.
 
 ## Datagrams
-    request   version:1  volunteer:2  nonce:4  kind:1  body
-    reply     nonce:4  kind:1  body
+    request   version:1  volunteer:2  nonce:4  kind:1  body  tag:16
+    reply     nonce:4  kind:1  body  tag:16
 
-- `version` is 1. A datagram that has another version, is too short for its header or is over 1,472 bytes gets no reply.
+- `version` is 1.
 - `nonce` is a new random number for each request, which the reply repeats.
+- `tag` is the first 16 bytes of an HMAC-SHA-256 under the volunteer's key. A request's is of the text `request` and then the bytes before the tag. A reply's is of the text `reply`, the request's tag, and then the bytes before its own.
+
+A datagram gets no reply if it has another version or a wrong tag, is too short, or is over 1,472 bytes.
 
 ## Notices
     author:2  urgency:1  expires:4  count:1  addressee:2 …  text
@@ -36,3 +39,4 @@ A notice's **id** is the first 8 bytes of the SHA-256 of all that. So a notice t
 | 2 | The server couldn't save the change, or isn't sure that it did. Try again later. |
 | 3 | The caller isn't the notice's author. |
 | 4 | A different notice has that id. |
+| 5 | An addressee isn't on the roster. |

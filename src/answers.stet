@@ -4,10 +4,11 @@ import server/rules
 import ./mailbox { database }
 import ./notice { Notice, Volunteer }
 import ./refusal { Refusal }
+import ./roster { Roster }
 import ./wire { Reply }
 
-pub fn answer(caller: Volunteer, request: [u8]) -> Reply {
-  carry_out(caller, request) catch e {
+pub fn answer(roster: Roster, caller: Volunteer, request: [u8]) -> Reply {
+  carry_out(roster, caller, request) catch e {
     match e {
       Refusal(reason) => :refused(reason)
       error.Error(failure) => {
@@ -18,14 +19,15 @@ pub fn answer(caller: Volunteer, request: [u8]) -> Reply {
   }
 }
 
-fn carry_out(caller: Volunteer, request: [u8]) -> Reply {
+fn carry_out(roster: Roster, caller: Volunteer, request: [u8]) -> Reply {
   match wire.parse(request) else fail Refusal.malformed {
-    :post(notice) => post(caller, notice)
+    :post(notice) => post(roster, caller, notice)
   }
 }
 
-fn post(caller: Volunteer, notice: Notice) -> Reply {
+fn post(roster: Roster, caller: Volunteer, notice: Notice) -> Reply {
   if notice.author != caller { fail Refusal.not_author }
+  if not notice.addressees.all(each => roster.has(each)) { fail Refusal.unknown_addressee }
   database.change(rules.no_caller(), (mailbox, _) => mailbox.post(notice))
   :posted(notice.id())
 }

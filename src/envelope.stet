@@ -1,29 +1,46 @@
-// What surrounds each request and reply in its datagram.
+// What surrounds each request and reply in its datagram, including the signatures.
+import sha256
 import ./notice { Volunteer }
+import ./roster { Key, Roster }
 import ./wire { Reply }
 
 const version = 1
 const header_size = 7
+const tag_size = 16
 
 // The most that UDP carries in one Ethernet frame.
 pub const max_datagram_size = 1_472
 
-pub type Envelope { pub readonly caller: Volunteer, pub readonly request: List<u8>, nonce: u32 }
+type Tag = List<u8> where it.size == tag_size
 
-// Returns none for a datagram that gets no reply.
-pub fn open(datagram: [u8]) -> Envelope? {
-  if datagram.size < header_size or datagram[0] != version { return none }
-  Envelope {
-    caller: try datagram.be16(1),
-    nonce: try datagram.be32(3),
-    request: datagram[header_size..],
-  }
+// A request that its caller has signed. Only `open` makes one.
+pub type Envelope {
+  pub readonly caller: Volunteer,
+  pub readonly request: List<u8>,
+  nonce: u32,
+  key: Key,
+  tag: Tag,
 }
 
-// Returns the datagram that carries `reply` back to the caller.
+fn sign(key: Key, message: [u8]) -> Tag { sha256.hmac(key, message).to_send()[..tag_size] }
+
+// Returns none for a datagram that gets no reply.
+pub fn open(datagram: [u8], roster: Roster) -> Envelope? {
+  if datagram.size < header_size + tag_size or datagram[0] != version { return none }
+  signed = datagram[..datagram.size - tag_size]
+  caller = try signed.be16(1)
+  key = try roster.key_of(caller)
+  tag = sign(key, concat(["request", signed]))
+  if not sha256.constant_time_eq(tag, datagram[signed.size..]) { return none }
+  Envelope { caller, request: signed[header_size..], nonce: try signed.be32(3), key, tag }
+}
+
+// Returns the datagram that carries `reply` back to the caller. Its signature covers the request's,
+// so that it can't be passed off as the reply to another.
 pub fn Envelope.seal(self, reply: Reply) -> List<u8> {
   var datagram = List<u8>()
   datagram.put_be32(@nonce)
   datagram.extend(reply.encode())
+  datagram.extend(sign(@key, concat(["reply", @tag, datagram])))
   datagram
 }

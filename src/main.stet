@@ -1,15 +1,17 @@
-// inbox --listen HOST:PORT --data FOLDER
+// inbox --listen HOST:PORT --data FOLDER --roster FILE
 //
 // A UDP mailbox for flood volunteers' supply notices. PROTOCOL.md has the wire format.
 import cli
 import net
 import serving
+import settings
 import system
 import tasks
 import server/saved_state
 import ./answers
 import ./envelope
 import ./mailbox { database }
+import ./roster { Roster }
 
 // While this many requests wait for the disk, later ones queue in the socket or are lost.
 const max_requests_at_once = 1_024
@@ -17,6 +19,7 @@ const max_requests_at_once = 1_024
 data Options is cli.Cli {
   listen: net.Address,  // where phones send their datagrams
   data: cli.File,       // the folder that holds the mailbox
+  roster: cli.File,     // the volunteers and their keys
 }
 
 data Datagram { sender: net.Peer, bytes: List<u8> }
@@ -30,9 +33,9 @@ fn next_datagram(socket: net.Socket) -> tasks.Next<Datagram> {
   }
 }
 
-fn handle_datagram(socket: net.Socket, datagram: Datagram) {
-  call = envelope.open(datagram.bytes) else return
-  reply = answers.answer(call.caller, call.request)
+fn handle_datagram(socket: net.Socket, roster: Roster, datagram: Datagram) {
+  call = envelope.open(datagram.bytes, roster) else return
+  reply = answers.answer(roster, call.caller, call.request)
 
   // If the reply is lost, here or on the way, the phone asks again.
   _ = Udp.reply(socket, datagram.sender, call.seal(reply))
@@ -40,32 +43,39 @@ fn handle_datagram(socket: net.Socket, datagram: Datagram) {
 
 // Gives each datagram a task of its own. Returns true if it was canceled, and false if the socket
 // failed.
-fn serve(socket: net.Socket) -> Bool {
+fn serve(socket: net.Socket, roster: Roster) -> Bool {
   tasks.workers<Datagram>(
     max_tasks: max_requests_at_once,
     limits: tasks.request_limits,
     () => next_datagram(socket),
-    datagram => handle_datagram(socket, datagram),
+    datagram => handle_datagram(socket, roster, datagram),
   )
   tasks.is_canceled()
 }
 
-fn run(address: net.Address) -> u8 {
+fn run(address: net.Address, roster: Roster) -> u8 {
   _serving = serving.begin()
   socket = net.listen_udp(address.host, address.port)
   Console.line("ready")
-  was_told_to_stop = tasks.cancel_when(() => serve(socket), () => { _ = Signal.wait_for_term() })
+  was_told_to_stop =
+    tasks.cancel_when(() => serve(socket, roster), () => { _ = Signal.wait_for_term() })
   if was_told_to_stop { return 0 }
   Log.line("the socket failed")
   1
 }
 
-// The exit code is 2 for a bad option, 3 if the data is in use, 4 if it's damaged, and 1 for any
-// other failure.
+fn read_roster() -> Roster {
+  file = cli.given<Options>().roster.path()
+  settings.read_config<Roster>(file, (text, _) => roster.parse(text))
+}
+
+// The exit code is 2 for a bad option or roster, 3 if the data is in use, 4 if it's damaged, and 1
+// for any other failure.
 fn main() -> u8 {
   system.private_file_modes()
   options = cli.read<Options>("inbox")
+  volunteers = settings.load(read_roster)
   with saved_state.Store = database.open_in(options.data.path()) {
-    database.upkeep().run(() => run(options.listen))
+    database.upkeep().run(() => run(options.listen, volunteers))
   }
 }

@@ -1,13 +1,23 @@
 // These tests run the real main on a simulated network, disk and clock. They write and read the
 // bytes that PROTOCOL.md describes, and use none of the server's code to do it.
+import codec
+import sha256
 import server/scenarios { checkpoint, send_sigterm, set_disk_fault, udp_connect_to, write_bytes }
 import ./notice { Volunteer }
-import ./samples { amina, bilal, id_of, notice_bytes }
+import ./samples { amina, bilal, chand, id_of, notice_bytes }
 
 with scenarios
 
+fn key_of(volunteer: Volunteer) -> List<u8> { sha256.sha256("key {volunteer}") }
+
 fn with_server(scene: fn()) {
-  scenarios.run(main, settings: ["--listen", "127.0.0.1:8090", "--data", "data"], scene)
+  roster = [amina, bilal, chand].map(each => "{each} {codec.hex(key_of(each))}\n").join("")
+  scenarios.run(
+    main,
+    settings: ["--listen", "127.0.0.1:8090", "--data", "data", "--roster", "roster"],
+    files: [("roster", roster)],
+    scene,
+  )
 }
 
 // Sends a datagram from the named socket, and returns the reply, which is empty if none came.
@@ -16,20 +26,26 @@ fn exchange(socket: Str, datagram: [u8]) -> List<u8> {
   write_bytes(socket, datagram, 5s).bytes()
 }
 
-data Phone { volunteer: Volunteer }
+data Phone { volunteer: Volunteer, key: List<u8> }
 
-fn phone(volunteer: Volunteer) -> Phone { Phone { volunteer } }
+fn phone(volunteer: Volunteer) -> Phone { Phone { volunteer, key: key_of(volunteer) } }
+
+fn Phone.tag(self, message: [u8]) -> List<u8> { sha256.hmac_bytes(@key, message)[..16] }
 
 fn Phone.wrap(self, request: [u8]) -> List<u8> {
-  concat([[1], @volunteer.be_bytes(), "once", request])
+  signed = concat([[1], @volunteer.be_bytes(), "once", request])
+  signed + @tag(concat(["request", signed]))
 }
 
 // Returns the reply's kind and body, or nothing if there was no reply.
 fn Phone.ask(self, request: [u8]) -> List<u8> {
-  reply = exchange("phone-{@volunteer}", @wrap(request))
+  datagram = @wrap(request)
+  reply = exchange("phone-{@volunteer}", datagram)
   if reply.is_empty() { return [] }
-  expect reply.starts_with("once")
-  reply[4..]
+  signed = reply[..reply.size - 16]
+  expect signed.starts_with("once")
+  expect reply.last_items(16) == @tag(concat(["reply", datagram.last_items(16), signed]))
+  signed[4..]
 }
 
 fn Phone.post(self, notice: [u8]) -> List<u8> { @ask(concat([[1], notice])) }
@@ -45,6 +61,12 @@ test "only its author can post a notice" {
     rice = notice_bytes("rice")
     expect phone(amina).post(rice) == posted(rice)
     expect phone(bilal).post(rice) == refused(3)
+  })
+}
+
+test "a notice for someone who isn't on the roster is refused" {
+  with_server(() => {
+    expect phone(amina).post(notice_bytes("rice", to: [bilal, 9])) == refused(5)
   })
 }
 
@@ -67,6 +89,23 @@ test "a malformed request is refused, and a datagram of another protocol is igno
     expect phone(amina).post(notice_bytes("")) == refused(1)
     expect exchange("stranger", [1]).is_empty()
     expect exchange("stranger", "GET / HTTP/1.1\r\nHost: example.com\r\n\r\n").is_empty()
+  })
+}
+
+test "a stranger, a wrong key and a change to any byte all get no reply" {
+  with_server(() => {
+    rice = notice_bytes("rice")
+    expect phone(9).post(rice).is_empty()
+    expect Phone { ..phone(amina), key: key_of(bilal) }.post(rice).is_empty()
+
+    datagram = phone(amina).wrap(concat([[1], rice]))
+    for at in 0..datagram.size {
+      var changed = copy datagram
+      changed[at] ^= 2
+      expect exchange("forger", changed).is_empty()
+    }
+
+    expect not exchange("forger", datagram).is_empty()
   })
 }
 

@@ -1,7 +1,8 @@
 // Why a request was refused. PROTOCOL.md explains each code.
-pub table Refusal | code: u8 {
-  malformed       | 1
-  try_later       | 2
-  not_author      | 3
-  id_taken        | 4
+pub table Refusal   | code: u8 {
+  malformed         | 1
+  try_later         | 2
+  not_author        | 3
+  id_taken          | 4
+  unknown_addressee | 5
 }

@@ -1,0 +1,12 @@
+test "a roster has a number and a key on each line, and may have comments" {
+  roster = parse("# Dadu\n\n7 {"ab".repeat(32)}  # Amina\r\n65535\t{"0C".repeat(32)}")
+  expect roster.key_of(7) == List.filled(32, u8(0xab))
+  expect roster.has(65535) and not roster.has(8)
+}
+
+test "a bad line is reported by its number" {
+  key = "ab".repeat(32)
+  line = each("8", "8 abcd", "65536 {key}", "-1 {key}", "8 {key} Amina", "8 {"zz".repeat(32)}")
+  expect parse("7 {key}\n{line}") fails BadLine { number: 2, is_repeat: false }
+  expect parse("7 {key}\n7 {key}") fails BadLine { number: 2, is_repeat: true }
+}
