@@ -4,14 +4,15 @@ A phone sends a request in one UDP datagram, and gets at most one datagram back.
 Numbers are unsigned and big-endian, and `name:4` is a field of four bytes. A time is in seconds since 1970.
 
 ## Datagrams
-    request   version:1  volunteer:2  nonce:4  kind:1  body  tag:16
+    request   version:1  volunteer:2  nonce:4  limit:2  kind:1  body  tag:16
     reply     nonce:4  kind:1  body  tag:16
 
 - `version` is 1.
 - `nonce` is a new random number for each request, which the reply repeats.
+- `limit` is the most bytes that the whole reply may have, and is at least 64. No reply is ever over 1,472.
 - `tag` is the first 16 bytes of an HMAC-SHA-256 under the volunteer's key. A request's is of the text `request` and then the bytes before the tag. A reply's is of the text `reply`, the request's tag, and then the bytes before its own.
 
-A datagram gets no reply if it has another version or a wrong tag, is too short, or is over 1,472 bytes.
+A datagram gets no reply if it has another version, a wrong tag or a limit under 64, is too short, or is over 1,472 bytes.
 
 ## Notices
     author:2  urgency:1  expires:4  count:1  addressee:2 …  text
@@ -26,12 +27,14 @@ A notice's **id** is the first 8 bytes of the SHA-256 of all that. So a notice t
 | Kind | Body | Reply |
 |-|-|-|
 | 1 `post` | a notice, whose author is the caller | `posted` |
+| 2 `fetch` | `resume:8 offset:2` | `notices` |
 
 ## Replies
 | Kind | Body | Meaning |
 |-|-|-|
 | 0 `refused` | `reason:1` | See below. |
 | 1 `posted` | `id:8` | The notice is on disk. |
+| 2 `notices` | `id:8 notice_size:2 offset:2 size:2 bytes`, for each piece | See Fetching. |
 
 | Reason | Meaning |
 |-|-|
@@ -40,3 +43,8 @@ A notice's **id** is the first 8 bytes of the SHA-256 of all that. So a notice t
 | 3 | The caller isn't the notice's author. |
 | 4 | A different notice has that id. |
 | 5 | An addressee isn't on the roster. |
+
+## Fetching
+`notices` has the first of the notices that wait for the caller. The most urgent come first, and among those, the ones that expire soonest. If it's empty, nothing is waiting.
+
+The last notice may be cut short. To get the rest, pass its id as `resume`, and how many of its bytes have arrived as `offset`. Otherwise pass zeros. An offset that isn't inside the notice counts as 0.

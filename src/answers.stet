@@ -3,12 +3,13 @@ import error
 import server/rules
 import ./mailbox { database }
 import ./notice { Notice, Volunteer }
+import ./pieces { Resume }
 import ./refusal { Refusal }
 import ./roster { Roster }
-import ./wire { Reply }
+import ./wire { Reply, Room }
 
-pub fn answer(roster: Roster, caller: Volunteer, request: [u8]) -> Reply {
-  carry_out(roster, caller, request) catch e {
+pub fn answer(roster: Roster, caller: Volunteer, request: [u8], room: Room) -> Reply {
+  carry_out(roster, caller, request, room) catch e {
     match e {
       Refusal(reason) => :refused(reason)
       error.Error(failure) => {
@@ -19,9 +20,10 @@ pub fn answer(roster: Roster, caller: Volunteer, request: [u8]) -> Reply {
   }
 }
 
-fn carry_out(roster: Roster, caller: Volunteer, request: [u8]) -> Reply {
+fn carry_out(roster: Roster, caller: Volunteer, request: [u8], room: Room) -> Reply {
   match wire.parse(request) else fail Refusal.malformed {
     :post(notice) => post(roster, caller, notice)
+    :fetch(resume) => next_notices(caller, resume, room)
   }
 }
 
@@ -30,4 +32,9 @@ fn post(roster: Roster, caller: Volunteer, notice: Notice) -> Reply {
   if not notice.addressees.all(each => roster.has(each)) { fail Refusal.unknown_addressee }
   database.change(rules.no_caller(), (mailbox, _) => mailbox.post(notice))
   :posted(notice.id())
+}
+
+fn next_notices(caller: Volunteer, resume: Resume, room: Room) -> Reply {
+  queue = database.state().queue(caller, Clock.now(), room / pieces.header_size)
+  :notices(pieces.pack(queue, resume, room - 1))  // The reply's kind takes one byte.
 }

@@ -2,11 +2,12 @@
 import sha256
 import ./notice { Volunteer }
 import ./roster { Key, Roster }
-import ./wire { Reply }
+import ./wire { Reply, Room }
 
 const version = 1
-const header_size = 7
+const header_size = 9
 const tag_size = 16
+const reply_overhead = 4 + tag_size
 
 // The most that UDP carries in one Ethernet frame.
 pub const max_datagram_size = 1_472
@@ -17,6 +18,7 @@ type Tag = List<u8> where it.size == tag_size
 pub type Envelope {
   pub readonly caller: Volunteer,
   pub readonly request: List<u8>,
+  pub readonly room: Room,
   nonce: u32,
   key: Key,
   tag: Tag,
@@ -32,7 +34,10 @@ pub fn open(datagram: [u8], roster: Roster) -> Envelope? {
   key = try roster.key_of(caller)
   tag = sign(key, concat(["request", signed]))
   if not sha256.constant_time_eq(tag, datagram[signed.size..]) { return none }
-  Envelope { caller, request: signed[header_size..], nonce: try signed.be32(3), key, tag }
+
+  limit = min(Int(try signed.be16(7)), max_datagram_size)
+  room = try Room.of(limit - reply_overhead)
+  Envelope { caller, request: signed[header_size..], room, nonce: try signed.be32(3), key, tag }
 }
 
 // Returns the datagram that carries `reply` back to the caller. Its signature covers the request's,

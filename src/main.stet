@@ -35,7 +35,7 @@ fn next_datagram(socket: net.Socket) -> tasks.Next<Datagram> {
 
 fn handle_datagram(socket: net.Socket, roster: Roster, datagram: Datagram) {
   call = envelope.open(datagram.bytes, roster) else return
-  reply = answers.answer(roster, call.caller, call.request)
+  reply = answers.answer(roster, call.caller, call.request, call.room)
 
   // If the reply is lost, here or on the way, the phone asks again.
   _ = Udp.reply(socket, datagram.sender, call.seal(reply))

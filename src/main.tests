@@ -1,9 +1,10 @@
 // These tests run the real main on a simulated network, disk and clock. They write and read the
 // bytes that PROTOCOL.md describes, and use none of the server's code to do it.
 import codec
+import cursor
 import sha256
 import server/scenarios { checkpoint, send_sigterm, set_disk_fault, udp_connect_to, write_bytes }
-import ./notice { Volunteer }
+import ./notice { NoticeId, Volunteer }
 import ./samples { amina, bilal, chand, id_of, notice_bytes }
 
 with scenarios
@@ -26,14 +27,16 @@ fn exchange(socket: Str, datagram: [u8]) -> List<u8> {
   write_bytes(socket, datagram, 5s).bytes()
 }
 
-data Phone { volunteer: Volunteer, key: List<u8> }
+data Phone { volunteer: Volunteer, key: List<u8>, limit: u16 }
 
-fn phone(volunteer: Volunteer) -> Phone { Phone { volunteer, key: key_of(volunteer) } }
+fn phone(volunteer: Volunteer, limit: u16 = 512) -> Phone {
+  Phone { volunteer, key: key_of(volunteer), limit }
+}
 
 fn Phone.tag(self, message: [u8]) -> List<u8> { sha256.hmac_bytes(@key, message)[..16] }
 
 fn Phone.wrap(self, request: [u8]) -> List<u8> {
-  signed = concat([[1], @volunteer.be_bytes(), "once", request])
+  signed = concat([[1], @volunteer.be_bytes(), "once", @limit.be_bytes(), request])
   signed + @tag(concat(["request", signed]))
 }
 
@@ -42,6 +45,7 @@ fn Phone.ask(self, request: [u8]) -> List<u8> {
   datagram = @wrap(request)
   reply = exchange("phone-{@volunteer}", datagram)
   if reply.is_empty() { return [] }
+  expect reply.size <= @limit
   signed = reply[..reply.size - 16]
   expect signed.starts_with("once")
   expect reply.last_items(16) == @tag(concat(["reply", datagram.last_items(16), signed]))
@@ -49,6 +53,26 @@ fn Phone.ask(self, request: [u8]) -> List<u8> {
 }
 
 fn Phone.post(self, notice: [u8]) -> List<u8> { @ask(concat([[1], notice])) }
+
+data Piece { id: NoticeId, notice_size: u16, offset: u16, bytes: List<u8> }
+
+fn pieces_in(reply: [u8]) -> List<Piece> {
+  var fields = cursor.new(reply), found = List<Piece>()
+  expect fields.u8() == 2
+  while not fields.is_at_end() {
+    (id, notice_size, offset) = (fields.be64(), fields.be16(), fields.be16())
+    found.push(Piece { id, notice_size, offset, bytes: fields.bytes(fields.be16()) })
+  }
+
+  found
+}
+
+fn Phone.fetch(self, resume: NoticeId = 0, offset: u16 = 0) -> List<Piece> {
+  pieces_in(@ask(concat([[2], resume.be_bytes(), offset.be_bytes()])))
+}
+
+// Returns the notices that fit in one reply.
+fn Phone.inbox(self) -> List<List<u8>> { @fetch().map(piece => piece.bytes) }
 
 fn refused(reason: u8) -> List<u8> { [0, reason] }
 
@@ -78,6 +102,42 @@ test "a notice that can't be saved is refused, and can be posted later" {
     set_disk_fault(:ok)
     expect phone(amina).post(rice) == posted(rice)
   })
+}
+
+// ## Fetching
+
+test "addressees get their notices by urgency, however often they were posted" {
+  with_server(() => {
+    rice = notice_bytes("rice", to: [bilal, chand])
+    boats = notice_bytes("boats", urgency: 0)
+    for notice in [rice, boats, rice] { expect phone(amina).post(notice) == posted(notice) }
+
+    expect phone(bilal).inbox() == [boats, rice]
+    expect phone(chand).inbox() == [rice]
+    expect phone(amina).inbox().is_empty()
+  })
+}
+
+test "a long notice arrives in pieces that fit the caller's limit" {
+  with_server(() => {
+    long = notice_bytes("0123456789".repeat(100))
+    expect phone(amina).post(long) == posted(long)
+
+    receiver = phone(bilal, limit: each(64, 65, 512, 1_044, 1_045, 65_535))
+    var received = List<u8>()
+    while received.size < long.size {
+      [piece] = receiver.fetch(id_of(long), u16(received.size))[..] else panic("one piece")
+      expect piece.id == id_of(long) and piece.notice_size == long.size
+      expect piece.offset == received.size and not piece.bytes.is_empty()
+      received.extend(piece.bytes)
+    }
+
+    expect received == long
+  })
+}
+
+test "a limit under 64 bytes gets no reply" {
+  with_server(() => { expect phone(amina, limit: each(0, 63)).ask([99]).is_empty() })
 }
 
 // ## Datagrams

@@ -1,10 +1,17 @@
 // Requests and replies, and their bytes. Each begins with its kind. PROTOCOL.md has the layouts.
 import cursor
 import ./notice { Malformed, Notice, NoticeId }
+import ./pieces { Piece, Resume }
 import ./refusal { Refusal }
 
-pub type Request = post(Notice)
-pub type Reply = refused(Refusal) | posted(NoticeId)
+pub const min_room = 44
+pub const max_room = 1_452
+
+// How many bytes a reply may take, once its envelope has been allowed for.
+pub type Room = Int where min_room <= it <= max_room
+
+pub type Request = post(Notice) | fetch(Resume)
+pub type Reply = refused(Refusal) | posted(NoticeId) | notices(List<Piece>)
 
 pub fn parse(bytes: [u8]) -> Request? {
   var fields = cursor.new(bytes)
@@ -14,6 +21,7 @@ pub fn parse(bytes: [u8]) -> Request? {
 fn read_request(edit fields: cursor.Cursor) -> Request {
   match fields.u8() {
     1 => :post(notice.parse(fields.rest))
+    2 => :fetch(Resume { id: fields.be64(), offset: fields.be16() })
     else => fail Malformed {}
   }
 }
@@ -26,7 +34,19 @@ pub fn Reply.encode(self) -> List<u8> {
       out.push(1)
       out.put_be64(id)
     }
+    :notices(sent) => {
+      out.push(2)
+      for piece in sent { put_piece(edit out, piece) }
+    }
   }
 
   out
+}
+
+fn put_piece(edit out: List<u8>, piece: Piece) {
+  out.put_be64(piece.id)
+  out.put_be16(piece.notice_size)
+  out.put_be16(piece.offset)
+  out.put_be16(u16(piece.bytes.size))
+  out.extend(piece.bytes)
 }

@@ -1,0 +1,28 @@
+// Fits notices into a reply. One that's too long for the room that's left is sent in pieces.
+import ./notice { Notice, NoticeId }
+
+pub const header_size = 14
+
+pub data Piece { id: NoticeId, notice_size: u16, offset: u16, bytes: List<u8> }
+
+// The phone already has the first `offset` bytes of this notice.
+pub data Resume { id: NoticeId, offset: u16 }
+
+fn Resume.start_of(self, notice: Notice) -> u16 {
+  if @id == notice.id() and @offset < notice.bytes.size { @offset } else { 0 }
+}
+
+// Returns pieces of the first notices in `queue`, which with their headers take at most `room`
+// bytes. A short notice never fills a gap ahead of its turn.
+pub fn pack(queue: [Notice], resume: Resume, room: Size) -> List<Piece> {
+  var pieces = List<Piece>(), left = room
+  for notice in queue {
+    if left <= header_size { break }
+    offset = resume.start_of(notice)
+    bytes = notice.bytes[offset..].first_items(left - header_size)
+    pieces.push(Piece { id: notice.id(), notice_size: u16(notice.bytes.size), offset, bytes })
+    left -= header_size + bytes.size
+  }
+
+  pieces
+}
