@@ -27,7 +27,8 @@ A notice's **id** is the first 8 bytes of the SHA-256 of all that. So a notice t
 | Kind | Body | Reply |
 |-|-|-|
 | 1 `post` | a notice, whose author is the caller | `posted` |
-| 2 `fetch` | `resume:8 offset:2` | `notices` |
+| 2 `fetch` | `resume:8 offset:2 id:8 …` | `notices` |
+| 3 `list` | `id:8 …` | `noted` |
 
 ## Replies
 | Kind | Body | Meaning |
@@ -35,6 +36,7 @@ A notice's **id** is the first 8 bytes of the SHA-256 of all that. So a notice t
 | 0 `refused` | `reason:1` | See below. |
 | 1 `posted` | `id:8` | The notice is on disk. |
 | 2 `notices` | `id:8 notice_size:2 offset:2 size:2 bytes`, for each piece | See Fetching. |
+| 3 `noted` | | The confirmations are on disk. |
 
 | Reason | Meaning |
 |-|-|
@@ -48,3 +50,6 @@ A notice's **id** is the first 8 bytes of the SHA-256 of all that. So a notice t
 `notices` has the first of the notices that wait for the caller. The most urgent come first, and among those, the ones that expire soonest. If it's empty, nothing is waiting.
 
 The last notice may be cut short. To get the rest, pass its id as `resume`, and how many of its bytes have arrived as `offset`. Otherwise pass zeros. An offset that isn't inside the notice counts as 0.
+
+## Confirming
+The ids in a `fetch` or a `list` are notices that the phone holds in full, and the server records them as confirmed before it replies. It ignores any that weren't waiting for the caller. A notice is sent again until it's confirmed, so a phone saves what each `fetch` brings, and names it in the next.

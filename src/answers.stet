@@ -2,11 +2,14 @@
 import error
 import server/rules
 import ./mailbox { database }
-import ./notice { Notice, Volunteer }
+import ./notice { Notice, NoticeId, Volunteer }
 import ./pieces { Resume }
 import ./refusal { Refusal }
 import ./roster { Roster }
 import ./wire { Reply, Room }
+
+// Other writers wait for a change, so a long list is confirmed in several.
+const confirmations_per_change = 500
 
 pub fn answer(roster: Roster, caller: Volunteer, request: [u8], room: Room) -> Reply {
   carry_out(roster, caller, request, room) catch e {
@@ -23,7 +26,14 @@ pub fn answer(roster: Roster, caller: Volunteer, request: [u8], room: Room) -> R
 fn carry_out(roster: Roster, caller: Volunteer, request: [u8], room: Room) -> Reply {
   match wire.parse(request) else fail Refusal.malformed {
     :post(notice) => post(roster, caller, notice)
-    :fetch(resume) => next_notices(caller, resume, room)
+    :fetch(resume, held) => {
+      confirm(caller, held)
+      next_notices(caller, resume, room)
+    }
+    :list(held) => {
+      confirm(caller, held)
+      :noted
+    }
   }
 }
 
@@ -32,6 +42,21 @@ fn post(roster: Roster, caller: Volunteer, notice: Notice) -> Reply {
   if not notice.addressees.all(each => roster.has(each)) { fail Refusal.unknown_addressee }
   database.change(rules.no_caller(), (mailbox, _) => mailbox.post(notice))
   :posted(notice.id())
+}
+
+fn confirm(caller: Volunteer, held: [NoticeId]) {
+  for batch in unconfirmed(caller, held).chunks(confirmations_per_change) {
+    database.change(rules.no_caller(), (mailbox, tx) => {
+      tx.allow_when_full()  // Confirming is how a full mailbox empties.
+      for id in batch { mailbox.confirm(caller, id, tx.now) }
+    })
+  }
+}
+
+// Most of what a phone holds was confirmed earlier, and needs no change.
+fn unconfirmed(caller: Volunteer, held: [NoticeId]) -> List<NoticeId> {
+  (mailbox, now) = (database.state(), Clock.now())
+  held.filter(id => mailbox.awaits(caller, id, now))
 }
 
 fn next_notices(caller: Volunteer, resume: Resume, room: Room) -> Reply {

@@ -3,7 +3,11 @@
 import codec
 import cursor
 import sha256
-import server/scenarios { checkpoint, send_sigterm, set_disk_fault, udp_connect_to, write_bytes }
+import tasks
+import server/scenarios {
+  checkpoint, power_loss, start, stored_rows, send_sigterm, set_disk_fault, udp_connect_to,
+  write_bytes,
+}
 import ./notice { NoticeId, Volunteer }
 import ./samples { amina, bilal, chand, id_of, notice_bytes }
 
@@ -67,12 +71,22 @@ fn pieces_in(reply: [u8]) -> List<Piece> {
   found
 }
 
-fn Phone.fetch(self, resume: NoticeId = 0, offset: u16 = 0) -> List<Piece> {
-  pieces_in(@ask(concat([[2], resume.be_bytes(), offset.be_bytes()])))
+fn ids_of(notices: [List<u8>]) -> List<u8> {
+  var ids = List<u8>()
+  for notice in notices { ids.put_be64(id_of(notice)) }
+  ids
 }
+
+fn Phone.fetch(self, resume: NoticeId = 0, offset: u16 = 0, held: [List<u8>] = []) -> List<Piece> {
+  pieces_in(@ask(concat([[2], resume.be_bytes(), offset.be_bytes(), ids_of(held)])))
+}
+
+fn Phone.list(self, held: [List<u8>]) -> List<u8> { @ask(concat([[3], ids_of(held)])) }
 
 // Returns the notices that fit in one reply.
 fn Phone.inbox(self) -> List<List<u8>> { @fetch().map(piece => piece.bytes) }
+
+const noted: List<u8> = [3]
 
 fn refused(reason: u8) -> List<u8> { [0, reason] }
 
@@ -138,6 +152,64 @@ test "a long notice arrives in pieces that fit the caller's limit" {
 
 test "a limit under 64 bytes gets no reply" {
   with_server(() => { expect phone(amina, limit: each(0, 63)).ask([99]).is_empty() })
+}
+
+// ## Confirming
+
+test "a notice is sent until it's confirmed, and then never again" {
+  with_server(() => {
+    rice = notice_bytes("rice", to: [bilal, chand])
+    expect phone(amina).post(rice) == posted(rice)
+    for _ in 0..2 { expect phone(bilal).inbox() == [rice] }
+
+    expect phone(bilal).fetch(held: [rice]).is_empty()
+    expect phone(chand).inbox() == [rice]
+    expect phone(chand).list([notice_bytes("unknown"), rice, rice]) == noted
+
+    expect phone(amina).post(rice) == posted(rice)
+    expect phone(bilal).inbox().is_empty() and phone(chand).inbox().is_empty()
+  })
+}
+
+test "a list that ends partway through an id confirms nothing" {
+  with_server(() => {
+    rice = notice_bytes("rice")
+    expect phone(amina).post(rice) == posted(rice)
+    expect phone(bilal).ask(concat([[3], ids_of([rice]), [0]])) == refused(1)
+    expect phone(bilal).inbox() == [rice]
+  })
+}
+
+test "when addressees confirm at once, each gets a receipt and the notice is removed" {
+  with_server(() => {
+    rice = notice_bytes("rice", to: [bilal, chand])
+    expect phone(amina).post(rice) == posted(rice)
+    replies = simulate(only: [], () => tasks.map([amina, bilal, chand], each => {
+      if each == amina { phone(each).post(rice) } else { phone(each).list([rice]) }
+    }))
+
+    expect replies == [posted(rice), noted, noted]
+    expect stored_rows("receipts").size == 2
+    expect stored_rows("notices").is_empty() and stored_rows("waiting").is_empty()
+  })
+}
+
+// This runs many times, with a crash, a power loss or a bad disk at each write in turn.
+test "whatever fails, a post or a confirmation that was answered is kept" {
+  with_server(() => {
+    rice = notice_bytes("rice", to: [bilal, chand])
+    (post_reply, list_reply) = simulate(() => (phone(amina).post(rice), phone(bilal).list([rice])))
+    power_loss()
+    start([])
+
+    if post_reply == posted(rice) {
+      expect phone(chand).inbox() == [rice]
+      if list_reply == noted { expect phone(bilal).inbox().is_empty() }
+    }
+
+    expect phone(amina).post(rice) == posted(rice)
+    expect phone(chand).inbox() == [rice]
+  })
 }
 
 // ## Datagrams

@@ -10,8 +10,8 @@ pub const max_room = 1_452
 // How many bytes a reply may take, once its envelope has been allowed for.
 pub type Room = Int where min_room <= it <= max_room
 
-pub type Request = post(Notice) | fetch(Resume)
-pub type Reply = refused(Refusal) | posted(NoticeId) | notices(List<Piece>)
+pub type Request = post(Notice) | fetch(Resume, held: List<NoticeId>) | list(held: List<NoticeId>)
+pub type Reply = refused(Refusal) | posted(NoticeId) | notices(List<Piece>) | noted
 
 pub fn parse(bytes: [u8]) -> Request? {
   var fields = cursor.new(bytes)
@@ -21,9 +21,16 @@ pub fn parse(bytes: [u8]) -> Request? {
 fn read_request(edit fields: cursor.Cursor) -> Request {
   match fields.u8() {
     1 => :post(notice.parse(fields.rest))
-    2 => :fetch(Resume { id: fields.be64(), offset: fields.be16() })
+    2 => :fetch(Resume { id: fields.be64(), offset: fields.be16() }, read_ids(edit fields))
+    3 => :list(read_ids(edit fields))
     else => fail Malformed {}
   }
+}
+
+fn read_ids(edit fields: cursor.Cursor) -> List<NoticeId> {
+  var ids = List<NoticeId>()
+  while not fields.is_at_end() { ids.push(fields.be64()) }
+  ids
 }
 
 pub fn Reply.encode(self) -> List<u8> {
@@ -38,6 +45,7 @@ pub fn Reply.encode(self) -> List<u8> {
       out.push(2)
       for piece in sent { put_piece(edit out, piece) }
     }
+    :noted => out.push(3)
   }
 
   out
