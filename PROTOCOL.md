@@ -18,6 +18,7 @@ A datagram gets no reply if it has another version, a wrong tag or a limit under
     author:2  urgency:1  expires:4  count:1  addressee:2 …  text
 
 - `urgency` is 0 for an emergency, 1 for urgent and 2 for routine.
+- From the time `expires`, the notice is no longer sent, and can't be confirmed.
 - There are 1 to 200 addressees, in rising order.
 - `text` is the rest, 1 to 1,000 bytes. The server doesn't read it.
 
@@ -45,6 +46,8 @@ A notice's **id** is the first 8 bytes of the SHA-256 of all that. So a notice t
 | 3 | The caller isn't the notice's author. |
 | 4 | A different notice has that id. |
 | 5 | An addressee isn't on the roster. |
+| 6 | The notice has expired, or would last over 366 days. |
+| 7 | The author has 10,000 notices on record. Each counts until a week after it expires. |
 
 ## Fetching
 `notices` has the first of the notices that wait for the caller. The most urgent come first, and among those, the ones that expire soonest. If it's empty, nothing is waiting.

@@ -40,7 +40,7 @@ fn carry_out(roster: Roster, caller: Volunteer, request: [u8], room: Room) -> Re
 fn post(roster: Roster, caller: Volunteer, notice: Notice) -> Reply {
   if notice.author != caller { fail Refusal.not_author }
   if not notice.addressees.all(each => roster.has(each)) { fail Refusal.unknown_addressee }
-  database.change(rules.no_caller(), (mailbox, _) => mailbox.post(notice))
+  database.change(rules.no_caller(), (mailbox, tx) => mailbox.post(notice, tx.now))
   :posted(notice.id())
 }
 

@@ -4,6 +4,12 @@ import server/store
 import ./notice { Notice, NoticeId, Urgency, Volunteer }
 import ./refusal { Refusal }
 
+const max_lifetime = 24h * 366
+const max_postings_per_author = 10_000
+
+// An author who was out of coverage when a notice expired can still learn who got it.
+const receipts_outlast_expiry = 24h * 7
+
 // A notice and one of its addressees.
 type Delivery = (NoticeId, Volunteer)
 
@@ -20,11 +26,27 @@ WaitingIndexes is store.Indexes<Delivery, Waiting> {
 data Receipt { confirmed: Moment }
 
 // This outlasts its notice, so that a late copy of the post doesn't deliver the notice again.
-data Posting { digest: [u8; 32] }
+data Posting { author: Volunteer, expires: Moment, digest: [u8; 32] }
+data PostingIndexes { author: store.Index<Volunteer>, kept_until: store.Index<Moment> }
+
+fn Posting.kept_until(self) -> Moment { @expires + receipts_outlast_expiry }
+
+PostingIndexes is store.Indexes<NoticeId, Posting> {
+  fn add_keys(edit self, _id: NoticeId, posting: Posting) {
+    @author.add(posting.author)
+    @kept_until.add(posting.kept_until())
+  }
+}
+
+data NoticeIndexes { expires: store.Index<Moment> }
+
+NoticeIndexes is store.Indexes<NoticeId, Notice> {
+  fn add_keys(edit self, _id: NoticeId, notice: Notice) { @expires.add(notice.expires) }
+}
 
 pub type Mailbox {
-  postings: store.Table<NoticeId, Posting> = store.Table(),
-  notices: store.Table<NoticeId, Notice> = store.Table(),
+  postings: store.Table<NoticeId, Posting, store.InMemory, PostingIndexes> = store.Table(),
+  notices: store.Table<NoticeId, Notice, store.InMemory, NoticeIndexes> = store.Table(),
   waiting: store.Table<Delivery, Waiting, store.InMemory, WaitingIndexes> = store.Table(),
   receipts: store.Table<Delivery, Receipt> = store.Table(),
 }
@@ -36,33 +58,55 @@ pub const database = saved_state.Database<Mailbox>.new()
 pub Mailbox is saved_state.Stored {
   // This runs after every change, and nothing is saved if a rule is broken.
   fn rules(before: Mailbox, after: Mailbox, edit tx: saved_state.Tx) {
+    now = tx.now
     notices_remain = after.notices.all_changes(before.notices, (id, was, becomes) => {
       notice = was else return true
-      becomes is none and notice.addressees.all(each => after.receipts.has((id, each)))
+      becomes is none
+        and (notice.expires <= now or notice.addressees.all(each => after.receipts.has((id, each))))
     })
 
-    tx.guard_rule("a notice remains until all its addressees confirm it", notices_remain)
-
-    waits_remain = after.waiting.all_changes(
-      before.waiting,
-      (delivery, was, _) => was is none or after.receipts.has(delivery),
+    tx.guard_rule(
+      "a notice remains until all its addressees confirm it or it expires",
+      notices_remain,
     )
-    tx.guard_rule("a notice stays in a queue until it's confirmed", waits_remain)
 
-    receipts_remain = after.receipts.all_old_rows(before.receipts, _ => false)
-    tx.guard_rule("a receipt is never changed", receipts_remain)
+    waits_remain = after.waiting.all_changes(before.waiting, (delivery, was, becomes) => {
+      waiting = was else return true
+      becomes is none and (waiting.expires <= now or after.receipts.has(delivery))
+    })
+
+    tx.guard_rule("a notice stays in a queue until it's confirmed or expires", waits_remain)
+
+    receipts_remain = after.receipts.all_changes(before.receipts, (delivery, was, becomes) => {
+      was is none or (becomes is none and not after.postings.has(delivery.0))
+    })
+
+    tx.guard_rule("a receipt remains as long as its posting", receipts_remain)
+
+    postings_remain = after.postings.all_old_rows(before.postings, each => each.kept_until() <= now)
+    tx.guard_rule("a posting remains for a week after its notice expires", postings_remain)
   }
 }
 
 // Posting a notice again changes nothing, so a phone can retry.
-pub fn Mailbox.post(edit self, notice: Notice) fails Refusal {
+pub fn Mailbox.post(edit self, notice: Notice, now: Moment) fails Refusal {
   id = notice.id()
   if @postings.get(id) is some(earlier) {
     if earlier.digest != notice.digest { fail :id_taken }
     return
   }
 
-  @postings.insert(id, Posting { digest: notice.digest })
+  if not (now < notice.expires <= now + max_lifetime) { fail :bad_expiry }
+  if @postings.count_by(it => it.author, notice.author) >= max_postings_per_author {
+    fail :over_quota
+  }
+
+  @postings.insert(id, Posting {
+    author: notice.author,
+    expires: notice.expires,
+    digest: notice.digest,
+  })
+
   @notices.insert(id, notice)
   for addressee in notice.addressees {
     @waiting.put((id, addressee), Waiting { urgency: notice.urgency, expires: notice.expires })
@@ -80,6 +124,26 @@ pub fn Mailbox.confirm(edit self, volunteer: Volunteer, id: NoticeId, now: Momen
   @waiting.remove((id, volunteer))
   @receipts.insert((id, volunteer), Receipt { confirmed: now })
   if @waiting.count_under(id) == 0 { @notices.remove(id) }
+}
+
+// Removes up to `count` notices that have expired, or if there are none, up to that many postings
+// that are no longer kept. Returns how many it removed.
+pub fn Mailbox.sweep(edit self, now: Moment, count: Size) -> Size {
+  expired = @notices.all_by(it => it.expires).through(now).limit(count).keys()
+  for id in expired {
+    for delivery in @waiting.all().under(id).keys() { @waiting.remove(delivery) }
+    @notices.remove(id)
+  }
+
+  if not expired.is_empty() { return expired.size }
+
+  forgotten = @postings.all_by(it => it.kept_until).through(now).limit(count).keys()
+  for id in forgotten {
+    for delivery in @receipts.all().under(id).keys() { @receipts.remove(delivery) }
+    @postings.remove(id)
+  }
+
+  forgotten.size
 }
 
 // Returns the first `count` notices that wait for a volunteer and haven't expired. The most urgent

@@ -1,16 +1,17 @@
 import ./samples { amina, bilal, chand, notice_bytes, tomorrow }
 
 const today = Moment.from_seconds(tomorrow) - 24h
+const expiry = Moment.from_seconds(tomorrow)
 
 test "a notice can be posted twice, but a different one can't take its id" {
   var mailbox = Mailbox {}
   rice = notice.parse(notice_bytes("rice"))
-  mailbox.post(rice)
-  mailbox.post(rice)
+  mailbox.post(rice, today)
+  mailbox.post(rice, today)
 
   var impostor = notice.parse(notice_bytes("sand"))
   for i in 0..8 { impostor.digest[i] = rice.digest[i] }
-  expect mailbox.post(impostor) fails :id_taken
+  expect mailbox.post(impostor, today) fails :id_taken
   expect mailbox.notices.all().values() == [rice]
 }
 
@@ -22,9 +23,8 @@ test "a queue goes by urgency and then by expiry, and has only that volunteer's 
     notice_bytes("tents", urgency: 1, expires: tomorrow + 2),
     notice_bytes("rice", urgency: 2),
   ].map(bytes => notice.parse(bytes))
-  for each in reverse notices { mailbox.post(each) }
+  for each in reverse notices { mailbox.post(each, today) }
 
-  expiry = Moment.from_seconds(tomorrow)
   expect mailbox.queue(bilal, expiry - 1us, 9) == notices
   expect mailbox.queue(bilal, expiry - 1us, 2) == notices[..2]
   expect mailbox.queue(bilal, expiry, 9) == notices[..3]
@@ -35,7 +35,7 @@ test "a queue goes by urgency and then by expiry, and has only that volunteer's 
 test "a notice is removed by its last addressee's confirmation, and nobody else's" {
   var mailbox = Mailbox {}
   rice = notice.parse(notice_bytes("rice", to: [bilal, chand]))
-  mailbox.post(rice)
+  mailbox.post(rice, today)
   for volunteer in [amina, bilal, bilal] { mailbox.confirm(volunteer, rice.id(), today) }
   expect mailbox.notices.has(rice.id())
   expect mailbox.receipts.all().keys() == [(rice.id(), bilal)]
@@ -44,13 +44,46 @@ test "a notice is removed by its last addressee's confirmation, and nobody else'
   expect mailbox.notices.size() == 0 and mailbox.waiting.size() == 0
 }
 
+test "a notice has to expire in the next 366 days" {
+  rice = notice.parse(notice_bytes("rice"))
+  var mailbox = Mailbox {}
+  expect mailbox.post(rice, each(expiry, expiry - 24h * 366 - 1us)) fails :bad_expiry
+  mailbox.post(rice, each(expiry - 1us, expiry - 24h * 366))
+  mailbox.post(rice, expiry)  // A late retry still succeeds.
+}
+
+test "an author's quota stops only that author's new notices" {
+  var mailbox = Mailbox {}
+  for i in 0..10_000 { mailbox.post(notice.parse(notice_bytes("{i}")), today) }
+  expect mailbox.post(notice.parse(notice_bytes("one more")), today) fails :over_quota
+  mailbox.post(notice.parse(notice_bytes("0")), today)
+  mailbox.post(notice.parse(notice_bytes("one more", author: chand)), today)
+}
+
+test "a sweep removes a notice when it expires, and its receipts a week later" {
+  var mailbox = Mailbox {}
+  rice = notice.parse(notice_bytes("rice", to: [bilal, chand]))
+  mailbox.post(rice, today)
+  mailbox.confirm(bilal, rice.id(), expiry - 1us)
+  mailbox.confirm(chand, rice.id(), expiry)  // too late
+
+  expect mailbox.sweep(expiry - 1us, 9) == 0
+  expect mailbox.sweep(expiry, 9) == 1
+  expect mailbox.notices.size() == 0 and mailbox.waiting.size() == 0
+
+  expect mailbox.sweep(expiry + 24h * 7 - 1us, 9) == 0
+  expect mailbox.receipts.all().keys() == [(rice.id(), bilal)]
+  expect mailbox.sweep(expiry + 24h * 7, 9) == 1
+  expect mailbox.postings.size() == 0 and mailbox.receipts.size() == 0
+}
+
 // ## The rules, which these tests break on purpose
 
 // Returns whether the rules allow an edit, when Bilal has confirmed a notice and Chand hasn't.
 fn is_allowed(now: Moment, make_edit: fn(edit Mailbox, NoticeId)) -> Bool {
   var before = Mailbox {}
   rice = notice.parse(notice_bytes("rice", to: [bilal, chand]))
-  before.post(rice)
+  before.post(rice, today)
   before.confirm(bilal, rice.id(), today)
 
   var after = copy before, tx = saved_state.fake_tx("", now)
@@ -73,4 +106,15 @@ test "a receipt can't be dropped or altered" {
   expect not is_allowed(today, (mailbox, id) => {
     _ = mailbox.receipts.update((id, bilal), receipt => { receipt.confirmed = today + 1s })
   })
+}
+
+test "nothing can be swept early" {
+  due = each(expiry, expiry + 24h * 7)
+  for now in [due - 1us, due] {
+    was_allowed = is_allowed(now, (mailbox, _) => {
+      for _ in 0..2 { _ = mailbox.sweep(due, 9) }
+    })
+
+    expect was_allowed == (now == due)
+  }
 }

@@ -12,6 +12,7 @@ import ./answers
 import ./envelope
 import ./mailbox { database }
 import ./roster { Roster }
+import ./sweeper
 
 // While this many requests wait for the disk, later ones queue in the socket or are lost.
 const max_requests_at_once = 1_024
@@ -76,6 +77,7 @@ fn main() -> u8 {
   options = cli.read<Options>("inbox")
   volunteers = settings.load(read_roster)
   with saved_state.Store = database.open_in(options.data.path()) {
-    database.upkeep().run(() => run(options.listen, volunteers))
+    database.upkeep()
+      .run(() => tasks.cancel_when(() => run(options.listen, volunteers), sweeper.run))
   }
 }

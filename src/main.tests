@@ -5,8 +5,8 @@ import cursor
 import sha256
 import tasks
 import server/scenarios {
-  checkpoint, power_loss, start, stored_rows, send_sigterm, set_disk_fault, udp_connect_to,
-  write_bytes,
+  checkpoint, move_clock, wait, power_loss, start, stored_rows, send_sigterm, set_disk_fault,
+  udp_connect_to, write_bytes,
 }
 import ./notice { NoticeId, Volunteer }
 import ./samples { amina, bilal, chand, id_of, notice_bytes }
@@ -209,6 +209,27 @@ test "whatever fails, a post or a confirmation that was answered is kept" {
 
     expect phone(amina).post(rice) == posted(rice)
     expect phone(chand).inbox() == [rice]
+  })
+}
+
+// ## Expiry
+
+test "expired notices stop being sent at once, and are then removed" {
+  with_server(() => {
+    lasting = notice_bytes("lasting", expires: samples.tomorrow + 3_600)
+    for notice in List.filled_by(25, i => notice_bytes("{i}")) + [lasting] {
+      expect phone(amina).post(notice) == posted(notice)
+    }
+
+    move_clock(24h)
+    expect phone(bilal).inbox() == [lasting]
+    expect phone(amina).post(notice_bytes("late")) == refused(6)
+
+    wait(1m)
+    expect stored_rows("notices").size == 1 and stored_rows("waiting").size == 1
+    move_clock(24h * 7)
+    wait(1m)
+    expect stored_rows("notices").is_empty() and stored_rows("postings").size == 1
   })
 }
 

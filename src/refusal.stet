@@ -5,4 +5,6 @@ pub table Refusal   | code: u8 {
   not_author        | 3
   id_taken          | 4
   unknown_addressee | 5
+  bad_expiry        | 6
+  over_quota        | 7
 }
