@@ -30,6 +30,7 @@ A notice's **id** is the first 8 bytes of the SHA-256 of all that. So a notice t
 | 1 `post` | a notice, whose author is the caller | `posted` |
 | 2 `fetch` | `resume:8 offset:2 id:8 …` | `notices` |
 | 3 `list` | `id:8 …` | `noted` |
+| 4 `receipts` | `id:8 first:2` | `report` |
 
 ## Replies
 | Kind | Body | Meaning |
@@ -38,6 +39,7 @@ A notice's **id** is the first 8 bytes of the SHA-256 of all that. So a notice t
 | 1 `posted` | `id:8` | The notice is on disk. |
 | 2 `notices` | `id:8 notice_size:2 offset:2 size:2 bytes`, for each piece | See Fetching. |
 | 3 `noted` | | The confirmations are on disk. |
+| 4 `report` | `unconfirmed:1 more:1`, and `volunteer:2 time:4` for each receipt | See Receipts. |
 
 | Reason | Meaning |
 |-|-|
@@ -48,6 +50,7 @@ A notice's **id** is the first 8 bytes of the SHA-256 of all that. So a notice t
 | 5 | An addressee isn't on the roster. |
 | 6 | The notice has expired, or would last over 366 days. |
 | 7 | The author has 10,000 notices on record. Each counts until a week after it expires. |
+| 8 | The caller has no notice on record with that id. |
 
 ## Fetching
 `notices` has the first of the notices that wait for the caller. The most urgent come first, and among those, the ones that expire soonest. If it's empty, nothing is waiting.
@@ -56,3 +59,6 @@ The last notice may be cut short. To get the rest, pass its id as `resume`, and 
 
 ## Confirming
 The ids in a `fetch` or a `list` are notices that the phone holds in full, and the server records them as confirmed before it replies. It ignores any that weren't waiting for the caller. A notice is sent again until it's confirmed, so a phone saves what each `fetch` brings, and names it in the next.
+
+## Receipts
+A notice's author can ask who has confirmed it, until a week after it expires. `report` has the receipts of the volunteers numbered `first` and up, in rising order. If `more` is 1, ask again from the number after the last. `unconfirmed` is how many of all the addressees haven't confirmed.

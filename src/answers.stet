@@ -34,6 +34,10 @@ fn carry_out(roster: Roster, caller: Volunteer, request: [u8], room: Room) -> Re
       confirm(caller, held)
       :noted
     }
+    :receipts(id, first) => {
+      count = (room - wire.report_header_size) / wire.receipt_size
+      :report(database.state().report(caller, id, first, count, Clock.now()))
+    }
   }
 }
 

@@ -26,7 +26,7 @@ WaitingIndexes is store.Indexes<Delivery, Waiting> {
 data Receipt { confirmed: Moment }
 
 // This outlasts its notice, so that a late copy of the post doesn't deliver the notice again.
-data Posting { author: Volunteer, expires: Moment, digest: [u8; 32] }
+data Posting { author: Volunteer, expires: Moment, addressee_count: u8, digest: [u8; 32] }
 data PostingIndexes { author: store.Index<Volunteer>, kept_until: store.Index<Moment> }
 
 fn Posting.kept_until(self) -> Moment { @expires + receipts_outlast_expiry }
@@ -104,6 +104,7 @@ pub fn Mailbox.post(edit self, notice: Notice, now: Moment) fails Refusal {
   @postings.insert(id, Posting {
     author: notice.author,
     expires: notice.expires,
+    addressee_count: u8(notice.addressees.size),
     digest: notice.digest,
   })
 
@@ -159,4 +160,27 @@ pub fn Mailbox.queue(self, volunteer: Volunteer, now: Moment, count: Size) -> Li
   }
 
   queue
+}
+
+// One page of a notice's receipts, in the order of the volunteers' numbers.
+pub data Report { unconfirmed: u8, has_more: Bool, receipts: List<(Volunteer, Moment)> }
+
+// Tells a notice's author who has confirmed it, in a page of at most `count` receipts that starts
+// at the volunteer `first`. Anyone else is told that there's no such notice.
+pub fn Mailbox.report(
+  self,
+  caller: Volunteer,
+  id: NoticeId,
+  first: Volunteer,
+  count: Size,
+  now: Moment,
+) -> Report fails Refusal {
+  posting = @postings.get(id) else fail :unknown_notice
+  if posting.author != caller or posting.kept_until() <= now { fail :unknown_notice }
+  rest = @receipts.all().under(id).from((id, first)).to_list()
+  Report {
+    unconfirmed: u8(posting.addressee_count - @receipts.count_under(id)),
+    has_more: rest.size > count,
+    receipts: rest.first_items(count).map(((delivery, receipt)) => (delivery.1, receipt.confirmed)),
+  }
 }

@@ -16,7 +16,7 @@ with scenarios
 fn key_of(volunteer: Volunteer) -> List<u8> { sha256.sha256("key {volunteer}") }
 
 fn with_server(scene: fn()) {
-  roster = [amina, bilal, chand].map(each => "{each} {codec.hex(key_of(each))}\n").join("")
+  roster = List.filled_by(8, i => "{i + 1} {codec.hex(key_of(u16(i + 1)))}\n").join("")
   scenarios.run(
     main,
     settings: ["--listen", "127.0.0.1:8090", "--data", "data", "--roster", "roster"],
@@ -85,6 +85,10 @@ fn Phone.list(self, held: [List<u8>]) -> List<u8> { @ask(concat([[3], ids_of(hel
 
 // Returns the notices that fit in one reply.
 fn Phone.inbox(self) -> List<List<u8>> { @fetch().map(piece => piece.bytes) }
+
+fn Phone.receipts(self, notice: [u8], first: Volunteer = 0) -> List<u8> {
+  @ask(concat([[4], id_of(notice).be_bytes(), first.be_bytes()]))
+}
 
 const noted: List<u8> = [3]
 
@@ -209,6 +213,44 @@ test "whatever fails, a post or a confirmation that was answered is kept" {
 
     expect phone(amina).post(rice) == posted(rice)
     expect phone(chand).inbox() == [rice]
+  })
+}
+
+// ## Receipts
+
+test "only the author learns who confirmed a notice and when, until a week after it expires" {
+  with_server(() => {
+    rice = notice_bytes("rice", to: [bilal, chand])
+    expect phone(amina).receipts(rice) == refused(8)
+    expect phone(amina).post(rice) == posted(rice)
+    expect phone(amina).receipts(rice) == [4, 2, 0]
+
+    earliest = checkpoint().at / 1_000
+    expect phone(chand).list([rice]) == noted
+    report = phone(amina).receipts(rice)
+    expect report.size == 9 and report.starts_with([4, 1, 0, 0, 3])
+    expect report.be32(5) is some(confirmed) and earliest <= confirmed <= checkpoint().at / 1_000
+    expect phone(chand).receipts(rice) == refused(8)
+
+    move_clock(24h * 7)
+    expect phone(amina).receipts(rice) == report
+    move_clock(24h)
+    expect phone(amina).receipts(rice) == refused(8)
+  })
+}
+
+test "receipts come in pages that fit the caller's limit" {
+  with_server(() => {
+    addressees: List<Volunteer> = [2, 3, 4, 5, 6, 7, 8]
+    rice = notice_bytes("rice", to: addressees)
+    expect phone(amina).post(rice) == posted(rice)
+    for addressee in addressees { expect phone(addressee).list([rice]) == noted }
+
+    author = phone(amina, limit: 64)
+    (page, last_page) = (author.receipts(rice), author.receipts(rice, first: 8))
+    expect page[..3] == [4, 0, 1] and last_page[..3] == [4, 0, 0]
+    expect (page[3..] + last_page[3..]).chunks(6).filter_map(each => each.be16(0)) == addressees
+    expect author.receipts(rice, first: 3)[..3] == [4, 0, 0]
   })
 }
 

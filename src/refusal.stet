@@ -7,4 +7,5 @@ pub table Refusal   | code: u8 {
   unknown_addressee | 5
   bad_expiry        | 6
   over_quota        | 7
+  unknown_notice    | 8
 }

@@ -1,6 +1,7 @@
 // Requests and replies, and their bytes. Each begins with its kind. PROTOCOL.md has the layouts.
 import cursor
-import ./notice { Malformed, Notice, NoticeId }
+import ./mailbox { Report }
+import ./notice { Malformed, Notice, NoticeId, Volunteer }
 import ./pieces { Piece, Resume }
 import ./refusal { Refusal }
 
@@ -10,19 +11,29 @@ pub const max_room = 1_452
 // How many bytes a reply may take, once its envelope has been allowed for.
 pub type Room = Int where min_room <= it <= max_room
 
-pub type Request = post(Notice) | fetch(Resume, held: List<NoticeId>) | list(held: List<NoticeId>)
-pub type Reply = refused(Refusal) | posted(NoticeId) | notices(List<Piece>) | noted
+pub const report_header_size = 3
+pub const receipt_size = 6
+
+pub type Request =
+  | post(Notice)
+  | fetch(Resume, held: List<NoticeId>)
+  | list(held: List<NoticeId>)
+  | receipts(id: NoticeId, first: Volunteer)
+
+pub type Reply = refused(Refusal) | posted(NoticeId) | notices(List<Piece>) | noted | report(Report)
 
 pub fn parse(bytes: [u8]) -> Request? {
   var fields = cursor.new(bytes)
-  read_request(edit fields) catch _ { return none }
+  request = read_request(edit fields) catch _ { return none }
+  if fields.is_at_end() { request } else { none }
 }
 
 fn read_request(edit fields: cursor.Cursor) -> Request {
   match fields.u8() {
-    1 => :post(notice.parse(fields.rest))
+    1 => :post(notice.parse(fields.bytes(fields.remaining())))
     2 => :fetch(Resume { id: fields.be64(), offset: fields.be16() }, read_ids(edit fields))
     3 => :list(read_ids(edit fields))
+    4 => :receipts(fields.be64(), fields.be16())
     else => fail Malformed {}
   }
 }
@@ -46,6 +57,13 @@ pub fn Reply.encode(self) -> List<u8> {
       for piece in sent { put_piece(edit out, piece) }
     }
     :noted => out.push(3)
+    :report(report) => {
+      out.extend([4, report.unconfirmed, if report.has_more { 1 } else { 0 }])
+      for (volunteer, confirmed) in report.receipts {
+        out.put_be16(volunteer)
+        out.put_be32(u32(confirmed.seconds()))
+      }
+    }
   }
 
   out
