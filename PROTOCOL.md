@@ -62,3 +62,10 @@ The ids in a `fetch` or a `list` are notices that the phone holds in full, and t
 
 ## Receipts
 A notice's author can ask who has confirmed it, until a week after it expires. `report` has the receipts of the volunteers numbered `first` and up, in rising order. If `more` is 1, ask again from the number after the last. `unconfirmed` is how many of all the addressees haven't confirmed.
+
+## Sketches
+A sketch is an invertible Bloom lookup table of a set of ids.
+
+    seed:4  cell …          where a cell is   count:1  ids:8  checks:2
+
+The cells make four rows of equal `width`, one row after another, and start as zeros. To add an id, take the SHA-256 of `seed:4 id:8`, and read its start as `position:4` four times and then `check:2`. In each row, go to the cell at that row's `position` modulo `width`. Add 1 to its `count` modulo 256, and exclusive-or the id into `ids` and the check into `checks`.

@@ -1,6 +1,7 @@
-// Notices for the other tests, written out as PROTOCOL.md describes them.
+// Notices and sketches for the other tests, written out as PROTOCOL.md describes them.
 import sha256
 import ./notice { NoticeId, Volunteer }
+import ./sketch { Cell, Sketch }
 
 pub const amina: Volunteer = 1
 pub const bilal: Volunteer = 2
@@ -27,3 +28,20 @@ pub fn notice_bytes(
 }
 
 pub fn id_of(bytes: [u8]) -> NoticeId { sha256.sha256(bytes).be64(0) else panic("it has 32 bytes") }
+
+pub fn sketch_of(ids: [NoticeId], cell_count: Int, seed: u32 = 0) -> Sketch {
+  var cells = List.filled(cell_count, Cell {})
+  width = cell_count / 4
+  for id in ids {
+    hash = sha256.sha256(concat([seed.be_bytes(), id.be_bytes()]))
+    words = hash.chunks(4).filter_map(word => word.be32(0))
+    for row in 0..4 {
+      edit cell = cells[row * width + words[row] % width]
+      cell.count +%= 1
+      cell.ids ^= id
+      cell.checks ^= u16(words[4] >> 16)
+    }
+  }
+
+  Sketch { seed, cells }
+}
