@@ -31,6 +31,7 @@ A notice's **id** is the first 8 bytes of the SHA-256 of all that. So a notice t
 | 2 `fetch` | `resume:8 offset:2 id:8 …` | `notices` |
 | 3 `list` | `id:8 …` | `noted` |
 | 4 `receipts` | `id:8 first:2` | `report` |
+| 5 `summary` | `attempt:1 first:1 last:1 count:4 fingerprint:16`, and a sketch | `notices`, `noted`, `larger` or `lists` |
 
 ## Replies
 | Kind | Body | Meaning |
@@ -40,6 +41,8 @@ A notice's **id** is the first 8 bytes of the SHA-256 of all that. So a notice t
 | 2 `notices` | `id:8 notice_size:2 offset:2 size:2 bytes`, for each piece | See Fetching. |
 | 3 `noted` | | The confirmations are on disk. |
 | 4 `report` | `unconfirmed:1 more:1`, and `volunteer:2 time:4` for each receipt | See Receipts. |
+| 5 `larger` | `attempt:1 cells:4` | The summary didn't decode. Send a larger one. |
+| 6 `lists` | | The summary didn't decode. List the ids instead. |
 
 | Reason | Meaning |
 |-|-|
@@ -62,6 +65,17 @@ The ids in a `fetch` or a `list` are notices that the phone holds in full, and t
 
 ## Receipts
 A notice's author can ask who has confirmed it, until a week after it expires. `report` has the receipts of the volunteers numbered `first` and up, in rising order. If `more` is 1, ask again from the number after the last. `unconfirmed` is how many of all the addressees haven't confirmed.
+
+## Summaries
+A summary stands for a list. It covers the notices that the phone holds, that are addressed to its volunteer, that haven't expired, and whose ids begin with a byte from `first` to `last`. That includes the ones that it has already confirmed, so a phone keeps each id until its notice expires.
+
+`count` is how many ids that is. `fingerprint` is the first 16 bytes of the SHA-256 of those ids, in rising order. A phone begins with `attempt` 1, the span 0 to 255, a random seed, and about two cells for each notice that it may have missed.
+
+- **If it decodes,** those notices are confirmed. The reply is `notices` if the span was 0 to 255, and otherwise `noted`.
+- **If it doesn't,** nothing is confirmed. After `larger`, summarize the same span again, with the given `attempt`, a new seed, and that many `cells`. If they don't fit in a datagram, split the span, and share the cells among the parts. Each part is then answered by itself.
+- **After `lists`,** send the span's ids in as many `list` requests as they need. That's the reply when attempt 3 fails, or sooner if a list would be no longer than the larger summary.
+
+Once every span is settled, `fetch` until nothing is waiting.
 
 ## Sketches
 A sketch is an invertible Bloom lookup table of a set of ids.

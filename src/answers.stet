@@ -6,6 +6,7 @@ import ./notice { Notice, NoticeId, Volunteer }
 import ./pieces { Resume }
 import ./refusal { Refusal }
 import ./roster { Roster }
+import ./summary { Summary }
 import ./wire { Reply, Room }
 
 // Other writers wait for a change, so a long list is confirmed in several.
@@ -38,6 +39,7 @@ fn carry_out(roster: Roster, caller: Volunteer, request: [u8], room: Room) -> Re
       count = (room - wire.report_header_size) / wire.receipt_size
       :report(database.state().report(caller, id, first, count, Clock.now()))
     }
+    :summary(summary) => reconcile(caller, summary, room)
   }
 }
 
@@ -46,6 +48,17 @@ fn post(roster: Roster, caller: Volunteer, notice: Notice) -> Reply {
   if not notice.addressees.all(each => roster.has(each)) { fail Refusal.unknown_addressee }
   database.change(rules.no_caller(), (mailbox, tx) => mailbox.post(notice, tx.now))
   :posted(notice.id())
+}
+
+fn reconcile(caller: Volunteer, summary: Summary, room: Room) -> Reply {
+  addressed = database.state().addressed_to(caller, summary.span, Clock.now())
+  held = summary.decode(addressed) else return :retry(summary.retry(addressed.size))
+
+  // This is what the phone holds, so it's right even if the mailbox has changed since it was read.
+  confirm(caller, held)
+
+  // After just one span, the queue may still have notices that the phone holds.
+  if summary.span.is_everything() { next_notices(caller, pieces.from_start, room) } else { :noted }
 }
 
 fn confirm(caller: Volunteer, held: [NoticeId]) {

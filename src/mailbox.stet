@@ -3,6 +3,7 @@ import server/saved_state
 import server/store
 import ./notice { Notice, NoticeId, Urgency, Volunteer }
 import ./refusal { Refusal }
+import ./summary { Span }
 
 const max_lifetime = 24h * 366
 const max_postings_per_author = 10_000
@@ -15,15 +16,25 @@ type Delivery = (NoticeId, Volunteer)
 
 // A delivery that hasn't been confirmed. It has what decides its place in the addressee's queue.
 data Waiting { urgency: Urgency, expires: Moment }
-data WaitingIndexes { queue: store.Index<(Volunteer, u8, Moment)> }
+
+data WaitingIndexes {
+  addressee: store.Index<Volunteer>,
+  queue: store.Index<(Volunteer, u8, Moment)>,
+}
 
 WaitingIndexes is store.Indexes<Delivery, Waiting> {
   fn add_keys(edit self, delivery: Delivery, waiting: Waiting) {
+    @addressee.add(delivery.1)
     @queue.add((delivery.1, waiting.urgency.rank, waiting.expires))
   }
 }
 
-data Receipt { confirmed: Moment }
+data Receipt { confirmed: Moment, expires: Moment }
+data ReceiptIndexes { addressee: store.Index<Volunteer> }
+
+ReceiptIndexes is store.Indexes<Delivery, Receipt> {
+  fn add_keys(edit self, delivery: Delivery, _receipt: Receipt) { @addressee.add(delivery.1) }
+}
 
 // This outlasts its notice, so that a late copy of the post doesn't deliver the notice again.
 data Posting { author: Volunteer, expires: Moment, addressee_count: u8, digest: [u8; 32] }
@@ -48,7 +59,7 @@ pub type Mailbox {
   postings: store.Table<NoticeId, Posting, store.InMemory, PostingIndexes> = store.Table(),
   notices: store.Table<NoticeId, Notice, store.InMemory, NoticeIndexes> = store.Table(),
   waiting: store.Table<Delivery, Waiting, store.InMemory, WaitingIndexes> = store.Table(),
-  receipts: store.Table<Delivery, Receipt> = store.Table(),
+  receipts: store.Table<Delivery, Receipt, store.InMemory, ReceiptIndexes> = store.Table(),
 }
 
 pub Mailbox is store.Tables
@@ -121,9 +132,10 @@ pub fn Mailbox.awaits(self, volunteer: Volunteer, id: NoticeId, now: Moment) -> 
 // Records that a volunteer holds a notice, if it was waiting for them. The last addressee to
 // confirm a notice removes it.
 pub fn Mailbox.confirm(edit self, volunteer: Volunteer, id: NoticeId, now: Moment) {
-  if not @awaits(volunteer, id, now) { return }
+  waiting = @waiting.get((id, volunteer)) else return
+  if waiting.expires <= now { return }
   @waiting.remove((id, volunteer))
-  @receipts.insert((id, volunteer), Receipt { confirmed: now })
+  @receipts.insert((id, volunteer), Receipt { confirmed: now, expires: waiting.expires })
   if @waiting.count_under(id) == 0 { @notices.remove(id) }
 }
 
@@ -145,6 +157,22 @@ pub fn Mailbox.sweep(edit self, now: Moment, count: Size) -> Size {
   }
 
   forgotten.size
+}
+
+// Returns the ids in a span that an up-to-date phone would hold. Those are of the notices for its
+// volunteer that haven't expired, whether or not they've been confirmed.
+pub fn Mailbox.addressed_to(self, volunteer: Volunteer, span: Span, now: Moment) -> List<NoticeId> {
+  (first, last) = (span.first_id(), span.last_id())
+  var ids = List<NoticeId>()
+  for row in @waiting.all_with_key(it => it.addressee, volunteer).from(first).through(last) {
+    if now < row.value().expires { ids.push(row.key().0) }
+  }
+
+  for row in @receipts.all_with_key(it => it.addressee, volunteer).from(first).through(last) {
+    if now < row.value().expires { ids.push(row.key().0) }
+  }
+
+  ids
 }
 
 // Returns the first `count` notices that wait for a volunteer and haven't expired. The most urgent

@@ -90,6 +90,26 @@ fn Phone.receipts(self, notice: [u8], first: Volunteer = 0) -> List<u8> {
   @ask(concat([[4], id_of(notice).be_bytes(), first.be_bytes()]))
 }
 
+fn summary_bytes(
+  held: [List<u8>],
+  cell_count: Int,
+  attempt: u8 = 1,
+  first: u8 = 0,
+  last: u8 = 255,
+) -> List<u8> {
+  ids = held.map(notice => id_of(notice)).filter(id => first <= id >> 56 <= last)
+  var bytes: List<u8> = [5, attempt, first, last]
+  bytes.put_be32(u32(ids.size))
+  bytes.extend(samples.fingerprint_of(ids))
+  bytes.put_be32(attempt)
+  for cell in samples.sketch_of(ids, cell_count, seed: attempt).cells {
+    bytes.extend(concat([[cell.count], cell.ids.be_bytes(), cell.checks.be_bytes()]))
+  }
+
+  bytes
+}
+
+const use_lists: List<u8> = [6]
 const noted: List<u8> = [3]
 
 fn refused(reason: u8) -> List<u8> { [0, reason] }
@@ -213,6 +233,114 @@ test "whatever fails, a post or a confirmation that was answered is kept" {
 
     expect phone(amina).post(rice) == posted(rice)
     expect phone(chand).inbox() == [rice]
+  })
+}
+
+// ## Summaries
+
+fn numbered(text: Str, count: Int) -> List<List<u8>> {
+  List.filled_by(count, i => notice_bytes("{text} {i}", expires: samples.tomorrow + u32(i)))
+}
+
+fn post_all(notices: [List<u8>]) {
+  for notice in notices { expect phone(amina).post(notice) == posted(notice) }
+}
+
+fn notices_in(reply: [u8]) -> List<List<u8>> { pieces_in(reply).map(piece => piece.bytes) }
+
+test "a summary confirms what the phone got elsewhere, and brings the rest by urgency" {
+  with_server(() => {
+    (rice, boats) = (numbered("rice", 30), notice_bytes("boats", urgency: 0))
+    post_all(rice + [boats])
+    held = rice[1..] + [notice_bytes("not posted yet")]
+    expect notices_in(phone(bilal).ask(summary_bytes(held, 12))) == [boats, rice[0]]
+    expect stored_rows("receipts").size == 29
+
+    // What has been confirmed, and so removed, isn't a difference the next time.
+    expect notices_in(phone(bilal).ask(summary_bytes(rice, 4))) == [boats]
+  })
+}
+
+test "a summary that's too small confirms nothing, and a larger one is asked for" {
+  with_server(() => {
+    rice = numbered("rice", 50)
+    post_all(rice)
+    for _ in 0..4 {
+      expect phone(bilal).ask(summary_bytes(rice[10..], 4)) == [5, 2, 0, 0, 0, 20]
+    }
+
+    expect stored_rows("receipts").is_empty()
+    expect notices_in(phone(bilal).ask(summary_bytes(rice[10..], 20, attempt: 2))) == rice[..10]
+  })
+}
+
+test "three failures confirm nothing, and fall back to lists" {
+  with_server(() => {
+    rice = numbered("rice", 40)
+    post_all(rice)
+    held = rice[10..] + numbered("not posted yet", 10)
+    expect phone(bilal).ask(summary_bytes(held, 4)) == [5, 2, 0, 0, 0, 8]
+    expect phone(bilal).ask(summary_bytes(held, 8, attempt: 2)) == [5, 3, 0, 0, 0, 16]
+    expect phone(bilal).ask(summary_bytes(held, 16, attempt: 3)) == use_lists
+    expect stored_rows("receipts").is_empty()
+
+    expect phone(bilal).list(held) == noted
+    expect phone(bilal).inbox() == rice[..10]
+  })
+}
+
+test "a summary of one span confirms nothing outside it" {
+  with_server(() => {
+    rice = numbered("rice", 12)
+    post_all(rice)
+    middle = u8(id_of(rice[0]) >> 56)
+    expect phone(bilal).ask(summary_bytes(rice, 4, last: middle)) == noted
+    expect phone(bilal).inbox() == rice.filter(notice => id_of(notice) >> 56 > middle)
+    expect phone(bilal).ask(summary_bytes(rice, 4, first: middle + 1)) == noted
+    expect phone(bilal).inbox().is_empty()
+  })
+}
+
+test "a summary with any byte of its contents damaged confirms nothing" {
+  with_server(() => {
+    rice = numbered("rice", 3)
+    post_all(rice)
+    whole = summary_bytes(rice[1..], 4)
+    for at in 4..whole.size {
+      var damaged = copy whole
+      damaged[at] ^= 1
+      expect phone(bilal).ask(damaged).first() is some(5 | 6)
+    }
+
+    expect stored_rows("receipts").is_empty()
+    expect notices_in(phone(bilal).ask(whole)) == rice[..1]
+  })
+}
+
+test "a summary needs an attempt, a span, and four whole rows" {
+  with_server(() => {
+    whole = summary_bytes([], 8)
+    for cut in [1, 11, 88] {
+      expect phone(bilal).ask(whole[..whole.size - cut]) == refused(1)
+    }
+
+    expect phone(bilal).ask(summary_bytes([], 4, attempt: 0)) == refused(1)
+    expect phone(bilal).ask(summary_bytes([], 4, first: 9, last: 8)) == refused(1)
+  })
+}
+
+test "a notice that's posted while a summary is being answered isn't confirmed by it" {
+  with_server(() => {
+    (rice, boats) = (notice_bytes("rice"), notice_bytes("boats"))
+    post_all([rice])
+    _ = simulate(
+      only: [],
+      () => tasks.all(
+        () => phone(bilal).ask(summary_bytes([rice], 4)),
+        () => phone(amina).post(boats),
+      ),
+    )
+    expect phone(bilal).inbox() == [boats]
   })
 }
 

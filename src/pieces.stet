@@ -8,6 +8,8 @@ pub data Piece { id: NoticeId, notice_size: u16, offset: u16, bytes: List<u8> }
 // The phone already has the first `offset` bytes of this notice.
 pub data Resume { id: NoticeId, offset: u16 }
 
+pub const from_start = Resume { id: 0, offset: 0 }
+
 fn Resume.start_of(self, notice: Notice) -> u16 {
   if @id == notice.id() and @offset < notice.bytes.size { @offset } else { 0 }
 }

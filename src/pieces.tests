@@ -1,7 +1,5 @@
 import ./samples { notice_bytes }
 
-const from_start = Resume { id: 0, offset: 0 }
-
 // Returns a notice that has this many bytes in all.
 fn sized(size: Int) -> Notice { notice.parse(notice_bytes("x".repeat(size - 10))) }
 

@@ -45,3 +45,7 @@ pub fn sketch_of(ids: [NoticeId], cell_count: Int, seed: u32 = 0) -> Sketch {
 
   Sketch { seed, cells }
 }
+
+pub fn fingerprint_of(ids: [NoticeId]) -> List<u8> {
+  sha256.sha256(ids.sorted().flat_map(id => copy id.be_bytes()[..]))[..16]
+}

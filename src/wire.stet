@@ -4,6 +4,8 @@ import ./mailbox { Report }
 import ./notice { Malformed, Notice, NoticeId, Volunteer }
 import ./pieces { Piece, Resume }
 import ./refusal { Refusal }
+import ./sketch { Cell, Cells, Sketch }
+import ./summary { Retry, Span, Summary }
 
 pub const min_room = 44
 pub const max_room = 1_452
@@ -19,8 +21,15 @@ pub type Request =
   | fetch(Resume, held: List<NoticeId>)
   | list(held: List<NoticeId>)
   | receipts(id: NoticeId, first: Volunteer)
+  | summary(Summary)
 
-pub type Reply = refused(Refusal) | posted(NoticeId) | notices(List<Piece>) | noted | report(Report)
+pub type Reply =
+  | refused(Refusal)
+  | posted(NoticeId)
+  | notices(List<Piece>)
+  | noted
+  | report(Report)
+  | retry(Retry)
 
 pub fn parse(bytes: [u8]) -> Request? {
   var fields = cursor.new(bytes)
@@ -34,6 +43,7 @@ fn read_request(edit fields: cursor.Cursor) -> Request {
     2 => :fetch(Resume { id: fields.be64(), offset: fields.be16() }, read_ids(edit fields))
     3 => :list(read_ids(edit fields))
     4 => :receipts(fields.be64(), fields.be16())
+    5 => :summary(read_summary(edit fields))
     else => fail Malformed {}
   }
 }
@@ -42,6 +52,30 @@ fn read_ids(edit fields: cursor.Cursor) -> List<NoticeId> {
   var ids = List<NoticeId>()
   while not fields.is_at_end() { ids.push(fields.be64()) }
   ids
+}
+
+fn read_summary(edit fields: cursor.Cursor) -> Summary {
+  (attempt, first, last) = (fields.u8(), fields.u8(), fields.u8())
+  if attempt == 0 or first > last { fail Malformed {} }
+  held_count = fields.be32()
+  fingerprint = fields.bytes(summary.fingerprint_size)
+  Summary {
+    attempt,
+    span: Span { first, last },
+    held_count,
+    fingerprint,
+    sketch: read_sketch(edit fields),
+  }
+}
+
+fn read_sketch(edit fields: cursor.Cursor) -> Sketch {
+  seed = fields.be32()
+  var cells = List<Cell>()
+  while not fields.is_at_end() {
+    cells.push(Cell { count: fields.u8(), ids: fields.be64(), checks: fields.be16() })
+  }
+
+  Sketch { seed, cells: Cells.of(cells) else fail Malformed {} }
 }
 
 pub fn Reply.encode(self) -> List<u8> {
@@ -64,6 +98,11 @@ pub fn Reply.encode(self) -> List<u8> {
         out.put_be32(u32(confirmed.seconds()))
       }
     }
+    :retry(:larger(attempt, cells)) => {
+      out.extend([5, attempt])
+      out.put_be32(cells)
+    }
+    :retry(:lists) => out.push(6)
   }
 
   out
