@@ -4,12 +4,13 @@ A phone sends a request in one UDP datagram, and gets at most one datagram back.
 Numbers are unsigned and big-endian, and `name:4` is a field of four bytes. A time is in seconds since 1970.
 
 ## Datagrams
-    request   version:1  volunteer:2  nonce:4  limit:2  kind:1  body  tag:16
+    request   version:1  volunteer:2  nonce:4  limit:2  token:8  kind:1  body  tag:16
     reply     nonce:4  kind:1  body  tag:16
 
 - `version` is 1.
 - `nonce` is a new random number for each request, which the reply repeats.
 - `limit` is the most bytes that the whole reply may have, and is at least 64. No reply is ever over 1,472.
+- `token` is the last one that the server sent, or zeros. Any request may get a `token` reply, and then nothing was done. Send the request again with that token. It works for one IP address, for an hour or two.
 - `tag` is the first 16 bytes of an HMAC-SHA-256 under the volunteer's key. A request's is of the text `request` and then the bytes before the tag. A reply's is of the text `reply`, the request's tag, and then the bytes before its own.
 
 A datagram gets no reply if it has another version, a wrong tag or a limit under 64, is too short, or is over 1,472 bytes.
@@ -43,11 +44,12 @@ A notice's **id** is the first 8 bytes of the SHA-256 of all that. So a notice t
 | 4 `report` | `unconfirmed:1 more:1`, and `volunteer:2 time:4` for each receipt | See Receipts. |
 | 5 `larger` | `attempt:1 cells:4` | The summary didn't decode. Send a larger one. |
 | 6 `lists` | | The summary didn't decode. List the ids instead. |
+| 7 `token` | `token:8` | Send the request again with this token. |
 
 | Reason | Meaning |
 |-|-|
 | 1 | The request is malformed. |
-| 2 | The server couldn't save the change, or isn't sure that it did. Try again later. |
+| 2 | The server couldn't save the change, or isn't sure that it did, or the caller is over 100 requests a second after a burst of 2,000. Try again later. |
 | 3 | The caller isn't the notice's author. |
 | 4 | A different notice has that id. |
 | 5 | An addressee isn't on the roster. |

@@ -2,10 +2,11 @@
 import sha256
 import ./notice { Volunteer }
 import ./roster { Key, Roster }
+import ./tokens { Token }
 import ./wire { Reply, Room }
 
 const version = 1
-const header_size = 9
+const header_size = 9 + tokens.size
 const tag_size = 16
 const reply_overhead = 4 + tag_size
 
@@ -19,6 +20,7 @@ pub type Envelope {
   pub readonly caller: Volunteer,
   pub readonly request: List<u8>,
   pub readonly room: Room,
+  pub readonly token: Token,
   nonce: u32,
   key: Key,
   tag: Tag,
@@ -37,7 +39,15 @@ pub fn open(datagram: [u8], roster: Roster) -> Envelope? {
 
   limit = min(Int(try signed.be16(7)), max_datagram_size)
   room = try Room.of(limit - reply_overhead)
-  Envelope { caller, request: signed[header_size..], room, nonce: try signed.be32(3), key, tag }
+  Envelope {
+    caller,
+    request: signed[header_size..],
+    room,
+    token: signed[9..header_size],
+    nonce: try signed.be32(3),
+    key,
+    tag,
+  }
 }
 
 // Returns the datagram that carries `reply` back to the caller. Its signature covers the request's,

@@ -8,8 +8,8 @@ import settings
 import system
 import tasks
 import server/saved_state
-import ./answers
 import ./envelope
+import ./gate { Gate }
 import ./mailbox { database }
 import ./roster { Roster }
 import ./sweeper
@@ -34,32 +34,32 @@ fn next_datagram(socket: net.Socket) -> tasks.Next<Datagram> {
   }
 }
 
-fn handle_datagram(socket: net.Socket, roster: Roster, datagram: Datagram) {
-  call = envelope.open(datagram.bytes, roster) else return
-  reply = answers.answer(roster, call.caller, call.request, call.room)
+fn handle_datagram(socket: net.Socket, gate: Gate, datagram: Datagram) {
+  sender = datagram.sender.endpoint() else return
+  reply = gate.respond(datagram.bytes, sender.address) else return
 
   // If the reply is lost, here or on the way, the phone asks again.
-  _ = Udp.reply(socket, datagram.sender, call.seal(reply))
+  _ = Udp.reply(socket, datagram.sender, reply)
 }
 
 // Gives each datagram a task of its own. Returns true if it was canceled, and false if the socket
 // failed.
-fn serve(socket: net.Socket, roster: Roster) -> Bool {
+fn serve(socket: net.Socket, gate: Gate) -> Bool {
   tasks.workers<Datagram>(
     max_tasks: max_requests_at_once,
     limits: tasks.request_limits,
     () => next_datagram(socket),
-    datagram => handle_datagram(socket, roster, datagram),
+    datagram => handle_datagram(socket, gate, datagram),
   )
   tasks.is_canceled()
 }
 
-fn run(address: net.Address, roster: Roster) -> u8 {
+fn run(address: net.Address, gate: Gate) -> u8 {
   _serving = serving.begin()
   socket = net.listen_udp(address.host, address.port)
   Console.line("ready")
   was_told_to_stop =
-    tasks.cancel_when(() => serve(socket, roster), () => { _ = Signal.wait_for_term() })
+    tasks.cancel_when(() => serve(socket, gate), () => { _ = Signal.wait_for_term() })
   if was_told_to_stop { return 0 }
   Log.line("the socket failed")
   1
@@ -75,9 +75,8 @@ fn read_roster() -> Roster {
 fn main() -> u8 {
   system.private_file_modes()
   options = cli.read<Options>("inbox")
-  volunteers = settings.load(read_roster)
+  gate = Gate(settings.load(read_roster))
   with saved_state.Store = database.open_in(options.data.path()) {
-    database.upkeep()
-      .run(() => tasks.cancel_when(() => run(options.listen, volunteers), sweeper.run))
+    database.upkeep().run(() => tasks.cancel_when(() => run(options.listen, gate), sweeper.run))
   }
 }

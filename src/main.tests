@@ -39,14 +39,14 @@ fn phone(volunteer: Volunteer, limit: u16 = 512) -> Phone {
 
 fn Phone.tag(self, message: [u8]) -> List<u8> { sha256.hmac_bytes(@key, message)[..16] }
 
-fn Phone.wrap(self, request: [u8]) -> List<u8> {
-  signed = concat([[1], @volunteer.be_bytes(), "once", @limit.be_bytes(), request])
+fn Phone.wrap(self, token: [u8], request: [u8]) -> List<u8> {
+  signed = concat([[1], @volunteer.be_bytes(), "once", @limit.be_bytes(), token, request])
   signed + @tag(concat(["request", signed]))
 }
 
 // Returns the reply's kind and body, or nothing if there was no reply.
-fn Phone.ask(self, request: [u8]) -> List<u8> {
-  datagram = @wrap(request)
+fn Phone.send(self, token: [u8], request: [u8]) -> List<u8> {
+  datagram = @wrap(token, request)
   reply = exchange("phone-{@volunteer}", datagram)
   if reply.is_empty() { return [] }
   expect reply.size <= @limit
@@ -54,6 +54,16 @@ fn Phone.ask(self, request: [u8]) -> List<u8> {
   expect signed.starts_with("once")
   expect reply.last_items(16) == @tag(concat(["reply", datagram.last_items(16), signed]))
   signed[4..]
+}
+
+const no_token = [u8(0); 8]
+
+// Sends a request, and sends it again with the token that comes back.
+fn Phone.ask(self, request: [u8]) -> List<u8> {
+  first_reply = @send(no_token, request)
+  if first_reply.is_empty() { return [] }
+  expect first_reply[0] == 7
+  @send(first_reply[1..], request)
 }
 
 fn Phone.post(self, notice: [u8]) -> List<u8> { @ask(concat([[1], notice])) }
@@ -421,7 +431,7 @@ test "a stranger, a wrong key and a change to any byte all get no reply" {
     expect phone(9).post(rice).is_empty()
     expect Phone { ..phone(amina), key: key_of(bilal) }.post(rice).is_empty()
 
-    datagram = phone(amina).wrap(concat([[1], rice]))
+    datagram = phone(amina).wrap(no_token, concat([[1], rice]))
     for at in 0..datagram.size {
       var changed = copy datagram
       changed[at] ^= 2
@@ -429,6 +439,37 @@ test "a stranger, a wrong key and a change to any byte all get no reply" {
     }
 
     expect not exchange("forger", datagram).is_empty()
+  })
+}
+
+test "without a live token, a request does nothing, and its reply is shorter than it was" {
+  with_server(() => {
+    shortest = phone(amina).wrap(no_token, [])
+    expect 0 < exchange("victim", shortest).size < shortest.size
+
+    token = phone(amina).send(no_token, [])[1..]
+    move_clock(2h)
+    expect phone(amina).send(token, concat([[1], notice_bytes("rice")]))[0] == 7
+    expect phone(bilal).inbox().is_empty()
+  })
+}
+
+test "a volunteer who floods the server is told to wait, and the others are still served" {
+  with_server(() => {
+    flooder = phone(bilal)
+    request = flooder.wrap(flooder.send(no_token, [])[1..], [3])
+
+    // Each wave takes about 100 ms, which earns back 10 requests.
+    var refusals = 0
+    for _ in 0..25 {
+      replies = tasks.map_index(100, i => exchange("flood-{i}", request))
+      refusals += replies.count(reply => reply[4..].starts_with(refused(2)))
+    }
+
+    expect 200 <= refusals <= 500
+    expect phone(amina).list([]) == noted
+    wait(1s)
+    expect flooder.list([]) == noted
   })
 }
 

@@ -6,6 +6,7 @@ import ./pieces { Piece, Resume }
 import ./refusal { Refusal }
 import ./sketch { Cell, Cells, Sketch }
 import ./summary { Retry, Span, Summary }
+import ./tokens { Token }
 
 pub const min_room = 44
 pub const max_room = 1_452
@@ -30,6 +31,7 @@ pub type Reply =
   | noted
   | report(Report)
   | retry(Retry)
+  | token(Token)
 
 pub fn parse(bytes: [u8]) -> Request? {
   var fields = cursor.new(bytes)
@@ -103,6 +105,10 @@ pub fn Reply.encode(self) -> List<u8> {
       out.put_be32(cells)
     }
     :retry(:lists) => out.push(6)
+    :token(token) => {
+      out.push(7)
+      out.extend(token)
+    }
   }
 
   out

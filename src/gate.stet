@@ -1,0 +1,31 @@
+// Decides which datagrams are answered: those that are signed, that come from the address that they
+// claim, and that aren't part of a flood.
+import addr
+import server/rate
+import ./answers
+import ./envelope { Envelope }
+import ./roster { Roster }
+import ./tokens { Issuer }
+import ./wire { Reply }
+
+const per_volunteer = rate.Rate { name: "requests", n: 100, burst: 2_000 }
+
+pub type Gate { roster: Roster, issuer: Issuer }
+
+pub fn Gate.new(roster: Roster) -> Gate { Gate { roster, issuer: Issuer() } }
+
+// Returns the datagram to send back, if any.
+pub fn Gate.respond(self, datagram: [u8], sender: addr.Addr) -> List<u8>? {
+  call = try envelope.open(datagram, @roster)
+  call.seal(@reply_to(call, sender))
+}
+
+fn Gate.reply_to(self, call: Envelope, sender: addr.Addr) -> Reply {
+  now = Clock.now()
+  if not @issuer.accepts(call.token, sender, now) { return :token(@issuer.issue(sender, now)) }
+
+  // This comes after the token, so that a copy of a request can't use up its caller's allowance
+  // from another address.
+  if not rate.spend(per_volunteer, "{call.caller}", 1) { return :refused(:try_later) }
+  answers.answer(@roster, call.caller, call.request, call.room)
+}
