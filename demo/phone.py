@@ -1,0 +1,205 @@
+#!/usr/bin/env python3
+"""A volunteer's phone, as PROTOCOL.md describes it. Its key comes from PHONE_KEY, in hex.
+
+It keeps each notice as a file in its folder, so copying a file passes a notice to another phone.
+"""
+import argparse
+import hashlib
+import hmac
+import os
+import pathlib
+import socket
+import struct
+import sys
+import time
+
+POST, FETCH, LIST, RECEIPTS, SUMMARY = range(1, 6)
+REFUSED, POSTED, NOTICES, NOTED, REPORT, LARGER, LISTS, TOKEN = range(8)
+TRY_LATER = b"\2"
+URGENCIES = ["emergency", "urgent", "routine"]
+REQUEST_OVERHEAD = 34
+
+
+def write_notice(author, urgency, expires, addressees, text):
+    to = sorted(set(addressees))
+    return struct.pack(f">HBIB{len(to)}H", author, urgency, expires, len(to), *to) + text
+
+
+def read_notice(notice):
+    author, urgency, expires, count = struct.unpack_from(">HBIB", notice)
+    addressees = struct.unpack_from(f">{count}H", notice, 8)
+    return author, urgency, expires, addressees, notice[8 + 2 * count :]
+
+
+def id_of(notice):
+    return hashlib.sha256(notice).digest()[:8]
+
+
+def sketch_of(ids, width):
+    seed, cells = os.urandom(4), [[0, 0, 0] for _ in range(4 * width)]
+    for id in ids:
+        *positions, check = struct.unpack_from(">4IH", hashlib.sha256(seed + id).digest())
+        for row, position in enumerate(positions):
+            cell = cells[row * width + position % width]
+            cell[:] = (cell[0] + 1) % 256, cell[1] ^ int.from_bytes(id, "big"), cell[2] ^ check
+    return seed + b"".join(struct.pack(">BQH", *cell) for cell in cells)
+
+
+class Phone:
+    def __init__(self, server, volunteer, key, limit=512, timeout=2.0):
+        self.volunteer, self.key, self.limit, self.timeout = volunteer, key, limit, timeout
+        family, kind, _, _, address = socket.getaddrinfo(*server, type=socket.SOCK_DGRAM)[0]
+        self.socket = socket.socket(family, kind)
+        self.socket.connect(address)
+        self.token = bytes(8)
+        self.room = min(max(limit, 128), 1472) - REQUEST_OVERHEAD  # for a request's body
+
+    def tag(self, message):
+        return hmac.digest(self.key, message, "sha256")[:16]
+
+    def send(self, datagram):
+        self.socket.send(datagram)
+
+    def receive(self):
+        self.socket.settimeout(self.timeout)
+        return self.socket.recv(2048)
+
+    def try_once(self, kind, body):
+        header = struct.pack(">BH4sH8sB", 1, self.volunteer, os.urandom(4), self.limit, self.token, kind)
+        tag = self.tag(b"request" + header + body)
+        self.send(header + body + tag)
+        while True:  # This skips late replies to earlier requests.
+            reply = self.receive()
+            if hmac.compare_digest(reply[-16:], self.tag(b"reply" + tag + reply[:-16])):
+                return reply[4], reply[5:-16]
+
+    def ask(self, kind, body):
+        for _ in range(20):
+            try:
+                reply_kind, reply = self.try_once(kind, body)
+            except TimeoutError:
+                continue
+            if reply_kind == TOKEN:
+                self.token = reply
+            elif reply_kind != REFUSED:
+                return reply_kind, reply
+            elif reply == TRY_LATER:
+                time.sleep(self.timeout)
+            else:
+                raise OSError(f"refused, for reason {reply[0]} in PROTOCOL.md")
+        raise OSError("the server isn't answering")
+
+    def post(self, notice):
+        return self.ask(POST, notice)[1]
+
+    def receipts(self, id):
+        """Returns when each volunteer confirmed, and how many haven't."""
+        times, first = {}, 0
+        while True:
+            _, report = self.ask(RECEIPTS, id + struct.pack(">H", first))
+            times.update(struct.iter_unpack(">HI", report[2:]))
+            if not report[1]:
+                return times, report[0]
+            first = max(times) + 1
+
+    def reconcile(self, ids, first=0, last=255, attempt=1, cells=16):
+        """Tells the server which of a span's notices are held. Returns its notices, if it sent any."""
+        ids = sorted(id for id in ids if first <= id[0] <= last)
+        width = -(-cells // 4)
+        parts = -(-width // ((self.room - 27) // 44))
+        if parts == 1:
+            fingerprint = hashlib.sha256(b"".join(ids)).digest()[:16]
+            header = struct.pack(">BBBI16s", attempt, first, last, len(ids), fingerprint)
+            kind, reply = self.ask(SUMMARY, header + sketch_of(ids, width))
+            if kind == LARGER:
+                return self.reconcile(ids, first, last, *struct.unpack(">BI", reply))
+            if kind != LISTS:
+                return reply if kind == NOTICES else None
+        elif parts <= last - first + 1:
+            starts = [first + (last - first + 1) * part // parts for part in range(parts + 1)]
+            for start, end in zip(starts, starts[1:]):
+                self.reconcile(ids, start, end - 1, attempt, -(-cells // parts))
+            return None
+
+        per_list = self.room // 8
+        for at in range(0, len(ids), per_list):
+            self.ask(LIST, b"".join(ids[at : at + per_list]))
+        return None
+
+    def is_for_me(self, notice):
+        _, _, expires, addressees, _ = read_notice(notice)
+        return self.volunteer in addressees and time.time() < expires
+
+    def sync(self, held):
+        """Yields each missing notice, and confirms it only after the caller has dealt with it."""
+        pieces = self.reconcile([id_of(notice) for notice in held if self.is_for_me(notice)])
+        partial_id, partial = bytes(8), b""
+        while pieces != b"":
+            arrived = []
+            while pieces:
+                id, notice_size, offset, size = struct.unpack_from(">8sHHH", pieces)
+                notice = partial[:offset] + pieces[14 : 14 + size]
+                pieces = pieces[14 + size :]
+                if len(notice) < notice_size:
+                    partial_id, partial = id, notice
+                elif id_of(notice) == id:
+                    yield notice
+                    arrived.append(id)
+            _, pieces = self.ask(FETCH, struct.pack(">8sH", partial_id, len(partial)) + b"".join(arrived))
+
+
+def parse_arguments():
+    parser = argparse.ArgumentParser(description=__doc__)
+    parser.add_argument("--server", default="127.0.0.1:9000", metavar="HOST:PORT")
+    parser.add_argument("--limit", type=int, default=512, help="the largest reply, in bytes")
+    parser.add_argument("volunteer", type=int)
+    parser.add_argument("folder", type=pathlib.Path)
+    commands = parser.add_subparsers(dest="command", required=True)
+    post = commands.add_parser("post", help="write a notice and post it")
+    post.add_argument("--hours", type=float, default=48, help="how long until it expires")
+    post.add_argument("urgency", choices=URGENCIES)
+    post.add_argument("text")
+    post.add_argument("addressees", type=int, nargs="+")
+    commands.add_parser("sync", help="confirm what's held, and get what's missing")
+    commands.add_parser("receipts", help="show who has confirmed this volunteer's notices")
+    return parser.parse_args()
+
+
+def printable(text):
+    return "".join(c if c.isprintable() else " " for c in text.decode(errors="replace"))
+
+
+def main():
+    options = parse_arguments()
+    host, _, port = options.server.rpartition(":")
+    key = bytes.fromhex(os.environ.get("PHONE_KEY") or sys.exit("set PHONE_KEY"))
+    phone = Phone((host.strip("[]"), int(port)), options.volunteer, key, options.limit)
+    options.folder.mkdir(parents=True, exist_ok=True)
+    held = [path.read_bytes() for path in options.folder.glob("*.notice")]
+
+    def save(notice):
+        (options.folder / f"{id_of(notice).hex()}.notice").write_bytes(notice)
+
+    if options.command == "post":
+        urgency, expires = URGENCIES.index(options.urgency), int(time.time() + options.hours * 3600)
+        notice = write_notice(options.volunteer, urgency, expires, options.addressees, options.text.encode())
+        print("posted", phone.post(notice).hex())
+        save(notice)
+    elif options.command == "sync":
+        for notice in phone.sync(held):
+            save(notice)
+            author, urgency, _, _, text = read_notice(notice)
+            print(f"{URGENCIES[urgency]} from {author}: {printable(text)}")
+    else:
+        for notice in held:
+            author, _, expires, _, text = read_notice(notice)
+            if author == options.volunteer and time.time() < expires + 7 * 86400:
+                times, unconfirmed = phone.receipts(id_of(notice))
+                print(f"{printable(text)}: confirmed by {sorted(times)}, and {unconfirmed} to go")
+
+
+if __name__ == "__main__":
+    try:
+        main()
+    except OSError as error:
+        sys.exit(f"phone: {error}")

@@ -1,0 +1,135 @@
+#!/usr/bin/env python3
+"""Runs the built server against the demo's phone, which shares no code with it.
+
+The test runner sets PROGRAM and PORT, and starts this in an empty folder.
+"""
+import collections
+import concurrent.futures
+import os
+import pathlib
+import random
+import subprocess
+import sys
+import time
+
+sys.dont_write_bytecode = True
+sys.path.insert(0, str(pathlib.Path(__file__).resolve().parent.parent / "demo"))
+from phone import LIST, SUMMARY, Phone, id_of, read_notice, write_notice
+
+PORT = int(os.environ["PORT"])
+COMMAND = [os.environ["PROGRAM"], "--listen", f"127.0.0.1:{PORT}", "--data", "data", "--roster", "roster"]
+KEYS = {volunteer: os.urandom(32) for volunteer in range(1, 301)}
+TOMORROW = int(time.time()) + 86400
+
+
+class WatchedPhone(Phone):
+    """Checks each reply's size, counts what it sends, and can lose and repeat datagrams."""
+
+    def __init__(self, volunteer, limit=1472, loss=0.0):
+        super().__init__(("127.0.0.1", PORT), volunteer, KEYS[volunteer], limit, timeout=1.0)
+        self.loss, self.random = loss, random.Random(volunteer)
+        self.bytes_sent = collections.Counter()
+
+    def send(self, datagram):
+        self.bytes_sent[datagram[17]] += len(datagram)
+        super().send(datagram)
+        if self.random.random() < self.loss:
+            super().send(datagram)
+
+    def receive(self):
+        reply = super().receive()
+        assert len(reply) <= min(self.limit, 1472), len(reply)
+        if self.random.random() < self.loss:
+            raise TimeoutError
+        return reply
+
+
+def start_server():
+    server = subprocess.Popen(COMMAND, stdout=subprocess.PIPE)
+    assert server.stdout.readline() == b"ready\n"
+    return server
+
+
+def in_parallel(work, items):
+    with concurrent.futures.ThreadPoolExecutor(32) as pool:
+        return list(pool.map(work, items))
+
+
+def post_all(notices):
+    def post_batch(batch):
+        for notice in batch:
+            assert WatchedPhone(read_notice(notice)[0]).post(notice) == id_of(notice)
+
+    in_parallel(post_batch, [notices[start::32] for start in range(32)])
+
+
+def numbered(count, authors, addressees):
+    """Returns notices in the order that they should arrive."""
+    return [
+        write_notice(authors[i % len(authors)], 3 * i // count, TOMORROW + i, addressees, b"rice %d" % i)
+        for i in range(count)
+    ]
+
+
+def sync_without(phone, notices, missing_count):
+    missing = set(phone.random.sample(notices, missing_count))
+    arrived = list(phone.sync([notice for notice in notices if notice not in missing]))
+    assert arrived == [notice for notice in notices if notice in missing], phone.volunteer
+
+
+def scattered_notices_on_bad_links():
+    addressees = range(10, 30)
+    notices = numbered(300, [1, 2], addressees)
+    post_all(notices)
+
+    def sync(volunteer):
+        phone = WatchedPhone(volunteer, [64, 128, 512, 65535][volunteer % 4], loss=0.1)
+        sync_without(phone, notices, [0, 3, 40, 150, 300][volunteer % 5])
+
+    in_parallel(sync, addressees)
+    for notice in notices[::50]:
+        times, unconfirmed = WatchedPhone(read_notice(notice)[0], limit=64).receipts(id_of(notice))
+        assert list(times) == list(addressees) and unconfirmed == 0
+
+
+def a_large_inbox_costs_little_to_summarize():
+    notices = numbered(10_000, range(30, 50), [3, 4, 5])
+    post_all(notices)
+    for volunteer, missing_count, most_bytes in [(3, 5, 2_000), (4, 500, 30_000), (5, 5_000, 45_000)]:
+        phone = WatchedPhone(volunteer)
+        sync_without(phone, notices, missing_count)
+        spent = phone.bytes_sent[SUMMARY] + phone.bytes_sent[LIST]
+        print(f"{missing_count} missing of 10,000: {spent} bytes of summaries and lists")
+        assert spent <= most_bytes
+
+
+def main():
+    pathlib.Path("roster").write_text("".join(f"{each} {key.hex()}\n" for each, key in KEYS.items()))
+    server = start_server()
+    try:
+        scattered_notices_on_bad_links()
+        a_large_inbox_costs_little_to_summarize()
+
+        # The largest notice, and one confirmation of it, outlast a kill.
+        largest = write_notice(1, 0, TOMORROW, range(101, 301), os.urandom(1000))
+        post_all([largest])
+        assert list(WatchedPhone(101).sync([])) == [largest]
+        server.kill()
+        server.wait()
+        server = start_server()
+        assert list(WatchedPhone(101).sync([])) == []
+        for arrived in in_parallel(lambda each: list(WatchedPhone(each, 64).sync([])), range(102, 301)):
+            assert arrived == [largest]
+        assert len(WatchedPhone(1).receipts(id_of(largest))[0]) == 200
+
+        assert subprocess.run(COMMAND, timeout=30).returncode == 3, "the data is in use"
+        server.terminate()
+        assert server.wait(30) == 0
+
+        pathlib.Path("roster").write_text("1 short\n")
+        assert subprocess.run(COMMAND, timeout=30).returncode == 2, "the roster is bad"
+    finally:
+        server.kill()
+
+
+main()
