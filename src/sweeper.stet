@@ -7,7 +7,7 @@ import ./mailbox { database }
 const interval = 1m
 
 // Other writers wait for a change, and each notice may have a row for 200 addressees.
-const notices_per_change = 20
+const notices_per_change = 10
 
 // Runs until it's canceled.
 pub fn run() {
