@@ -118,3 +118,70 @@ test "nothing can be swept early" {
     expect was_allowed == (now == due)
   }
 }
+
+// ## A model, written from the spec's words
+
+type Few = u8 where it <= 2
+
+type Step =
+  | post(urgency: Few, to: Few, days: Few)
+  | confirm(addressee: Few, nth_latest: Few)
+  | wait(days: Few)
+  | wait_a_week
+  | sweep
+
+data Modeled { notice: Notice, confirmed_by: Set<Volunteer> = Set() }
+
+fn check_against(mailbox: Mailbox, model: [Modeled], now: Moment) {
+  for volunteer in [amina, bilal, chand] {
+    theirs =
+      model.filter(each => each.notice.addressees.has(volunteer) and now < each.notice.expires)
+    everything = Span { first: 0, last: 255 }
+    expect mailbox.addressed_to(volunteer, everything, now).sorted()
+      == theirs.map(each => each.notice.id()).sorted()
+
+    missing = theirs.filter(each => not each.confirmed_by.has(volunteer)).map(each => each.notice)
+    expect mailbox.queue(volunteer, now, 999)
+      == missing.sorted_by(each => (Int(each.urgency), each.expires, each.id()))
+  }
+
+  for each in model {
+    if now >= each.notice.expires + 24h * 7 { continue }
+    report = mailbox.report(amina, each.notice.id(), 0, 9, now)
+    expect report.receipts.map(receipt => receipt.0) == each.confirmed_by.keys().sorted()
+    expect report.unconfirmed == each.notice.addressees.size - each.confirmed_by.size
+    if report.unconfirmed == 0 { expect not mailbox.notices.has(each.notice.id()) }
+  }
+}
+
+test "the mailbox agrees with a plain list, and never breaks a rule" (steps: List<Step>) {
+  var mailbox = Mailbox {}, model = List<Modeled>(), now = today
+  for step in steps {
+    before = copy mailbox
+    match step {
+      :post(urgency, to, days) => {
+        expires = u32((now + 24h * (days + 1)).seconds())
+        posted = notice.parse(notice_bytes("rice", [amina, bilal, chand][to..], urgency, expires))
+        mailbox.post(posted, now)
+        if not model.any(each => each.notice == posted) { model.push(Modeled { notice: posted }) }
+      }
+      :confirm(addressee, nth_latest) => {
+        if model.is_empty() { continue }
+        volunteer = [amina, bilal, chand][addressee]
+        edit chosen = model[(model.size - 1 - nth_latest).floor_mod(model.size)]
+        mailbox.confirm(volunteer, chosen.notice.id(), now)
+        if chosen.notice.addressees.has(volunteer) and now < chosen.notice.expires {
+          _ = chosen.confirmed_by.add(volunteer)
+        }
+      }
+      :wait(days) => now += 24h * days
+      :wait_a_week => now += 24h * 7
+      :sweep => _ = mailbox.sweep(now, 2)
+    }
+
+    var tx = saved_state.fake_tx("", now)
+    saved_state.run_rules(before, mailbox, edit tx)
+    expect tx.broken_rule is none
+    check_against(mailbox, model, now)
+  }
+}
