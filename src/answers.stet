@@ -13,6 +13,8 @@ import ./wire { Reply, Room }
 const confirmations_per_change = 500
 
 pub fn answer(roster: Roster, caller: Volunteer, request: [u8], room: Room) -> Reply {
+  claim result.size() <= room
+
   carry_out(roster, caller, request, room) catch e {
     match e {
       Refusal(reason) => :refused(reason)

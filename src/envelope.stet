@@ -28,8 +28,15 @@ pub type Envelope {
 
 fn sign(key: Key, message: [u8]) -> Tag { sha256.hmac(key, message).to_send()[..tag_size] }
 
+// Whether a reply of this size is within the limit that a request's datagram states.
+pub spec fn allows(datagram: [u8], size: Int) -> Bool {
+  datagram.be16(7) is some(limit) and size <= limit
+}
+
 // Returns none for a datagram that gets no reply.
 pub fn open(datagram: [u8], roster: Roster) -> Envelope? {
+  claim if result is some(call) { allows(datagram, call.room + reply_overhead) }
+
   if datagram.size < header_size + tag_size or datagram[0] != version { return none }
   signed = datagram[..datagram.size - tag_size]
   caller = try signed.be16(1)
@@ -53,6 +60,8 @@ pub fn open(datagram: [u8], roster: Roster) -> Envelope? {
 // Returns the datagram that carries `reply` back to the caller. Its signature covers the request's,
 // so that it can't be passed off as the reply to another.
 pub fn Envelope.seal(self, reply: Reply) -> List<u8> {
+  claim result.size == reply.size() + reply_overhead
+
   var datagram = List<u8>()
   datagram.put_be32(@nonce)
   datagram.extend(reply.encode())

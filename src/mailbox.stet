@@ -203,6 +203,8 @@ pub fn Mailbox.report(
   count: Size,
   now: Moment,
 ) -> Report fails Refusal {
+  claim if succeeds { result.receipts.size <= count }
+
   posting = @postings.get(id) else fail :unknown_notice
   if posting.author != caller or posting.kept_until() <= now { fail :unknown_notice }
   rest = @receipts.all().under(id).from((id, first)).to_list()

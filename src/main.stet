@@ -14,6 +14,8 @@ import ./mailbox { database }
 import ./roster { Roster }
 import ./sweeper
 
+claim never uses Udp.reply except [handle_datagram]
+
 // While this many requests wait for the disk, later ones queue in the socket or are lost.
 const max_requests_at_once = 1_024
 
@@ -35,6 +37,9 @@ fn next_datagram(socket: net.Socket) -> tasks.Next<Datagram> {
 }
 
 fn handle_datagram(socket: net.Socket, gate: Gate, datagram: Datagram) {
+  // Every reply fits the caller's datagram limit.
+  claim before Udp.reply(_, _, bytes) { envelope.allows(datagram.bytes, bytes.size) }
+
   sender = datagram.sender.endpoint() else return
   reply = gate.respond(datagram.bytes, sender.address) else return
 

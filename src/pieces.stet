@@ -5,6 +5,10 @@ pub const header_size = 14
 
 pub data Piece { id: NoticeId, notice_size: u16, offset: u16, bytes: List<u8> }
 
+pub spec fn total_size(pieces: [Piece]) -> Int {
+  pieces.sum(piece => header_size + piece.bytes.size)
+}
+
 // The phone already has the first `offset` bytes of this notice.
 pub data Resume { id: NoticeId, offset: u16 }
 
@@ -17,6 +21,13 @@ fn Resume.start_of(self, notice: Notice) -> u16 {
 // Returns pieces of the first notices in `queue`, which with their headers take at most `room`
 // bytes. A short notice never fills a gap ahead of its turn.
 pub fn pack(queue: [Notice], resume: Resume, room: Size) -> List<Piece> {
+  claim total_size(result) <= room
+
+  // However little room there is, the first notice moves forward, and none jumps the queue.
+  claim if queue.size > 0 and room > header_size { result.size > 0 }
+  claim result.size <= queue.size
+    and every i in 0..result.size { result[i].id == queue[i].id() and result[i].bytes.size > 0 }
+
   var pieces = List<Piece>(), left = room
   for notice in queue {
     if left <= header_size { break }

@@ -80,7 +80,20 @@ fn read_sketch(edit fields: cursor.Cursor) -> Sketch {
   Sketch { seed, cells: Cells.of(cells) else fail Malformed {} }
 }
 
+pub spec fn Reply.size(self) -> Int {
+  match self {
+    :noted | :retry(:lists) => 1
+    :refused(_) => 2
+    :retry(:larger(_, _)) => 6
+    :posted(_) | :token(_) => 9
+    :notices(sent) => 1 + pieces.total_size(sent)
+    :report(report) => report_header_size + receipt_size * report.receipts.size
+  }
+}
+
 pub fn Reply.encode(self) -> List<u8> {
+  claim result.size == @size()
+
   var out = List<u8>()
   match self {
     :refused(reason) => out.extend([0, reason.code])
