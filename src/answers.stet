@@ -1,7 +1,8 @@
 // Carries out each request. A reply is only made once the request's change is on disk.
 import error
 import server/rules
-import ./mailbox { database }
+import server/saved_state
+import ./mailbox { database, Mailbox }
 import ./notice { Notice, NoticeId, Volunteer }
 import ./pieces { Resume }
 import ./refusal { Refusal }
@@ -27,6 +28,19 @@ pub fn answer(roster: Roster, caller: Volunteer, request: [u8], room: Room) -> R
 }
 
 fn carry_out(roster: Roster, caller: Volunteer, request: [u8], room: Room) -> Reply {
+  // Whatever the request, a notice is only confirmed for the caller, who said that it's held.
+  claim before confirm(volunteer, ids) {
+    volunteer == caller and any wire.parse(bytes) returned some(parsed) {
+      bytes == request and match parsed {
+        :fetch(_, held) | :list(held) => ids == held
+        :summary(summary) => Summary.decode(summary, _) returned some(ids)
+        :post(_) | :receipts(_, _) => false
+      }
+    }
+  }
+
+  claim never uses Mailbox.confirm except [confirm]
+
   match wire.parse(request) else fail Refusal.malformed {
     :post(notice) => post(roster, caller, notice)
     :fetch(resume, held) => {
@@ -53,6 +67,16 @@ fn post(roster: Roster, caller: Volunteer, notice: Notice) -> Reply {
 }
 
 fn reconcile(caller: Volunteer, summary: Summary, room: Room) -> Reply {
+  // A summary that fails to decode never acknowledges anything, and changes nothing else either.
+  claim before confirm(volunteer, ids) {
+    volunteer == caller
+      and any Summary.decode(given, _) returned some(decoded) {
+        given == summary and decoded == ids
+      }
+  }
+
+  claim never uses saved_state.Database.change except [confirm]
+
   addressed = database.state().addressed_to(caller, summary.span, Clock.now())
   held = summary.decode(addressed) else return :retry(summary.retry(addressed.size))
 
@@ -64,6 +88,8 @@ fn reconcile(caller: Volunteer, summary: Summary, room: Room) -> Reply {
 }
 
 fn confirm(caller: Volunteer, held: [NoticeId]) {
+  claim before Mailbox.confirm(_, volunteer, id, _) { volunteer == caller and held.has(id) }
+
   for batch in unconfirmed(caller, held).chunks(confirmations_per_change) {
     database.change(rules.no_caller(), (mailbox, tx) => {
       tx.allow_when_full()  // Confirming is how a full mailbox empties.

@@ -132,6 +132,10 @@ pub fn Mailbox.awaits(self, volunteer: Volunteer, id: NoticeId, now: Moment) -> 
 // Records that a volunteer holds a notice, if it was waiting for them. The last addressee to
 // confirm a notice removes it.
 pub fn Mailbox.confirm(edit self, volunteer: Volunteer, id: NoticeId, now: Moment) {
+  claim @receipts.differs_only_at(old @receipts, (id, volunteer))
+  claim @waiting.differs_only_at(old @waiting, (id, volunteer))
+  claim if (old self).awaits(volunteer, id, now) { @receipts.has((id, volunteer)) }
+
   waiting = @waiting.get((id, volunteer)) else return
   if waiting.expires <= now { return }
   @waiting.remove((id, volunteer))

@@ -39,6 +39,10 @@ fn fingerprint_of(ids: [NoticeId]) -> List<u8> {
 // when it hasn't, and the notices that it hid would then be lost. So the whole answer has to match
 // the phone's fingerprint.
 pub fn Summary.decode(self, addressed: [NoticeId]) -> List<NoticeId>? {
+  claim if result is some(ids) {
+    ids.size == @held_count and fingerprint_of(ids) == @fingerprint
+  }
+
   held = try @sketch.recover(addressed)
   if held.size == @held_count and fingerprint_of(held) == @fingerprint { held } else { none }
 }
@@ -47,6 +51,14 @@ pub type Retry = larger(attempt: u8, cells: u32) | lists
 
 // Says what the phone should send next, after this summary has failed to decode.
 pub fn Summary.retry(self, addressed_count: Size) -> Retry {
+  // Attempts count up to three and no further, and each summary is at least twice the last.
+  claim if result is :larger(attempt, size) {
+    attempt == @attempt + 1 and attempt <= 3 and size >= 2 * @sketch.cells.size
+  }
+
+  // A phone is never asked for a summary that costs as much as listing what it holds.
+  claim if result is :larger(_, size) { 11 * size < 8 * @held_count }
+
   if @attempt >= max_attempts { return :lists }
 
   // The sets differ by at least as much as their sizes do, and each such id needs about two cells.
