@@ -92,15 +92,55 @@ pub Mailbox is saved_state.Stored {
       was is none or (becomes is none and not after.postings.has(delivery.0))
     })
 
-    tx.guard_rule("a receipt remains as long as its posting", receipts_remain)
+    kept_receipts_remain =
+      tx.keeps_rule("a receipt remains as long as its posting", receipts_remain)
+    proved require kept_receipts_remain
 
     postings_remain = after.postings.all_old_rows(before.postings, each => each.kept_until() <= now)
-    tx.guard_rule("a posting remains for a week after its notice expires", postings_remain)
+    kept_postings_remain =
+      tx.keeps_rule("a posting remains for a week after its notice expires", postings_remain)
+    proved require kept_postings_remain
+
+    if not tx.skips_proof {
+      proved require if before.is_valid() { after.is_valid() }
+      proved require if before.is_valid() { notices_remain and waits_remain }
+    }
   }
 }
 
+// The tables agree: whatever is waited for is there to send, and each addressee of a notice either
+// waits for it or has confirmed it.
+spec fn Mailbox.is_valid(self) -> Bool {
+  waits_have_notices = every id: NoticeId {
+    every addressee: Volunteer {
+      if @waiting.row((id, addressee)) is some(waiting) {
+        @notices.row(id) is some(notice) and notice.expires == waiting.expires
+      }
+    }
+  }
+
+  addressees_are_tracked = every id: NoticeId {
+    if @notices.row(id) is some(notice) {
+      @postings.row(id) is some(posting)
+        and posting.expires == notice.expires
+        and every addressee in notice.addressees {
+          @waiting.row((id, addressee)) is not none or @receipts.row((id, addressee)) is not none
+        }
+    }
+  }
+
+  waits_have_notices and addressees_are_tracked
+}
+
+pub proof fn new_mailbox_is_valid() { claim Mailbox {}.is_valid() }
+
 // Posting a notice again changes nothing, so a phone can retry.
 pub fn Mailbox.post(edit self, notice: Notice, now: Moment) fails Refusal {
+  claim if succeeds and not (old @postings).has(notice.id()) {
+    @notices.row(notice.id()) == notice
+      and every addressee in notice.addressees { @awaits(addressee, notice.id(), now) }
+  }
+
   id = notice.id()
   if @postings.get(id) is some(earlier) {
     if earlier.digest != notice.digest { fail :id_taken }
@@ -143,24 +183,56 @@ pub fn Mailbox.confirm(edit self, volunteer: Volunteer, id: NoticeId, now: Momen
   if @waiting.count_under(id) == 0 { @notices.remove(id) }
 }
 
-// Removes up to `count` notices that have expired, or if there are none, up to that many postings
-// that are no longer kept. Returns how many it removed.
+// Removes up to `count` notices that have expired, and up to that many postings that are no longer
+// kept. Returns how many of the two it removed.
 pub fn Mailbox.sweep(edit self, now: Moment, count: Size) -> Size {
+  claim if (old self).is_valid() { @is_valid() and @keeps_unexpired(old self, now) }
+
   expired = @notices.all_by(it => it.expires).through(now).limit(count).keys()
   for id in expired {
-    for delivery in @waiting.all().under(id).keys() { @waiting.remove(delivery) }
-    @notices.remove(id)
-  }
+    invariant if (old self).is_valid() { @is_valid() and @keeps_unexpired(old self, now) }
 
-  if not expired.is_empty() { return expired.size }
+    @remove_notice(id)
+  }
 
   forgotten = @postings.all_by(it => it.kept_until).through(now).limit(count).keys()
   for id in forgotten {
-    for delivery in @receipts.all().under(id).keys() { @receipts.remove(delivery) }
+    invariant if (old self).is_valid() { @is_valid() and @keeps_unexpired(old self, now) }
+
+    @remove_notice(id)  // It has normally gone already, but must never outlast its posting.
+    _ = @receipts.remove_range(:under(id))
     @postings.remove(id)
   }
 
-  forgotten.size
+  expired.size + forgotten.size
+}
+
+fn Mailbox.remove_notice(edit self, id: NoticeId) {
+  claim every delivery: Delivery {
+    @waiting.row(delivery) == if delivery.0 == id { none } else { (old @waiting).row(delivery) }
+  }
+
+  claim @notices.row(id) is none and @notices.differs_only_at(old @notices, id)
+  claim identical(@postings, old @postings) and identical(@receipts, old @receipts)
+
+  _ = @waiting.remove_range(:under(id))
+  @notices.remove(id)
+}
+
+// Whether notices and waits have only been removed since `before`, and only expired ones.
+spec fn Mailbox.keeps_unexpired(self, before: Mailbox, now: Moment) -> Bool {
+  notices_kept = every id: NoticeId {
+    was = before.notices.row(id)
+    @notices.row(id) == was or (@notices.row(id) is none and was is some(n) and n.expires <= now)
+  }
+
+  waits_kept = every delivery: Delivery {
+    was = before.waiting.row(delivery)
+    @waiting.row(delivery) == was
+      or (@waiting.row(delivery) is none and was is some(w) and w.expires <= now)
+  }
+
+  notices_kept and waits_kept
 }
 
 // Returns the ids in a span that an up-to-date phone would hold. Those are of the notices for its
