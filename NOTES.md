@@ -10,6 +10,16 @@
 1. A summary that fails to decode never acknowledges anything.
 2. I'm only recorded as having a notice if my own phone said that it holds it.
 3. A notice remains until all its addressees confirm it or it expires, even if the server crashes.
-4. Every reply fits my datagram limit, and a small limit never keeps a notice from me.
+4. Every reply fits my datagram limit, and even a limit of 64 bytes never keeps a notice from me.
 5. I get the most urgent of my missing notices first.
 6. Summaries can't keep failing forever: repeated failures fall back to explicit lists.
+
+## Other rules
+PROTOCOL.md gives the sizes, quotas and replies.
+- Lists are asked for before the third failure if they'd be no longer than the larger summary.
+- A confirmation is final. A phone that loses a notice after confirming it isn't sent it again.
+- A confirmation that arrives after the notice expired, or before it was posted, isn't recorded. In the second case, the phone's next summary confirms it.
+- A notice can't be edited or withdrawn. Its author posts another.
+- Expiry goes by the server's clock, and a notice that has been removed doesn't come back if that clock is corrected.
+- A volunteer who's taken off the roster still counts as an addressee, so their notices remain until they expire.
+- If confirmations can't be saved, the whole request is refused, and no notices are sent with it. Part of a long summary may have been recorded by then.
