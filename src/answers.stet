@@ -77,6 +77,11 @@ fn reconcile(caller: Volunteer, summary: Summary, room: Room) -> Reply {
 
   claim never uses saved_state.Database.change except [confirm]
 
+  // Repeated failures fall back to lists.
+  claim if succeeds and result is :retry(:larger(_, cells)) {
+    summary.attempt < 3 and cells >= 2 * summary.sketch.cells.size
+  }
+
   addressed = database.state().addressed_to(caller, summary.span, Clock.now())
   held = summary.decode(addressed) else return :retry(summary.retry(addressed.size))
 
