@@ -40,18 +40,23 @@ fn phone(volunteer: Volunteer, limit: u16 = 512) -> Phone {
 fn Phone.tag(self, message: [u8]) -> List<u8> { sha256.hmac_bytes(@key, message)[..16] }
 
 fn Phone.wrap(self, token: [u8], request: [u8]) -> List<u8> {
-  signed = concat([[1], @volunteer.be_bytes(), "once", @limit.be_bytes(), token, request])
+  signed = concat([[1], @volunteer.be_bytes(), Random.bytes(4), @limit.be_bytes(), token, request])
   signed + @tag(concat(["request", signed]))
 }
 
 // Returns the reply's kind and body, or nothing if there was no reply.
 fn Phone.send(self, token: [u8], request: [u8]) -> List<u8> {
   datagram = @wrap(token, request)
-  reply = exchange("phone-{@volunteer}", datagram)
+  var reply = exchange("phone-{@volunteer}", datagram)
+
+  // If the network repeated an earlier request, a second reply to that may come first.
+  while not reply.is_empty() and not reply.starts_with(datagram[3..7]) {
+    reply = exchange("phone-{@volunteer}", [])
+  }
+
   if reply.is_empty() { return [] }
   expect reply.size <= @limit
   signed = reply[..reply.size - 16]
-  expect signed.starts_with("once")
   expect reply.last_items(16) == @tag(concat(["reply", datagram.last_items(16), signed]))
   signed[4..]
 }
@@ -225,6 +230,14 @@ test "when addressees confirm at once, each gets a receipt and the notice is rem
     expect replies == [posted(rice), noted, noted]
     expect stored_rows("receipts").size == 2
     expect stored_rows("notices").is_empty() and stored_rows("waiting").is_empty()
+  })
+}
+
+test "a request that the network repeats doesn't confuse the next one" {
+  with_server(() => {
+    rice = notice_bytes("rice")
+    expect simulate(replay: "repeated(datagram, 1)", () => phone(amina).post(rice)) == posted(rice)
+    expect phone(bilal).inbox() == [rice]
   })
 }
 
