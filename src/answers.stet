@@ -13,8 +13,17 @@ import ./wire { Reply, Room }
 // Other writers wait for a change, so a long list is confirmed in several.
 const confirmations_per_change = 500
 
+// Whether a request lists this id, or is a summary that has been decoded to a set which has it.
+pub spec fn says_held(request: [u8], id: NoticeId) -> Bool {
+  any ids: List<NoticeId> { wire.lists(request, ids) and ids.has(id) }
+    or any Summary.decode(_, _) returned some(ids) { wire.summarizes(request, ids) and ids.has(id) }
+}
+
 pub fn answer(roster: Roster, caller: Volunteer, request: [u8], room: Room) -> Reply {
   claim result.size() <= room
+  claim before Mailbox.confirm(_, volunteer, id, _) {
+    volunteer == caller and says_held(request, id)
+  }
 
   carry_out(roster, caller, request, room) catch e {
     match e {

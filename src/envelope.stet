@@ -33,9 +33,35 @@ pub spec fn allows(datagram: [u8], size: Int) -> Bool {
   datagram.be16(7) is some(limit) and size <= limit
 }
 
+// Whether a datagram names this volunteer, and ends with the tag that their key gives the rest.
+pub spec fn is_signed_by(datagram: [u8], roster: Roster, volunteer: Volunteer) -> Bool {
+  end = datagram.size - 16
+  end >= 17
+    and datagram.be16(1) == volunteer
+    and roster.key_of(volunteer) is some(key)
+    and datagram[end..] == sha256.hmac_of(key, "request".bytes + datagram[..end])[..16]
+}
+
+// The kind and the body of a datagram's request.
+pub spec fn request_in(datagram: [u8]) -> [u8] {
+  if datagram.size < 33 { [] } else { datagram[17..datagram.size - 16] }
+}
+
 // Returns none for a datagram that gets no reply.
 pub fn open(datagram: [u8], roster: Roster) -> Envelope? {
   claim if result is some(call) { allows(datagram, call.room + reply_overhead) }
+
+  // The caller is the volunteer whose key signed the datagram, and the request is what they signed.
+  claim if result is some(call) {
+    is_signed_by(datagram, roster, call.caller) and call.request == request_in(datagram)
+  }
+
+  // A volunteer's datagram is always opened, if it's of this version and its limit is 64 or more.
+  claim every volunteer: Volunteer {
+    if is_signed_by(datagram, roster, volunteer) and datagram[0] == 1 and allows(datagram, 64) {
+      result is not none
+    }
+  }
 
   if datagram.size < header_size + tag_size or datagram[0] != version { return none }
   signed = datagram[..datagram.size - tag_size]

@@ -10,7 +10,7 @@ import ./wire { Reply }
 
 const per_volunteer = rate.Rate { name: "requests", n: 100, burst: 2_000 }
 
-pub type Gate { roster: Roster, issuer: Issuer }
+pub type Gate { pub readonly roster: Roster, issuer: Issuer }
 
 pub fn Gate.new(roster: Roster) -> Gate { Gate { roster, issuer: Issuer() } }
 

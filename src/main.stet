@@ -8,13 +8,15 @@ import settings
 import system
 import tasks
 import server/saved_state
+import ./answers
 import ./envelope
 import ./gate { Gate }
-import ./mailbox { database }
+import ./mailbox { database, Mailbox }
 import ./roster { Roster }
 import ./sweeper
 
 claim never uses Udp.reply except [handle_datagram]
+claim never uses Mailbox.confirm except [handle_datagram]
 
 // While this many requests wait for the disk, later ones queue in the socket or are lost.
 const max_requests_at_once = 1_024
@@ -39,6 +41,13 @@ fn next_datagram(socket: net.Socket) -> tasks.Next<Datagram> {
 fn handle_datagram(socket: net.Socket, gate: Gate, datagram: Datagram) {
   // Every reply fits the caller's datagram limit.
   claim before Udp.reply(_, _, bytes) { envelope.allows(datagram.bytes, bytes.size) }
+
+  // A notice is only confirmed for a volunteer whose key signed a request which says that it's
+  // held.
+  claim before Mailbox.confirm(_, volunteer, id, _) {
+    envelope.is_signed_by(datagram.bytes, gate.roster, volunteer)
+      and answers.says_held(envelope.request_in(datagram.bytes), id)
+  }
 
   sender = datagram.sender.endpoint() else return
   reply = gate.respond(datagram.bytes, sender.address) else return

@@ -29,7 +29,13 @@ pub data Summary {
 
 pub const fingerprint_size = 16
 
+pub spec fn is_fingerprint_of(fingerprint: [u8], ids: [NoticeId]) -> Bool {
+  fingerprint == sha256.sha256_of(ids.flat_map(id => big_endian_bytes(id, 8)))[..16]
+}
+
 fn fingerprint_of(ids: [NoticeId]) -> List<u8> {
+  claim is_fingerprint_of(result, ids)
+
   var bytes = List<u8>()
   for id in ids { bytes.put_be64(id) }
   sha256.sha256(bytes)[..fingerprint_size]
@@ -40,7 +46,7 @@ fn fingerprint_of(ids: [NoticeId]) -> List<u8> {
 // the phone's fingerprint.
 pub fn Summary.decode(self, addressed: [NoticeId]) -> List<NoticeId>? {
   claim if result is some(ids) {
-    ids.size == @held_count and fingerprint_of(ids) == @fingerprint
+    ids.size == @held_count and is_fingerprint_of(@fingerprint, ids)
   }
 
   held = try @sketch.recover(addressed)

@@ -33,7 +33,35 @@ pub type Reply =
   | retry(Retry)
   | token(Token)
 
+// Whether `bytes` are these ids and nothing else.
+spec fn spells_ids(bytes: [u8], ids: [NoticeId]) -> Bool {
+  bytes.size == 8 * ids.size
+    and every i in 0..ids.size { ids[i] == big_endian(bytes[8 * i..8 * i + 8]) }
+}
+
+// Whether a request is a `fetch` or a `list` that names just these ids as held.
+pub spec fn lists(request: [u8], ids: [NoticeId]) -> Bool {
+  (request.size >= 11 and request[0] == 2 and spells_ids(request[11..], ids))
+    or (request.size >= 1 and request[0] == 3 and spells_ids(request[1..], ids))
+}
+
+// Whether a request is a `summary` that has the count and the fingerprint of these ids.
+pub spec fn summarizes(request: [u8], ids: [NoticeId]) -> Bool {
+  request.size >= 24
+    and request[0] == 5
+    and big_endian(request[4..8]) == ids.size
+    and summary.is_fingerprint_of(request[8..24], ids)
+}
+
 pub fn parse(bytes: [u8]) -> Request? {
+  claim if result is some(:fetch(_, held) | :list(held)) { lists(bytes, held) }
+  claim if result is some(:summary(parsed)) {
+    bytes.size >= 24
+      and bytes[0] == 5
+      and parsed.held_count == big_endian(bytes[4..8])
+      and parsed.fingerprint == bytes[8..24]
+  }
+
   var fields = cursor.new(bytes)
   request = read_request(edit fields) catch _ { return none }
   if fields.is_at_end() { request } else { none }
@@ -51,8 +79,17 @@ fn read_request(edit fields: cursor.Cursor) -> Request {
 }
 
 fn read_ids(edit fields: cursor.Cursor) -> List<NoticeId> {
+  claim if succeeds { spells_ids(old fields.rest, result) }
+
+  spec bytes = fields.rest
   var ids = List<NoticeId>()
-  while not fields.is_at_end() { ids.push(fields.be64()) }
+  while not fields.is_at_end() {
+    invariant 8 * ids.size <= bytes.size and fields.rest == bytes[8 * ids.size..]
+    invariant every i in 0..ids.size { ids[i] == big_endian(bytes[8 * i..8 * i + 8]) }
+
+    ids.push(fields.be64())
+  }
+
   ids
 }
 
