@@ -1,7 +1,7 @@
 // Carries out each request. A reply is only made once the request's change is on disk.
 import error
-import server/rules
 import server/saved_state
+import ./changes
 import ./mailbox { database, Mailbox }
 import ./notice { Notice, NoticeId, Volunteer }
 import ./pieces { Resume }
@@ -21,8 +21,8 @@ pub spec fn says_held(request: [u8], id: NoticeId) -> Bool {
 
 pub fn answer(roster: Roster, caller: Volunteer, request: [u8], room: Room) -> Reply {
   claim result.size() <= room
-  claim before Mailbox.confirm(_, volunteer, id, _) {
-    volunteer == caller and says_held(request, id)
+  claim before changes.save_confirmations(volunteer, ids) {
+    volunteer == caller and every id in ids { says_held(request, id) }
   }
 
   carry_out(roster, caller, request, room) catch e {
@@ -71,7 +71,7 @@ fn carry_out(roster: Roster, caller: Volunteer, request: [u8], room: Room) -> Re
 fn post(roster: Roster, caller: Volunteer, notice: Notice) -> Reply {
   if notice.author != caller { fail Refusal.not_author }
   if not notice.addressees.all(each => roster.has(each)) { fail Refusal.unknown_addressee }
-  database.change(rules.no_caller(), (mailbox, tx) => mailbox.post(notice, tx.now))
+  changes.save((mailbox, tx) => mailbox.post(notice, tx.now))
   :posted(notice.id())
 }
 
@@ -105,10 +105,7 @@ fn confirm(caller: Volunteer, held: [NoticeId]) {
   claim before Mailbox.confirm(_, volunteer, id, _) { volunteer == caller and held.has(id) }
 
   for batch in unconfirmed(caller, held).chunks(confirmations_per_change) {
-    database.change(rules.no_caller(), (mailbox, tx) => {
-      tx.allow_when_full()  // Confirming is how a full mailbox empties.
-      for id in batch { mailbox.confirm(caller, id, tx.now) }
-    })
+    changes.save_confirmations(caller, batch)
   }
 }
 

@@ -96,6 +96,20 @@ pub Mailbox is saved_state.Stored {
       tx.keeps_rule("a receipt remains as long as its posting", receipts_remain)
     proved require kept_receipts_remain
 
+    receipts_end_waits = after.receipts.all_changes(before.receipts, (delivery, _, becomes) => {
+      receipt = becomes else return true
+      waiting = before.waiting.get(delivery) else return false
+      now < waiting.expires
+        and receipt == Receipt { confirmed: now, expires: waiting.expires }
+        and not after.waiting.has(delivery)
+    })
+
+    kept_receipts_end_waits = tx.keeps_rule(
+      "a new receipt takes the place of a wait that hadn't expired",
+      receipts_end_waits,
+    )
+    proved require kept_receipts_end_waits
+
     postings_remain = after.postings.all_old_rows(before.postings, each => each.kept_until() <= now)
     kept_postings_remain =
       tx.keeps_rule("a posting remains for a week after its notice expires", postings_remain)
@@ -105,6 +119,16 @@ pub Mailbox is saved_state.Stored {
       proved require if before.is_valid() { after.is_valid() }
       proved require if before.is_valid() { notices_remain and waits_remain }
     }
+  }
+}
+
+pub spec fn Mailbox.has_receipt(self, volunteer: Volunteer, id: NoticeId) -> Bool {
+  @receipts.row((id, volunteer)) is not none
+}
+
+pub spec fn Mailbox.has_only_receipts_of(self, before: Mailbox) -> Bool {
+  every delivery: Delivery {
+    if before.receipts.row(delivery) is none { @receipts.row(delivery) is none }
   }
 }
 

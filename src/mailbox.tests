@@ -108,6 +108,24 @@ test "a receipt can't be dropped or altered" {
   })
 }
 
+test "a receipt is only added in place of a live wait, and at the time that it gives" {
+  receipt = Receipt { confirmed: today, expires: expiry }
+  for volunteer in [amina, chand] {
+    expect not is_allowed(today, (mailbox, id) => mailbox.receipts.put((id, volunteer), receipt))
+  }
+
+  expect not is_allowed(today, (mailbox, id) => mailbox.receipts.put((id + 1, chand), receipt))
+  expect not is_allowed(today + 1s, (mailbox, id) => mailbox.confirm(chand, id, today))
+  for now in [expiry - 1ms, expiry] {
+    was_allowed = is_allowed(now, (mailbox, id) => {
+      mailbox.waiting.remove((id, chand))
+      mailbox.receipts.put((id, chand), Receipt { ..receipt, confirmed: now })
+    })
+
+    expect was_allowed == (now < expiry)
+  }
+}
+
 test "nothing can be swept early" {
   due = each(expiry, expiry + 24h * 7)
   for now in [due - 1us, due] {

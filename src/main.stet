@@ -9,6 +9,7 @@ import system
 import tasks
 import server/saved_state
 import ./answers
+import ./changes
 import ./envelope
 import ./gate { Gate }
 import ./mailbox { database, Mailbox }
@@ -16,7 +17,11 @@ import ./roster { Roster }
 import ./sweeper
 
 claim never uses Udp.reply except [handle_datagram]
-claim never uses Mailbox.confirm except [handle_datagram]
+
+// A receipt can only come from a datagram.
+claim never uses saved_state.Database.change except [changes.save, changes.save_confirmations]
+claim never uses changes.save_confirmations except [handle_datagram]
+claim never uses Mailbox.confirm except [changes.save_confirmations]
 
 // While this many requests wait for the disk, later ones queue in the socket or are lost.
 const max_requests_at_once = 1_024
@@ -44,9 +49,9 @@ fn handle_datagram(socket: net.Socket, gate: Gate, datagram: Datagram) {
 
   // A notice is only confirmed for a volunteer whose key signed a request which says that it's
   // held.
-  claim before Mailbox.confirm(_, volunteer, id, _) {
+  claim before changes.save_confirmations(volunteer, ids) {
     envelope.is_signed_by(datagram.bytes, gate.roster, volunteer)
-      and answers.says_held(envelope.request_in(datagram.bytes), id)
+      and every id in ids { answers.says_held(envelope.request_in(datagram.bytes), id) }
   }
 
   sender = datagram.sender.endpoint() else return

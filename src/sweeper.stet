@@ -1,8 +1,7 @@
 // Frees the room that expired notices take. Requests check expiry for themselves, so no reply
 // depends on how soon this runs.
 import tasks
-import server/rules
-import ./mailbox { database }
+import ./changes
 
 const interval = 1m
 
@@ -18,7 +17,7 @@ pub fn run() {
 
 fn sweep() {
   loop {
-    removed = database.change(rules.no_caller(), (mailbox, tx) => {
+    removed = changes.save((mailbox, tx) => {
       tx.allow_when_full()
       mailbox.sweep(tx.now, notices_per_change)
     })
