@@ -19,11 +19,30 @@ pub spec fn says_held(request: [u8], id: NoticeId) -> Bool {
     or any Summary.decode(_, _) returned some(ids) { wire.summarizes(request, ids) and ids.has(id) }
 }
 
+// Whether a confirmation has been saved, or the saved mailbox showed that none was needed.
+spec fn is_settled(caller: Volunteer, id: NoticeId) -> Bool {
+  any changes.save_confirmations(volunteer, ids) returned _ { volunteer == caller and ids.has(id) }
+    or any saved_state.Database<Mailbox>.state(_) returned saved {
+      any Clock.now() returned now { not saved.is_waiting(caller, id, now) }
+    }
+}
+
+// Whether every id in a request's list, or in the set that its summary stands for, is settled.
+pub spec fn has_settled_all(caller: Volunteer, request: [u8]) -> Bool {
+  any held: List<NoticeId> {
+    (wire.lists(request, held)
+        or (Summary.decode returned some(held) and wire.summarizes(request, held)))
+      and every id in held { is_settled(caller, id) }
+  }
+}
+
 pub fn answer(roster: Roster, caller: Volunteer, request: [u8], room: Room) -> Reply {
   claim result.size() <= room
   claim before changes.save_confirmations(volunteer, ids) {
     volunteer == caller and every id in ids { says_held(request, id) }
   }
+
+  claim if result is :noted | :notices(_) { has_settled_all(caller, request) }
 
   carry_out(roster, caller, request, room) catch e {
     match e {
@@ -103,14 +122,24 @@ fn reconcile(caller: Volunteer, summary: Summary, room: Room) -> Reply {
 
 fn confirm(caller: Volunteer, held: [NoticeId]) {
   claim before Mailbox.confirm(_, volunteer, id, _) { volunteer == caller and held.has(id) }
+  claim if succeeds {
+    every id in held { is_settled(caller, id) }
+  }
 
-  for batch in unconfirmed(caller, held).chunks(confirmations_per_change) {
+  ids = unconfirmed(caller, held)
+  for batch in ids.chunks(confirmations_per_change) {
+    invariant every id in ids {
+      is_settled(caller, id) or _rest.remaining().any(later => later.has(id))
+    }
+
     changes.save_confirmations(caller, batch)
   }
 }
 
 // Most of what a phone holds was confirmed earlier, and needs no change.
 fn unconfirmed(caller: Volunteer, held: [NoticeId]) -> List<NoticeId> {
+  claim every id in held { result.has(id) or is_settled(caller, id) }
+
   (mailbox, now) = (database.state(), Clock.now())
   held.filter(id => mailbox.awaits(caller, id, now))
 }

@@ -27,7 +27,21 @@ fn must_hold(fact: ProofOnly<Bool>) {
 
 // Records that a volunteer holds these notices.
 pub fn save_confirmations(volunteer: Volunteer, ids: [NoticeId]) {
+  // It only returns once its one change is on disk.
+  claim if succeeds {
+    saved_state.Database.change.calls.size == 1 and saved_state.Database.change returned _
+  }
+
   database.change(rules.no_caller(), (mailbox, tx) => {
+    // Each of them that was waiting gets a receipt, and none waits any longer.
+    claim every id in ids {
+      not mailbox.is_waiting(volunteer, id, tx.now)
+        and if (old mailbox).is_waiting(volunteer, id, tx.now) {
+          mailbox.has_receipt(volunteer, id)
+        }
+    }
+
+    // There's no other new receipt.
     claim every anyone: Volunteer {
       every id: NoticeId {
         if mailbox.has_receipt(anyone, id) and not (old mailbox).has_receipt(anyone, id) {
@@ -37,6 +51,15 @@ pub fn save_confirmations(volunteer: Volunteer, ids: [NoticeId]) {
     }
 
     tx.allow_when_full()  // Confirming is how a full mailbox empties.
-    for id in ids { mailbox.confirm(volunteer, id, tx.now) }
+    for done, id in ids {
+      invariant every earlier in ids[..done] { not mailbox.is_waiting(volunteer, earlier, tx.now) }
+      invariant every each: NoticeId {
+        if (old mailbox).is_waiting(volunteer, each, tx.now) {
+          mailbox.is_waiting(volunteer, each, tx.now) or mailbox.has_receipt(volunteer, each)
+        }
+      }
+
+      mailbox.confirm(volunteer, id, tx.now)
+    }
   })
 }

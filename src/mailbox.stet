@@ -122,6 +122,10 @@ pub Mailbox is saved_state.Stored {
   }
 }
 
+pub spec fn Mailbox.is_waiting(self, volunteer: Volunteer, id: NoticeId, now: Moment) -> Bool {
+  @waiting.row((id, volunteer)) is some(waiting) and now < waiting.expires
+}
+
 pub spec fn Mailbox.has_receipt(self, volunteer: Volunteer, id: NoticeId) -> Bool {
   @receipts.row((id, volunteer)) is not none
 }
@@ -190,6 +194,8 @@ pub fn Mailbox.post(edit self, notice: Notice, now: Moment) fails Refusal {
 }
 
 pub fn Mailbox.awaits(self, volunteer: Volunteer, id: NoticeId, now: Moment) -> Bool {
+  claim result == @is_waiting(volunteer, id, now)
+
   @waiting.get((id, volunteer)) is some(waiting) and now < waiting.expires
 }
 

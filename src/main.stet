@@ -23,6 +23,10 @@ claim never uses saved_state.Database.change except [changes.save, changes.save_
 claim never uses changes.save_confirmations except [handle_datagram]
 claim never uses Mailbox.confirm except [changes.save_confirmations]
 
+// A change that returns has been saved.
+claim never uses saved_state.Tx.rollback
+claim never uses saved_state.Tx.dry_run
+
 // While this many requests wait for the disk, later ones queue in the socket or are lost.
 const max_requests_at_once = 1_024
 
@@ -52,6 +56,14 @@ fn handle_datagram(socket: net.Socket, gate: Gate, datagram: Datagram) {
   claim before changes.save_confirmations(volunteer, ids) {
     envelope.is_signed_by(datagram.bytes, gate.roster, volunteer)
       and every id in ids { answers.says_held(envelope.request_in(datagram.bytes), id) }
+  }
+
+  // A reply of `notices` or `noted` means that every held notice that was waiting is confirmed.
+  claim before Udp.reply(_, _, bytes) {
+    if bytes.get(4) is some(2 | 3) {
+      datagram.bytes.be16(1) is some(caller)
+        and answers.has_settled_all(caller, envelope.request_in(datagram.bytes))
+    }
   }
 
   sender = datagram.sender.endpoint() else return

@@ -128,8 +128,22 @@ pub spec fn Reply.size(self) -> Int {
   }
 }
 
+pub spec fn Reply.kind(self) -> u8 {
+  match self {
+    :refused(_) => 0
+    :posted(_) => 1
+    :notices(_) => 2
+    :noted => 3
+    :report(_) => 4
+    :retry(:larger(_, _)) => 5
+    :retry(:lists) => 6
+    :token(_) => 7
+  }
+}
+
 pub fn Reply.encode(self) -> List<u8> {
   claim result.size == @size()
+  claim result.first() == @kind()
 
   var out = List<u8>()
   match self {
