@@ -87,7 +87,7 @@ pub fn open(datagram: [u8], roster: Roster) -> Envelope? {
 // so that it can't be passed off as the reply to another.
 pub fn Envelope.seal(self, reply: Reply) -> List<u8> {
   claim result.size == reply.size() + reply_overhead
-  claim result[4] == reply.kind()
+  claim result[4] == reply.kind() and result[4..result.size - 16] == reply.encode()
 
   var datagram = List<u8>()
   datagram.put_be32(@nonce)

@@ -18,6 +18,29 @@ fn Resume.start_of(self, notice: Notice) -> u16 {
   if @id == notice.id() and @offset < notice.bytes.size { @offset } else { 0 }
 }
 
+// Whether this is the next of a notice's bytes that the phone needs, with the right header.
+pub spec fn Piece.is_next_of(self, notice: Notice, resume: Resume) -> Bool {
+  is_resumed = resume.id == @id and resume.offset < notice.bytes.size
+  @id == big_endian(notice.digest[..8])
+    and @notice_size == notice.bytes.size
+    and @offset == (if is_resumed { resume.offset } else { 0 })
+    and @bytes.size > 0
+    and @bytes.is_prefix_of(notice.bytes[@offset..])
+}
+
+pub spec fn Piece.reaches_end(self) -> Bool { @offset + @bytes.size == @notice_size }
+
+// Whether these are pieces of the first notices in `queue`, in order, and only a lack of room has
+// cut the last one short or left any out.
+pub spec fn fill(pieces: [Piece], queue: [Notice], resume: Resume, room: Int) -> Bool {
+  pieces.size <= queue.size
+    and every i, piece in pieces { piece.is_next_of(queue[i], resume) }
+    and every i, piece in pieces {
+      piece.reaches_end() or (i == pieces.size - 1 and total_size(pieces) == room)
+    }
+    and (pieces.size == queue.size or room - total_size(pieces) <= header_size)
+}
+
 // Returns pieces of the first notices in `queue`, which with their headers take at most `room`
 // bytes. A short notice never fills a gap ahead of its turn.
 pub fn pack(queue: [Notice], resume: Resume, room: Size) -> List<Piece> {
@@ -27,6 +50,8 @@ pub fn pack(queue: [Notice], resume: Resume, room: Size) -> List<Piece> {
   claim if queue.size > 0 and room > header_size { result.size > 0 }
   claim result.size <= queue.size
     and every i in 0..result.size { result[i].id == queue[i].id() and result[i].bytes.size > 0 }
+
+  claim fill(result, queue, resume, room)
 
   var pieces = List<Piece>(), left = room
   for notice in queue {

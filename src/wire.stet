@@ -55,6 +55,10 @@ pub spec fn summarizes(request: [u8], ids: [NoticeId]) -> Bool {
 
 pub fn parse(bytes: [u8]) -> Request? {
   claim if result is some(:fetch(_, held) | :list(held)) { lists(bytes, held) }
+  claim if result is some(:fetch(resume, _)) {
+    bytes.be64(1) == resume.id and bytes.be16(9) == resume.offset
+  }
+
   claim if result is some(:summary(parsed)) {
     bytes.size >= 24
       and bytes[0] == 5
@@ -141,9 +145,18 @@ pub spec fn Reply.kind(self) -> u8 {
   }
 }
 
+spec fn piece_bytes(piece: Piece) -> [u8] {
+  big_endian_bytes(piece.id, 8)
+    + big_endian_bytes(piece.notice_size, 2)
+    + big_endian_bytes(piece.offset, 2)
+    + big_endian_bytes(piece.bytes.size, 2)
+    + piece.bytes
+}
+
 pub fn Reply.encode(self) -> List<u8> {
   claim result.size == @size()
   claim result.first() == @kind()
+  claim if self is :notices(sent) { result[1..] == sent.flat_map(piece => piece_bytes(piece)) }
 
   var out = List<u8>()
   match self {
@@ -179,6 +192,8 @@ pub fn Reply.encode(self) -> List<u8> {
 }
 
 fn put_piece(edit out: List<u8>, piece: Piece) {
+  claim out == old out + piece_bytes(piece)
+
   out.put_be64(piece.id)
   out.put_be16(piece.notice_size)
   out.put_be16(piece.offset)
