@@ -145,6 +145,6 @@ fn unconfirmed(caller: Volunteer, held: [NoticeId]) -> List<NoticeId> {
 }
 
 fn next_notices(caller: Volunteer, resume: Resume, room: Room) -> Reply {
-  queue = database.state().queue(caller, Clock.now(), room / pieces.header_size)
+  queue = database.state().queue(caller, Clock.now(), u16(room / pieces.header_size))
   :notices(pieces.pack(queue, resume, room - 1))  // The reply's kind takes one byte.
 }

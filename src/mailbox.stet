@@ -1,4 +1,6 @@
 // What the server stores, and the only code that changes it.
+part queue
+
 import server/saved_state
 import server/store
 import ./notice { Notice, NoticeId, Urgency, Volunteer }
@@ -17,17 +19,22 @@ type Delivery = (NoticeId, Volunteer)
 // A delivery that hasn't been confirmed. It has what decides its place in the addressee's queue.
 data Waiting { urgency: Urgency, expires: Moment }
 
-data WaitingIndexes {
-  addressee: store.Index<Volunteer>,
-  queue: store.Index<(Volunteer, u8, Moment)>,
-}
+// One volunteer's waits of one urgency. It's a single number, since a proof can't follow a walk of
+// an index whose keys have three parts.
+type Lane = u32
+
+fn lane_of(volunteer: Volunteer, urgency: Urgency) -> Lane { u32(volunteer) * 256 + urgency.rank }
+
+data WaitingIndexes { addressee: store.Index<Volunteer>, queue: store.Index<(Lane, Moment)> }
 
 WaitingIndexes is store.Indexes<Delivery, Waiting> {
   fn add_keys(edit self, delivery: Delivery, waiting: Waiting) {
     @addressee.add(delivery.1)
-    @queue.add((delivery.1, waiting.urgency.rank, waiting.expires))
+    @queue.add((lane_of(delivery.1, waiting.urgency), waiting.expires))
   }
 }
+
+type Waits = store.Table<Delivery, Waiting, store.InMemory, WaitingIndexes>
 
 data Receipt { confirmed: Moment, expires: Moment }
 data ReceiptIndexes { addressee: store.Index<Volunteer> }
@@ -58,7 +65,7 @@ NoticeIndexes is store.Indexes<NoticeId, Notice> {
 pub type Mailbox {
   postings: store.Table<NoticeId, Posting, store.InMemory, PostingIndexes> = store.Table(),
   notices: store.Table<NoticeId, Notice, store.InMemory, NoticeIndexes> = store.Table(),
-  waiting: store.Table<Delivery, Waiting, store.InMemory, WaitingIndexes> = store.Table(),
+  waiting: Waits = store.Table(),
   receipts: store.Table<Delivery, Receipt, store.InMemory, ReceiptIndexes> = store.Table(),
 }
 
@@ -142,7 +149,11 @@ spec fn Mailbox.is_valid(self) -> Bool {
   waits_have_notices = every id: NoticeId {
     every addressee: Volunteer {
       if @waiting.row((id, addressee)) is some(waiting) {
-        @notices.row(id) is some(notice) and notice.expires == waiting.expires
+        @notices.row(id) is some(notice)
+          and notice.expires == waiting.expires
+          and notice.urgency == waiting.urgency
+          and notice.addressees.has(addressee)
+          and not @has_receipt(addressee, id)
       }
     }
   }
@@ -151,13 +162,18 @@ spec fn Mailbox.is_valid(self) -> Bool {
     if @notices.row(id) is some(notice) {
       @postings.row(id) is some(posting)
         and posting.expires == notice.expires
+        and notice.id() == id
         and every addressee in notice.addressees {
           @waiting.row((id, addressee)) is not none or @receipts.row((id, addressee)) is not none
         }
     }
   }
 
-  waits_have_notices and addressees_are_tracked
+  receipts_have_postings = every delivery: Delivery {
+    if @receipts.row(delivery) is not none { @postings.row(delivery.0) is not none }
+  }
+
+  waits_have_notices and addressees_are_tracked and receipts_have_postings
 }
 
 pub proof fn new_mailbox_is_valid() { claim Mailbox {}.is_valid() }
@@ -279,21 +295,6 @@ pub fn Mailbox.addressed_to(self, volunteer: Volunteer, span: Span, now: Moment)
   }
 
   ids
-}
-
-// Returns the first `count` notices that wait for a volunteer and haven't expired. The most urgent
-// come first, and among those, the ones that expire soonest.
-pub fn Mailbox.queue(self, volunteer: Volunteer, now: Moment, count: Size) -> List<Notice> {
-  var queue = List<Notice>()
-  for urgency in Urgency.all {
-    lane = (volunteer, urgency.rank)
-    unexpired = @waiting.all_by(it => it.queue).under(lane).after((volunteer, urgency.rank, now))
-    for (id, _) in unexpired.limit(count - queue.size).keys() {
-      queue.push(@notices.get(id) else panic("a notice is kept while anyone waits for it"))
-    }
-  }
-
-  queue
 }
 
 // One page of a notice's receipts, in the order of the volunteers' numbers.

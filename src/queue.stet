@@ -1,0 +1,118 @@
+// The order in which a volunteer is sent their notices.
+part of mailbox
+
+// Whether a notice is for this volunteer, hasn't expired, and has no receipt from them.
+spec fn Mailbox.is_missing(self, volunteer: Volunteer, id: NoticeId, now: Moment) -> Bool {
+  @notices.row(id) is some(notice)
+    and notice.addressees.has(volunteer)
+    and now < notice.expires
+    and not @has_receipt(volunteer, id)
+}
+
+// Whether `queue` is the most urgent `count` of the notices that a volunteer is missing, in order.
+// It doesn't say which are left out of several that are equally urgent.
+pub spec fn Mailbox.has_queue(
+  self,
+  queue: [Notice],
+  volunteer: Volunteer,
+  now: Moment,
+  count: Int,
+) -> Bool {
+  are_missing = every notice in queue {
+    id = notice.id()
+    @notices.row(id) == notice and @is_missing(volunteer, id, now)
+  }
+
+  are_in_order = every j in 0..queue.size {
+    every i in 0..j { place_of(queue[i]) <= place_of(queue[j]) }
+  }
+
+  none_is_passed_over = every id: NoticeId {
+    if @is_missing(volunteer, id, now) and @notices.row(id) is some(notice) {
+      queue.has(notice)
+        or (queue.size == count
+          and every each in queue { each.urgency.rank <= notice.urgency.rank })
+    }
+  }
+
+  are_missing and are_in_order and none_is_passed_over
+}
+
+spec fn place_of(notice: Notice) -> (u8, Moment) { (notice.urgency.rank, notice.expires) }
+
+// Returns the first `count` notices that wait for a volunteer and haven't expired. The most urgent
+// come first, and among those, the ones that expire soonest.
+pub fn Mailbox.queue(self, volunteer: Volunteer, now: Moment, count: u16) -> List<Notice> {
+  claim if @is_valid() { @has_queue(result, volunteer, now, count) }
+
+  first_waits(@waiting, volunteer, now, count)
+    .map(((id, _)) => @notices.get(id) else panic("a notice is kept while anyone waits for it"))
+}
+
+fn first_waits(waits: Waits, volunteer: Volunteer, now: Moment, count: u16) -> List<Delivery> {
+  claim are_first_waits(result, waits, volunteer, now, count, 3)
+
+  var queue = List<Delivery>()
+  for done, urgency in Urgency.all {
+    invariant are_first_waits(queue, waits, volunteer, now, count, done)
+
+    queue.append(first_in_lane(waits, lane_of(volunteer, urgency), now, u16(count - queue.size)))
+  }
+
+  queue
+}
+
+spec fn are_first_waits(
+  queue: [Delivery],
+  waits: Waits,
+  volunteer: Volunteer,
+  now: Moment,
+  count: Int,
+  ranks: Int,
+) -> Bool {
+  are_live = every delivery in queue {
+    delivery.1 == volunteer
+      and waits.row(delivery) is some(w)
+      and now < w.expires
+      and w.urgency.rank < ranks
+  }
+
+  are_in_order = every j in 0..queue.size {
+    every i in 0..j {
+      waits.row(queue[i]) is some(a)
+        and waits.row(queue[j]) is some(b)
+        and (a.urgency.rank, a.expires) <= (b.urgency.rank, b.expires)
+    }
+  }
+
+  none_is_passed_over = every id: NoticeId {
+    if waits.row((id, volunteer)) is some(w) and now < w.expires and w.urgency.rank < ranks {
+      queue.has((id, volunteer))
+        or (queue.size == count and every each in queue {
+          waits.row(each) is some(a) and a.urgency.rank <= w.urgency.rank
+        })
+    }
+  }
+
+  queue.size <= count and are_live and are_in_order and none_is_passed_over
+}
+
+fn first_in_lane(waits: Waits, lane: Lane, now: Moment, count: u16) -> List<Delivery> {
+  claim result.size <= count
+  claim every delivery in result { is_live_in(waits, delivery, lane, now) }
+  claim every delivery: Delivery {
+    if is_live_in(waits, delivery, lane, now) { result.has(delivery) or result.size == count }
+  }
+
+  claim every j in 0..result.size {
+    every i in 0..j {
+      waits.row(result[i]) is some(a) and waits.row(result[j]) is some(b) and a.expires <= b.expires
+    }
+  }
+
+  waits.all_by(it => it.queue).under(lane).after((lane, now)).limit(count).keys()
+}
+
+spec fn is_live_in(waits: Waits, delivery: Delivery, lane: Lane, now: Moment) -> Bool {
+  waits.row(delivery) is some(w) and lane_of(delivery.1, w.urgency) == lane and now < w.expires
+}
