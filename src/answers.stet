@@ -4,7 +4,7 @@ import server/saved_state
 import ./changes
 import ./mailbox { database, Mailbox }
 import ./notice { Notice, NoticeId, Volunteer }
-import ./pieces { Resume }
+import ./pieces { Piece, Resume }
 import ./refusal { Refusal }
 import ./roster { Roster }
 import ./summary { Summary }
@@ -36,6 +36,14 @@ pub spec fn has_settled_all(caller: Volunteer, request: [u8]) -> Bool {
   }
 }
 
+// Whether these are the pieces that the saved mailbox should send, as it stood when it was read.
+spec fn are_next_pieces(sent: [Piece], caller: Volunteer, resume: Resume) -> Bool {
+  last saved_state.Database<Mailbox>.state returned saved
+    and any Clock.now() returned now {
+      if saved.is_valid() { saved.should_send(sent, caller, resume, now) }
+    }
+}
+
 pub fn answer(roster: Roster, caller: Volunteer, request: [u8], room: Room) -> Reply {
   claim result.size() <= room
   claim before changes.save_confirmations(volunteer, ids) {
@@ -43,6 +51,7 @@ pub fn answer(roster: Roster, caller: Volunteer, request: [u8], room: Room) -> R
   }
 
   claim if result is :noted | :notices(_) { has_settled_all(caller, request) }
+  claim if result is :notices(sent) { are_next_pieces(sent, caller, wire.resume_in(request)) }
 
   carry_out(roster, caller, request, room) catch e {
     match e {
@@ -145,6 +154,8 @@ fn unconfirmed(caller: Volunteer, held: [NoticeId]) -> List<NoticeId> {
 }
 
 fn next_notices(caller: Volunteer, resume: Resume, room: Room) -> Reply {
-  queue = database.state().queue(caller, Clock.now(), u16(room / pieces.header_size))
-  :notices(pieces.pack(queue, resume, room - 1))  // The reply's kind takes one byte.
+  claim result is :notices(sent) and are_next_pieces(sent, caller, resume)
+
+  // The reply's kind takes one byte.
+  :notices(database.state().next_pieces(caller, resume, u16(room - 1), Clock.now()))
 }

@@ -83,11 +83,15 @@ pub fn open(datagram: [u8], roster: Roster) -> Envelope? {
   }
 }
 
+pub spec fn carries(datagram: [u8], reply: Reply) -> Bool {
+  datagram.size > 20 and reply.is_spelled_by(datagram[4..datagram.size - 16])
+}
+
 // Returns the datagram that carries `reply` back to the caller. Its signature covers the request's,
 // so that it can't be passed off as the reply to another.
 pub fn Envelope.seal(self, reply: Reply) -> List<u8> {
   claim result.size == reply.size() + reply_overhead
-  claim result[4] == reply.kind() and result[4..result.size - 16] == reply.encode()
+  claim carries(result, reply)
 
   var datagram = List<u8>()
   datagram.put_be32(@nonce)

@@ -4,6 +4,7 @@ part queue
 import server/saved_state
 import server/store
 import ./notice { Notice, NoticeId, Urgency, Volunteer }
+import ./pieces { Piece, Resume }
 import ./refusal { Refusal }
 import ./summary { Span }
 
@@ -145,7 +146,7 @@ pub spec fn Mailbox.has_only_receipts_of(self, before: Mailbox) -> Bool {
 
 // The tables agree: whatever is waited for is there to send, and each addressee of a notice either
 // waits for it or has confirmed it.
-spec fn Mailbox.is_valid(self) -> Bool {
+pub spec fn Mailbox.is_valid(self) -> Bool {
   waits_have_notices = every id: NoticeId {
     every addressee: Volunteer {
       if @waiting.row((id, addressee)) is some(waiting) {

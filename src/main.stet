@@ -66,6 +66,15 @@ fn handle_datagram(socket: net.Socket, gate: Gate, datagram: Datagram) {
     }
   }
 
+  // Any reply but a token or a refusal is the answer to the signed request, for whoever signed it.
+  claim before Udp.reply(_, _, bytes) {
+    bytes.get(4) is some(0 | 7) or any answers.answer(_, caller, request, _) returned answer {
+      envelope.is_signed_by(datagram.bytes, gate.roster, caller)
+        and request == envelope.request_in(datagram.bytes)
+        and envelope.carries(bytes, answer)
+    }
+  }
+
   sender = datagram.sender.endpoint() else return
   reply = gate.respond(datagram.bytes, sender.address) else return
 

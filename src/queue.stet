@@ -9,9 +9,60 @@ spec fn Mailbox.is_missing(self, volunteer: Volunteer, id: NoticeId, now: Moment
     and not @has_receipt(volunteer, id)
 }
 
+// Whether each piece is the next of a notice that this volunteer is missing, and comes after the
+// end of every missing notice that's more urgent. There are none only if nothing is missing.
+pub spec fn Mailbox.should_send(
+  self,
+  sent: [Piece],
+  volunteer: Volunteer,
+  resume: Resume,
+  now: Moment,
+) -> Bool {
+  are_theirs = every piece in sent {
+    @is_missing(volunteer, piece.id, now)
+      and @notices.row(piece.id) is some(notice)
+      and piece.is_next_of(notice, resume)
+  }
+
+  none_is_passed_over = every id: NoticeId {
+    if @is_missing(volunteer, id, now) {
+      sent.size > 0 and every j in 0..sent.size {
+        if @is_more_urgent(id, sent[j].id) {
+          any i in 0..j { sent[i].id == id and sent[i].reaches_end() }
+        }
+      }
+    }
+  }
+
+  are_theirs and none_is_passed_over
+}
+
+spec fn Mailbox.is_more_urgent(self, id: NoticeId, other: NoticeId) -> Bool {
+  (@notices.row(id)?.urgency, @notices.row(other)?.urgency) is (
+    some(:emergency),
+    some(:urgent | :routine),
+  ) | (some(:urgent), some(:routine))
+}
+
+// Returns the pieces to send next, which with their headers take at most `room` bytes.
+pub fn Mailbox.next_pieces(
+  self,
+  volunteer: Volunteer,
+  resume: Resume,
+  room: u16,
+  now: Moment,
+) -> List<Piece> {
+  claim pieces.total_size(result) <= room
+  claim if @is_valid() and room > pieces.header_size {
+    @should_send(result, volunteer, resume, now)
+  }
+
+  pieces.pack(@queue(volunteer, now, room / pieces.header_size), resume, room)
+}
+
 // Whether `queue` is the most urgent `count` of the notices that a volunteer is missing, in order.
 // It doesn't say which are left out of several that are equally urgent.
-pub spec fn Mailbox.has_queue(
+spec fn Mailbox.has_queue(
   self,
   queue: [Notice],
   volunteer: Volunteer,
@@ -42,7 +93,7 @@ spec fn place_of(notice: Notice) -> (u8, Moment) { (notice.urgency.rank, notice.
 
 // Returns the first `count` notices that wait for a volunteer and haven't expired. The most urgent
 // come first, and among those, the ones that expire soonest.
-pub fn Mailbox.queue(self, volunteer: Volunteer, now: Moment, count: u16) -> List<Notice> {
+fn Mailbox.queue(self, volunteer: Volunteer, now: Moment, count: u16) -> List<Notice> {
   claim if @is_valid() { @has_queue(result, volunteer, now, count) }
 
   first_waits(@waiting, volunteer, now, count)

@@ -53,12 +53,16 @@ pub spec fn summarizes(request: [u8], ids: [NoticeId]) -> Bool {
     and summary.is_fingerprint_of(request[8..24], ids)
 }
 
+// Only a `fetch` can resume a notice.
+pub spec fn resume_in(request: [u8]) -> Resume {
+  (some(2), some(id), some(offset)) =
+    (request.first(), request.be64(1), request.be16(9)) else return pieces.from_start
+  Resume { id, offset }
+}
+
 pub fn parse(bytes: [u8]) -> Request? {
   claim if result is some(:fetch(_, held) | :list(held)) { lists(bytes, held) }
-  claim if result is some(:fetch(resume, _)) {
-    bytes.be64(1) == resume.id and bytes.be16(9) == resume.offset
-  }
-
+  claim if result is some(:fetch(resume, _)) { resume == resume_in(bytes) }
   claim if result is some(:summary(parsed)) {
     bytes.size >= 24
       and bytes[0] == 5
@@ -132,7 +136,7 @@ pub spec fn Reply.size(self) -> Int {
   }
 }
 
-pub spec fn Reply.kind(self) -> u8 {
+spec fn Reply.kind(self) -> u8 {
   match self {
     :refused(_) => 0
     :posted(_) => 1
@@ -153,10 +157,16 @@ spec fn piece_bytes(piece: Piece) -> [u8] {
     + piece.bytes
 }
 
+// This covers the kind of every reply, and the body of `notices`.
+pub spec fn Reply.is_spelled_by(self, bytes: [u8]) -> Bool {
+  bytes.size > 0
+    and bytes[0] == @kind()
+    and if self is :notices(sent) { bytes[1..] == sent.flat_map(piece => piece_bytes(piece)) }
+}
+
 pub fn Reply.encode(self) -> List<u8> {
   claim result.size == @size()
-  claim result.first() == @kind()
-  claim if self is :notices(sent) { result[1..] == sent.flat_map(piece => piece_bytes(piece)) }
+  claim @is_spelled_by(result)
 
   var out = List<u8>()
   match self {
