@@ -53,6 +53,13 @@ pub fn answer(roster: Roster, caller: Volunteer, request: [u8], room: Room) -> R
   claim if result is :noted | :notices(_) { has_settled_all(caller, request) }
   claim if result is :notices(sent) { are_next_pieces(sent, caller, wire.resume_in(request)) }
 
+  // The mailbox is only read as the caller, and only the caller's own notices are posted.
+  claim before Mailbox.report(_, viewer, _, _, _, _) { viewer == caller }
+  claim before Mailbox.addressed_to(_, viewer, _, _) { viewer == caller }
+  claim before Mailbox.awaits(_, viewer, _, _) { viewer == caller }
+  claim before Mailbox.next_pieces(_, viewer, _, _, _) { viewer == caller }
+  claim before Mailbox.post(_, notice, _) { notice.author == caller }
+
   carry_out(roster, caller, request, room) catch e {
     match e {
       Refusal(reason) => :refused(reason)

@@ -1,5 +1,5 @@
 // What the server stores, and the only code that changes it.
-part queue
+part privacy, queue
 
 import server/saved_state
 import server/store
@@ -285,13 +285,61 @@ spec fn Mailbox.keeps_unexpired(self, before: Mailbox, now: Moment) -> Bool {
 // Returns the ids in a span that an up-to-date phone would hold. Those are of the notices for its
 // volunteer that haven't expired, whether or not they've been confirmed.
 pub fn Mailbox.addressed_to(self, volunteer: Volunteer, span: Span, now: Moment) -> List<NoticeId> {
-  (first, last) = (span.first_id(), span.last_id())
+  @waiting_ids(volunteer, span, now) + @confirmed_ids(volunteer, span, now)
+}
+
+fn Mailbox.waiting_ids(self, volunteer: Volunteer, span: Span, now: Moment) -> List<NoticeId> {
+  claim every id: NoticeId {
+    result.has(id) == (span.has(id) and @is_waiting(volunteer, id, now))
+  }
+
+  claim result.strictly_sorted((a, b) => a < b)
+
+  first = (span.first_id(), volunteer)
+  last = (span.last_id(), volunteer)
   var ids = List<NoticeId>()
   for row in @waiting.all_with_key(it => it.addressee, volunteer).from(first).through(last) {
+    invariant ids.strictly_sorted((a, b) => a < b)
+    invariant every id: NoticeId {
+      is_done = _rest.rows_left().get((id, volunteer)) is none
+      ids.has(id) == (is_done and span.has(id) and @is_waiting(volunteer, id, now))
+    }
+
+    invariant every later: NoticeId {
+      _rest.rows_left().get((later, volunteer)) is none or every id in ids { id < later }
+    }
+
     if now < row.value().expires { ids.push(row.key().0) }
   }
 
+  ids
+}
+
+spec fn Mailbox.has_live_receipt(self, volunteer: Volunteer, id: NoticeId, now: Moment) -> Bool {
+  @receipts.row((id, volunteer)) is some(receipt) and now < receipt.expires
+}
+
+fn Mailbox.confirmed_ids(self, volunteer: Volunteer, span: Span, now: Moment) -> List<NoticeId> {
+  claim every id: NoticeId {
+    result.has(id) == (span.has(id) and @has_live_receipt(volunteer, id, now))
+  }
+
+  claim result.strictly_sorted((a, b) => a < b)
+
+  first = (span.first_id(), volunteer)
+  last = (span.last_id(), volunteer)
+  var ids = List<NoticeId>()
   for row in @receipts.all_with_key(it => it.addressee, volunteer).from(first).through(last) {
+    invariant ids.strictly_sorted((a, b) => a < b)
+    invariant every id: NoticeId {
+      is_done = _rest.rows_left().get((id, volunteer)) is none
+      ids.has(id) == (is_done and span.has(id) and @has_live_receipt(volunteer, id, now))
+    }
+
+    invariant every later: NoticeId {
+      _rest.rows_left().get((later, volunteer)) is none or every id in ids { id < later }
+    }
+
     if now < row.value().expires { ids.push(row.key().0) }
   }
 
@@ -312,13 +360,42 @@ pub fn Mailbox.report(
   now: Moment,
 ) -> Report fails Refusal {
   claim if succeeds { result.receipts.size <= count }
+  claim succeeds
+    == (@postings.row(id) is some(kept) and kept.author == caller and now < kept.expires + 24h * 7)
+  claim if fails { fails :unknown_notice }
+  claim if succeeds {
+    every (volunteer, time) in result.receipts { @receipts.row((id, volunteer))?.confirmed == time }
+  }
+
+  claim if succeeds and not result.has_more {
+    every volunteer: Volunteer {
+      if volunteer >= first and @receipts.row((id, volunteer)) is some(receipt) {
+        result.receipts.has((volunteer, receipt.confirmed))
+      }
+    }
+  }
 
   posting = @postings.get(id) else fail :unknown_notice
   if posting.author != caller or posting.kept_until() <= now { fail :unknown_notice }
-  rest = @receipts.all().under(id).from((id, first)).to_list()
+  receipts = @receipts_for(id)
+  rest = receipts.filter(((delivery, _)) => delivery.1 >= first)
   Report {
-    unconfirmed: u8(posting.addressee_count - @receipts.count_under(id)),
+    unconfirmed: u8(posting.addressee_count - receipts.size),
     has_more: rest.size > count,
     receipts: rest.first_items(count).map(((delivery, receipt)) => (delivery.1, receipt.confirmed)),
   }
+}
+
+fn Mailbox.receipts_for(self, id: NoticeId) -> List<(Delivery, Receipt)> {
+  claim every (delivery, receipt) in result {
+    delivery.0 == id and @receipts.row(delivery) == receipt
+  }
+
+  claim every volunteer: Volunteer {
+    if @receipts.row((id, volunteer)) is some(receipt) { result.has(((id, volunteer), receipt)) }
+  }
+
+  claim result.strictly_sorted((a, b) => a.0 < b.0)
+
+  @receipts.all().under(id).to_list()
 }

@@ -17,6 +17,8 @@ pub fn Span.first_id(self) -> NoticeId { u64(@first) << 56 }
 
 pub fn Span.last_id(self) -> NoticeId { (u64(@last) << 56) | 0x00ff_ffff_ffff_ffff }
 
+pub spec fn Span.has(self, id: NoticeId) -> Bool { @first <= id >> 56 <= @last }
+
 pub fn Span.is_everything(self) -> Bool { @first == 0 and @last == 255 }
 
 pub data Summary {

@@ -1,0 +1,105 @@
+// Proves that what a volunteer can get from the mailbox doesn't depend on other people's notices or
+// receipts. There's a lemma for each way in which answers.stet reads it, so add one for a new way.
+part of mailbox
+
+// Whether two mailboxes agree on all that a volunteer may know: their own waits and receipts, the
+// notices that wait for them, and the postings that they wrote, with all of their receipts.
+pub spec fn look_alike(a: Mailbox, b: Mailbox, viewer: Volunteer) -> Bool {
+  every id: NoticeId {
+    is_author = a.postings.row(id)?.author == viewer or b.postings.row(id)?.author == viewer
+    a.waiting.row((id, viewer)) == b.waiting.row((id, viewer))
+      and a.receipts.row((id, viewer)) == b.receipts.row((id, viewer))
+      and (a.waiting.row((id, viewer)) is none or a.notices.row(id) == b.notices.row(id))
+      and if is_author {
+        a.postings.row(id) == b.postings.row(id) and every holder: Volunteer {
+          a.receipts.row((id, holder)) == b.receipts.row((id, holder))
+        }
+      }
+  }
+}
+
+// A proof doesn't know how an index orders ties, so this needs other people's waits to agree too.
+pub proof fn pieces_reveal_nothing(
+  a: Mailbox,
+  b: Mailbox,
+  viewer: Volunteer,
+  resume: Resume,
+  room: u16,
+  now: Moment,
+) {
+  require look_alike(a, b, viewer), identical(a.waiting, b.waiting)
+  claim if a.next_pieces(viewer, resume, room, now) returns sent
+      and b.next_pieces(viewer, resume, room, now) returns other {
+    sent == other
+  }
+}
+
+pub proof fn summaries_reveal_nothing(
+  a: Mailbox,
+  b: Mailbox,
+  viewer: Volunteer,
+  span: Span,
+  now: Moment,
+) {
+  require look_alike(a, b, viewer)
+  claim a.addressed_to(viewer, span, now) == b.addressed_to(viewer, span, now)
+
+  same_members_sorted(
+    a.waiting_ids(viewer, span, now),
+    b.waiting_ids(viewer, span, now),
+    (x, y) => x < y,
+  )
+  same_members_sorted(
+    a.confirmed_ids(viewer, span, now),
+    b.confirmed_ids(viewer, span, now),
+    (x, y) => x < y,
+  )
+}
+
+pub proof fn lists_reveal_nothing(
+  a: Mailbox,
+  b: Mailbox,
+  viewer: Volunteer,
+  id: NoticeId,
+  now: Moment,
+) {
+  require look_alike(a, b, viewer)
+  claim a.awaits(viewer, id, now) == b.awaits(viewer, id, now)
+}
+
+pub proof fn reports_reveal_nothing(
+  a: Mailbox,
+  b: Mailbox,
+  viewer: Volunteer,
+  id: NoticeId,
+  first: Volunteer,
+  count: Size,
+  now: Moment,
+) {
+  require look_alike(a, b, viewer)
+  claim if a.report(viewer, id, first, count, now) returns report
+      and b.report(viewer, id, first, count, now) returns other {
+    report == other
+  }
+
+  claim if a.report(viewer, id, first, count, now) fails reason {
+    b.report(viewer, id, first, count, now) fails reason
+  }
+
+  if a.postings.row(id)?.author == viewer {
+    same_members_sorted(a.receipts_for(id), b.receipts_for(id), (x, y) => x.0 < y.0)
+  }
+}
+
+// A post is refused or not by the postings alone, which hold no text and no receipts.
+pub fn posts_reveal_nothing(edit a: Mailbox, edit b: Mailbox, notice: Notice, now: Moment) -> Bool
+    fails nothing {
+  claim if identical(old a.postings, old b.postings) { result }
+
+  refusal_of_post(edit a, notice, now) == refusal_of_post(edit b, notice, now)
+}
+
+fn refusal_of_post(edit mailbox: Mailbox, notice: Notice, now: Moment) -> Refusal? {
+  mailbox.post(notice, now) catch reason { return reason }
+  none
+}
