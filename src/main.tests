@@ -1,135 +1,16 @@
-// These tests run the real main on a simulated network, disk and clock. They write and read the
-// bytes that PROTOCOL.md describes, and use none of the server's code to do it.
-import codec
-import cursor
-import sha256
+// These tests run the real main on a simulated network, disk and clock.
 import tasks
 import server/scenarios {
   checkpoint, move_clock, wait, power_loss, start, stored_rows, send_sigterm, set_disk_fault,
-  udp_connect_to, write_bytes,
 }
-import ./notice { NoticeId, Volunteer }
+import ./notice { Volunteer }
+import ./phones {
+  Phone, exchange, ids_of, key_of, no_token, noted, notices_in, numbered, phone, post_all, posted,
+  refused, summary_bytes, use_lists, with_server,
+}
 import ./samples { amina, bilal, chand, id_of, notice_bytes }
 
 with scenarios
-
-fn key_of(volunteer: Volunteer) -> List<u8> { sha256.sha256("key {volunteer}") }
-
-fn with_server(scene: fn()) {
-  roster = List.filled_by(8, i => "{i + 1} {codec.hex(key_of(u16(i + 1)))}\n").join("")
-  scenarios.run(
-    main,
-    settings: ["--listen", "127.0.0.1:8090", "--data", "data", "--roster", "roster"],
-    files: [("roster", roster)],
-    scene,
-  )
-}
-
-// Sends a datagram from the named socket, and returns the reply, which is empty if none came.
-fn exchange(socket: Str, datagram: [u8]) -> List<u8> {
-  udp_connect_to(socket, 8090)
-  write_bytes(socket, datagram, 5s).bytes()
-}
-
-data Phone { volunteer: Volunteer, key: List<u8>, limit: u16 }
-
-fn phone(volunteer: Volunteer, limit: u16 = 512) -> Phone {
-  Phone { volunteer, key: key_of(volunteer), limit }
-}
-
-fn Phone.tag(self, message: [u8]) -> List<u8> { sha256.hmac_bytes(@key, message)[..16] }
-
-fn Phone.wrap(self, token: [u8], request: [u8]) -> List<u8> {
-  signed = concat([[1], @volunteer.be_bytes(), Random.bytes(4), @limit.be_bytes(), token, request])
-  signed + @tag(concat(["request", signed]))
-}
-
-// Returns the reply's kind and body, or nothing if there was no reply.
-fn Phone.send(self, token: [u8], request: [u8]) -> List<u8> {
-  datagram = @wrap(token, request)
-  var reply = exchange("phone-{@volunteer}", datagram)
-
-  // If the network repeated an earlier request, a second reply to that may come first.
-  while not reply.is_empty() and not reply.starts_with(datagram[3..7]) {
-    reply = exchange("phone-{@volunteer}", [])
-  }
-
-  if reply.is_empty() { return [] }
-  expect reply.size <= @limit
-  signed = reply[..reply.size - 16]
-  expect reply.last_items(16) == @tag(concat(["reply", datagram.last_items(16), signed]))
-  signed[4..]
-}
-
-const no_token = [u8(0); 8]
-
-// Sends a request, and sends it again with the token that comes back.
-fn Phone.ask(self, request: [u8]) -> List<u8> {
-  first_reply = @send(no_token, request)
-  if first_reply.is_empty() { return [] }
-  expect first_reply[0] == 7
-  @send(first_reply[1..], request)
-}
-
-fn Phone.post(self, notice: [u8]) -> List<u8> { @ask(concat([[1], notice])) }
-
-data Piece { id: NoticeId, notice_size: u16, offset: u16, bytes: List<u8> }
-
-fn pieces_in(reply: [u8]) -> List<Piece> {
-  var fields = cursor.new(reply), found = List<Piece>()
-  expect fields.u8() == 2
-  while not fields.is_at_end() {
-    (id, notice_size, offset) = (fields.be64(), fields.be16(), fields.be16())
-    found.push(Piece { id, notice_size, offset, bytes: fields.bytes(fields.be16()) })
-  }
-
-  found
-}
-
-fn ids_of(notices: [List<u8>]) -> List<u8> {
-  var ids = List<u8>()
-  for notice in notices { ids.put_be64(id_of(notice)) }
-  ids
-}
-
-fn Phone.fetch(self, resume: NoticeId = 0, offset: u16 = 0, held: [List<u8>] = []) -> List<Piece> {
-  pieces_in(@ask(concat([[2], resume.be_bytes(), offset.be_bytes(), ids_of(held)])))
-}
-
-fn Phone.list(self, held: [List<u8>]) -> List<u8> { @ask(concat([[3], ids_of(held)])) }
-
-// Returns the notices that fit in one reply.
-fn Phone.inbox(self) -> List<List<u8>> { @fetch().map(piece => piece.bytes) }
-
-fn Phone.receipts(self, notice: [u8], first: Volunteer = 0) -> List<u8> {
-  @ask(concat([[4], id_of(notice).be_bytes(), first.be_bytes()]))
-}
-
-fn summary_bytes(
-  held: [List<u8>],
-  cell_count: Int,
-  attempt: u8 = 1,
-  first: u8 = 0,
-  last: u8 = 255,
-) -> List<u8> {
-  ids = held.map(notice => id_of(notice)).filter(id => first <= id >> 56 <= last)
-  var bytes: List<u8> = [5, attempt, first, last]
-  bytes.put_be32(u32(ids.size))
-  bytes.extend(samples.fingerprint_of(ids))
-  bytes.put_be32(attempt)
-  for cell in samples.sketch_of(ids, cell_count, seed: attempt).cells {
-    bytes.extend(concat([[cell.count], cell.ids.be_bytes(), cell.checks.be_bytes()]))
-  }
-
-  bytes
-}
-
-const use_lists: List<u8> = [6]
-const noted: List<u8> = [3]
-
-fn refused(reason: u8) -> List<u8> { [0, reason] }
-
-fn posted(notice: [u8]) -> List<u8> { concat([[1], id_of(notice).be_bytes()]) }
 
 // ## Posting
 
@@ -260,16 +141,6 @@ test "whatever fails, a post or a confirmation that was answered is kept" {
 }
 
 // ## Summaries
-
-fn numbered(text: Str, count: Int) -> List<List<u8>> {
-  List.filled_by(count, i => notice_bytes("{text} {i}", expires: samples.tomorrow + u32(i)))
-}
-
-fn post_all(notices: [List<u8>]) {
-  for notice in notices { expect phone(amina).post(notice) == posted(notice) }
-}
-
-fn notices_in(reply: [u8]) -> List<List<u8>> { pieces_in(reply).map(piece => piece.bytes) }
 
 test "a summary confirms what the phone got elsewhere, and brings the rest by urgency" {
   with_server(() => {
