@@ -276,6 +276,60 @@ test "receipts come in pages that fit the caller's limit" {
   })
 }
 
+// ## Privacy
+
+// Returns the reply to each kind of request that might tell a volunteer something of a notice.
+fn pry(volunteer: Volunteer, notice: List<u8>) -> List<List<u8>> {
+  id = id_of(notice).be_bytes()
+  unknown = numbered("not posted", 60)
+  requests = [
+    concat([[1], notice]),
+    concat([[2], id, [0, 0]]),
+    concat([[2], id, [0, 12]]),
+    concat([[4], id, [0, 0]]),
+    summary_bytes([], 12),
+    summary_bytes(unknown + [notice], 4),
+    summary_bytes(numbered("rice", 40)[10..], 4),  // The reply has a count of cells.
+  ]
+  requests.map(request => phone(volunteer).ask(request))
+}
+
+test "no reply to an outsider changes as a notice is posted, confirmed and removed" {
+  with_server(() => {
+    post_all(numbered("rice", 40))
+    medicine = notice_bytes("insulin at the clinic", to: [chand, 4], urgency: 0)
+    before = pry(bilal, medicine)
+    expect before.last() == [5, 2, 0, 0, 0, 20]
+
+    post_all([medicine])
+    expect pry(bilal, medicine) == before
+    for addressee in [chand, 4] {
+      // Nor does he learn anything by saying that he holds it.
+      expect phone(bilal).list([medicine]) == noted
+      expect phone(addressee).inbox() == [medicine]
+      expect phone(addressee).list([medicine]) == noted
+      expect pry(bilal, medicine) == before
+    }
+
+    expect phone(amina).receipts(medicine).size == 3 + 2 * 6
+  })
+}
+
+test "no reply to an addressee changes when another one confirms" {
+  is_removed = each(false, true)
+  with_server(() => {
+    // These tie in the queue, whose order mustn't change either.
+    notices = List.filled_by(5, i => notice_bytes("rice {i}", to: [bilal, chand]))
+    post_all(notices)
+    if is_removed { expect phone(bilal).list([notices[2]]) == noted }
+    (before, report) = (pry(bilal, notices[2]), phone(amina).receipts(notices[2]))
+
+    expect phone(chand).list([notices[2]]) == noted
+    expect pry(bilal, notices[2]) == before
+    expect phone(amina).receipts(notices[2]) != report
+  })
+}
+
 // ## Expiry
 
 test "expired notices stop being sent at once, and are then removed" {
