@@ -2,11 +2,12 @@
 import tasks
 import server/scenarios {
   checkpoint, move_clock, wait, power_loss, start, stored_rows, send_sigterm, set_disk_fault,
+  write_file,
 }
 import ./notice { Volunteer }
 import ./phones {
   Phone, exchange, ids_of, key_of, no_token, noted, notices_in, numbered, phone, post_all, posted,
-  refused, summary_bytes, use_lists, with_server,
+  refused, roster_of, summary_bytes, use_lists, with_server,
 }
 import ./samples { amina, bilal, chand, id_of, notice_bytes }
 
@@ -351,7 +352,78 @@ test "expired notices stop being sent at once, and are then removed" {
   })
 }
 
+// ## The roster
+
+fn restart_with(roster: [Phone]) {
+  write_file("roster", roster_of(roster))
+  start([])
+}
+
+test "a new key shuts out a lost phone, and its volunteer keeps their notices and receipts" {
+  with_server(() => {
+    rice = numbered("rice", 2)
+    post_all(rice)
+    (lost, replacement) = (phone(bilal), Phone { ..phone(bilal), key: key_of(99) })
+    expect lost.list(rice[..1]) == noted
+
+    restart_with([phone(amina), replacement])
+    expect lost.list(rice).is_empty()
+    token = replacement.send(no_token, [])[1..]
+    expect lost.send(token, concat([[3], ids_of(rice)])).is_empty()
+    expect replacement.inbox() == rice[1..]
+  })
+}
+
+test "a notice waits for a volunteer who's taken off the roster, until it expires" {
+  with_server(() => {
+    rice = notice_bytes("rice", to: [bilal, chand])
+    post_all([rice])
+    restart_with([phone(amina), phone(bilal)])
+    expect phone(chand).list([rice]).is_empty()
+    expect phone(bilal).list([rice]) == noted
+    expect phone(amina).receipts(rice)[..2] == [4, 1]
+    expect phone(amina).post(notice_bytes("boats", to: [chand])) == refused(5)
+    wait(2m)
+
+    if each(true, false) {
+      restart_with([phone(chand)])
+      expect phone(chand).inbox() == [rice]
+    } else {
+      move_clock(24h)
+      wait(1m)
+      expect stored_rows("notices").is_empty() and stored_rows("waiting").is_empty()
+    }
+  })
+}
+
+test "a volunteer who's added to the roster can post and be posted to" {
+  with_server(() => {
+    boats = notice_bytes("boats", to: [9], author: 9)
+    expect phone(9).post(boats).is_empty()
+    restart_with([phone(9)])
+    expect phone(9).post(boats) == posted(boats)
+    expect phone(9).inbox() == [boats]
+  })
+}
+
 // ## Datagrams
+
+test "a datagram of over 1,472 bytes is ignored, and isn't cut to size" {
+  with_server(() => {
+    rice = notice_bytes("rice")
+    post_all([rice])
+    token = phone(bilal).send(no_token, [])[1..]
+    largest = phone(bilal).wrap(token, List.filled(1_439, u8(0)))
+    expect largest.size == 1_472 and exchange("large", largest).slice(4, 6) == refused(1)
+    expect exchange("large", largest + [0]).is_empty()
+    expect phone(bilal).send(token, List.filled(1_440, u8(0))).is_empty()
+
+    expect phone(bilal).send(token, concat([[3], ids_of(List.filled(180, rice))])).is_empty()
+    expect phone(bilal).inbox() == [rice]
+    expect phone(bilal).list(List.filled(179, rice)) == noted
+    expect phone(bilal).inbox().is_empty()
+  })
+}
 
 test "a malformed request is refused, and a datagram of another protocol is ignored" {
   with_server(() => {

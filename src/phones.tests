@@ -10,8 +10,12 @@ import ./samples { amina, id_of, notice_bytes }
 
 pub fn key_of(volunteer: Volunteer) -> List<u8> { sha256.sha256("key {volunteer}") }
 
+pub fn roster_of(phones: [Phone]) -> Text {
+  phones.map(each => "{each.volunteer} {codec.hex(each.key)}\n").join("")
+}
+
 pub fn with_server(scene: fn()) {
-  roster = List.filled_by(8, i => "{i + 1} {codec.hex(key_of(u16(i + 1)))}\n").join("")
+  roster = roster_of(List.filled_by(8, i => phone(u16(i + 1))))
   scenarios.run(
     main.main,
     settings: ["--listen", "127.0.0.1:8090", "--data", "data", "--roster", "roster"],

@@ -14,7 +14,7 @@ import time
 
 sys.dont_write_bytecode = True
 sys.path.insert(0, str(pathlib.Path(__file__).resolve().parent.parent / "demo"))
-from phone import LIST, SUMMARY, Phone, id_of, read_notice, write_notice
+from phone import LIST, REQUEST_OVERHEAD, SUMMARY, TOKEN, Phone, id_of, read_notice, write_notice
 
 PORT = int(os.environ["PORT"])
 COMMAND = [os.environ["PROGRAM"], "--listen", f"127.0.0.1:{PORT}", "--data", "data", "--roster", "roster"]
@@ -103,10 +103,26 @@ def a_large_inbox_costs_little_to_summarize():
         assert spent <= most_bytes
 
 
+def datagrams_of_the_wrong_size_are_ignored():
+    phone = WatchedPhone(6)
+    phone.timeout = 0.2
+    phone.socket.send(b"")
+    for size in [1_473, 65_507]:
+        try:
+            phone.try_once(LIST, bytes(size - REQUEST_OVERHEAD))
+        except TimeoutError:
+            continue
+        raise AssertionError(f"{size} bytes were answered")
+
+    phone.timeout = 10
+    assert phone.try_once(LIST, bytes(1_472 - REQUEST_OVERHEAD))[0] == TOKEN
+
+
 def main():
     pathlib.Path("roster").write_text("".join(f"{each} {key.hex()}\n" for each, key in KEYS.items()))
     server = start_server()
     try:
+        datagrams_of_the_wrong_size_are_ignored()
         scattered_notices_on_bad_links()
         a_large_inbox_costs_little_to_summarize()
 
