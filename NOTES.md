@@ -22,4 +22,5 @@ PROTOCOL.md gives the sizes, quotas and replies.
 - A notice can't be edited or withdrawn. Its author posts another.
 - Expiry goes by the server's clock, and a notice that has been removed doesn't come back if that clock is corrected.
 - A volunteer who's taken off the roster still counts as an addressee, so their notices remain until they expire.
+- Repeating a post that's on record gets `posted`, even if the notice has since expired or an addressee has left the roster.
 - If confirmations can't be saved, the whole request is refused, and no notices are sent with it. Part of a long summary may have been recorded by then.

@@ -105,7 +105,13 @@ fn carry_out(roster: Roster, caller: Volunteer, request: [u8], room: Room) -> Re
 
 fn post(roster: Roster, caller: Volunteer, notice: Notice) -> Reply {
   if notice.author != caller { fail Refusal.not_author }
-  if not notice.addressees.all(each => roster.has(each)) { fail Refusal.unknown_addressee }
+
+  // The roster may have changed since a post whose reply was lost.
+  if not notice.addressees.all(each => roster.has(each))
+      and not database.state().has_posted(notice) {
+    fail Refusal.unknown_addressee
+  }
+
   changes.save((mailbox, tx) => mailbox.post(notice, tx.now))
   :posted(notice.id())
 }

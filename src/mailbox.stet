@@ -210,6 +210,10 @@ pub fn Mailbox.post(edit self, notice: Notice, now: Moment) fails Refusal {
   }
 }
 
+pub fn Mailbox.has_posted(self, notice: Notice) -> Bool {
+  @postings.get(notice.id())?.digest == notice.digest
+}
+
 pub fn Mailbox.awaits(self, volunteer: Volunteer, id: NoticeId, now: Moment) -> Bool {
   claim result == @is_waiting(volunteer, id, now)
 

@@ -396,6 +396,16 @@ test "a notice waits for a volunteer who's taken off the roster, until it expire
   })
 }
 
+test "a post that's repeated after an addressee has left the roster is still answered as posted" {
+  with_server(() => {
+    rice = notice_bytes("rice", to: [bilal, chand])
+    post_all([rice])
+    restart_with([phone(amina), phone(bilal)])
+    expect phone(bilal).inbox() == [rice]
+    expect phone(amina).post(rice) == posted(rice)
+  })
+}
+
 test "a volunteer who's added to the roster can post and be posted to" {
   with_server(() => {
     boats = notice_bytes("boats", to: [9], author: 9)

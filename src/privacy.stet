@@ -96,7 +96,8 @@ pub fn posts_reveal_nothing(edit a: Mailbox, edit b: Mailbox, notice: Notice, no
     fails nothing {
   claim if identical(old a.postings, old b.postings) { result }
 
-  refusal_of_post(edit a, notice, now) == refusal_of_post(edit b, notice, now)
+  a.has_posted(notice) == b.has_posted(notice)
+    and refusal_of_post(edit a, notice, now) == refusal_of_post(edit b, notice, now)
 }
 
 fn refusal_of_post(edit mailbox: Mailbox, notice: Notice, now: Moment) -> Refusal? {
