@@ -104,6 +104,8 @@ fn carry_out(roster: Roster, caller: Volunteer, request: [u8], room: Room) -> Re
 }
 
 fn post(roster: Roster, caller: Volunteer, notice: Notice) -> Reply {
+  claim if succeeds { saved_state.Database.change returned _ }
+
   if notice.author != caller { fail Refusal.not_author }
 
   // The roster may have changed since a post whose reply was lost.

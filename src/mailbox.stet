@@ -186,6 +186,13 @@ pub fn Mailbox.post(edit self, notice: Notice, now: Moment) fails Refusal {
       and every addressee in notice.addressees { @awaits(addressee, notice.id(), now) }
   }
 
+  // A new notice is accepted if its expiry and its author's quota allow.
+  claim if not (old @postings).has(notice.id()) {
+    succeeds
+      == (now < notice.expires <= now + 24h * 366
+        and (old @postings).count_by(it => it.author, notice.author) < 10_000)
+  }
+
   id = notice.id()
   if @postings.get(id) is some(earlier) {
     if earlier.digest != notice.digest { fail :id_taken }

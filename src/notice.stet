@@ -29,6 +29,19 @@ pub fn Notice.id(self) -> NoticeId { @digest.be64(0) else panic("a digest has 32
 pub data Malformed {}
 
 pub fn parse(bytes: [u8]) -> Notice fails Malformed | cursor.Error {
+  // The fields that the server goes by are the ones in the bytes that it delivers.
+  claim if succeeds {
+    result.bytes == bytes
+      and result.digest == sha256.sha256_of(bytes)
+      and bytes.be16(0) == result.author
+      and bytes.get(2) == result.urgency.rank
+      and bytes.be32(3) is some(seconds)
+      and result.expires == Moment.from_seconds(seconds)
+      and bytes.get(7) is some(count)
+      and result.addressees.size == count
+      and every i, addressee in result.addressees { bytes.be16(8 + 2 * i) == addressee }
+  }
+
   var fields = cursor.new(bytes)
   author = fields.be16()
   rank = fields.u8()

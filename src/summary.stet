@@ -67,6 +67,11 @@ pub fn Summary.retry(self, addressed_count: Size) -> Retry {
   // A phone is never asked for a summary that costs as much as listing what it holds.
   claim if result is :larger(_, size) { 11 * size < 8 * @held_count }
 
+  // Before the third failure, lists are only asked for if they'd be about as short as a summary.
+  claim if result is :lists and @attempt < 3 {
+    8 * @held_count <= 22 * max(@sketch.cells.size, (@held_count - addressed_count).abs() + 1)
+  }
+
   if @attempt >= max_attempts { return :lists }
 
   // The sets differ by at least as much as their sizes do, and each such id needs about two cells.
