@@ -51,8 +51,7 @@ fn handle_datagram(socket: net.Socket, gate: Gate, datagram: Datagram) {
   // Every reply fits the caller's datagram limit.
   claim before Udp.reply(_, _, bytes) { envelope.allows(datagram.bytes, bytes.size) }
 
-  // A notice is only confirmed for a volunteer whose key signed a request which says that it's
-  // held.
+  // A notice is only confirmed for a volunteer who signed a request which says that it's held.
   claim before changes.save_confirmations(volunteer, ids) {
     envelope.is_signed_by(datagram.bytes, gate.roster, volunteer)
       and every id in ids { answers.says_held(envelope.request_in(datagram.bytes), id) }

@@ -37,11 +37,12 @@ pub spec fn Mailbox.should_send(
   are_theirs and none_is_passed_over
 }
 
+// This doesn't use `rank`, or a mistake there would change the claim along with the code.
 spec fn Mailbox.is_more_urgent(self, id: NoticeId, other: NoticeId) -> Bool {
-  (@notices.row(id)?.urgency, @notices.row(other)?.urgency) is (
-    some(:emergency),
-    some(:urgent | :routine),
-  ) | (some(:urgent), some(:routine))
+  match (@notices.row(id)?.urgency, @notices.row(other)?.urgency) {
+    (some(:emergency), some(:urgent | :routine)) | (some(:urgent), some(:routine)) => true
+    else => false
+  }
 }
 
 // Returns the pieces to send next, which with their headers take at most `room` bytes.
@@ -113,6 +114,7 @@ fn first_waits(waits: Waits, volunteer: Volunteer, now: Moment, count: u16) -> L
   queue
 }
 
+// This is `has_queue` for the waits alone, and only those whose rank is under `ranks`.
 spec fn are_first_waits(
   queue: [Delivery],
   waits: Waits,
