@@ -51,8 +51,7 @@ pub fn save_confirmations(volunteer: Volunteer, ids: [NoticeId]) {
     }
 
     tx.allow_when_full()  // Confirming is how a full mailbox empties.
-    for done, id in ids {
-      invariant every earlier in ids[..done] { not mailbox.is_waiting(volunteer, earlier, tx.now) }
+    for id in ids {
       invariant every each: NoticeId {
         if (old mailbox).is_waiting(volunteer, each, tx.now) {
           mailbox.is_waiting(volunteer, each, tx.now) or mailbox.has_receipt(volunteer, each)

@@ -106,6 +106,7 @@ fn first_waits(waits: Waits, volunteer: Volunteer, now: Moment, count: u16) -> L
 
   var queue = List<Delivery>()
   for done, urgency in Urgency.all {
+    // A lane only gets room once the more urgent ones have been taken whole.
     invariant are_first_waits(queue, waits, volunteer, now, count, done)
 
     queue.append(first_in_lane(waits, lane_of(volunteer, urgency), now, u16(count - queue.size)))

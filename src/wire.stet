@@ -89,15 +89,8 @@ fn read_request(edit fields: cursor.Cursor) -> Request {
 fn read_ids(edit fields: cursor.Cursor) -> List<NoticeId> {
   claim if succeeds { spells_ids(old fields.rest, result) }
 
-  spec bytes = fields.rest
   var ids = List<NoticeId>()
-  while not fields.is_at_end() {
-    invariant 8 * ids.size <= bytes.size and fields.rest == bytes[8 * ids.size..]
-    invariant every i in 0..ids.size { ids[i] == big_endian(bytes[8 * i..8 * i + 8]) }
-
-    ids.push(fields.be64())
-  }
-
+  while not fields.is_at_end() { ids.push(fields.be64()) }
   ids
 }
 
