@@ -13,6 +13,8 @@
 4. Every reply fits my datagram limit, and even a limit of 64 bytes never keeps a notice from me.
 5. I get the most urgent of my missing notices first.
 6. Summaries can't keep failing forever: repeated failures fall back to explicit lists.
+7. Once my list or summary is acknowledged, each notice in it that was waiting for me is confirmed.
+8. A notice's text is only for its addressees, and a receipt for its author and whoever gave it. No reply to anyone else depends on them.
 
 ## Other rules
 PROTOCOL.md gives the sizes, quotas and replies.
