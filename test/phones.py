@@ -8,13 +8,15 @@ import concurrent.futures
 import os
 import pathlib
 import random
+import shutil
 import subprocess
 import sys
 import time
 
 sys.dont_write_bytecode = True
 sys.path.insert(0, str(pathlib.Path(__file__).resolve().parent.parent / "demo"))
-from phone import LIST, REQUEST_OVERHEAD, SUMMARY, TOKEN, Phone, id_of, read_notice, write_notice
+from phone import LIST, POST, REFUSED, REQUEST_OVERHEAD, SUMMARY, TOKEN, TRY_LATER
+from phone import Phone, id_of, read_notice, write_notice
 
 PORT = int(os.environ["PORT"])
 COMMAND = [os.environ["PROGRAM"], "--listen", f"127.0.0.1:{PORT}", "--data", "data", "--roster", "roster"]
@@ -44,8 +46,8 @@ class WatchedPhone(Phone):
         return reply
 
 
-def start_server():
-    server = subprocess.Popen(COMMAND, stdout=subprocess.PIPE)
+def start_server(**settings):
+    server = subprocess.Popen(COMMAND, stdout=subprocess.PIPE, env=os.environ | settings)
     assert server.stdout.readline() == b"ready\n"
     return server
 
@@ -118,6 +120,27 @@ def datagrams_of_the_wrong_size_are_ignored():
     assert phone.try_once(LIST, bytes(1_472 - REQUEST_OVERHEAD))[0] == TOKEN
 
 
+def fill_memory():
+    """Posts until a notice is refused. The authors take turns, to stay under the rate limit."""
+    authors = [WatchedPhone(author) for author in range(50, 60)]
+    for author in authors:
+        author.timeout = 30
+        author.ask(LIST, b"")  # This gets a token.
+
+    for author in authors * 1_000:
+        notice = write_notice(author.volunteer, 2, TOMORROW, range(101, 301), os.urandom(1000))
+        if author.try_once(POST, notice) == (REFUSED, TRY_LATER):
+            return
+    raise AssertionError("memory never filled")
+
+
+def phones_can_confirm_when_memory_is_full():
+    notices = numbered(1_200, [1], range(10, 40))
+    post_all(notices)
+    fill_memory()
+    sync_without(WatchedPhone(10), notices, 1)
+
+
 def main():
     pathlib.Path("roster").write_text("".join(f"{each} {key.hex()}\n" for each, key in KEYS.items()))
     server = start_server()
@@ -139,6 +162,12 @@ def main():
         assert len(WatchedPhone(1).receipts(id_of(largest))[0]) == 200
 
         assert subprocess.run(COMMAND, timeout=30).returncode == 3, "the data is in use"
+        server.terminate()
+        assert server.wait(30) == 0
+
+        shutil.rmtree("data")
+        server = start_server(STET_MEMORY="96M")
+        phones_can_confirm_when_memory_is_full()
         server.terminate()
         assert server.wait(30) == 0
 
