@@ -15,7 +15,7 @@ import time
 
 sys.dont_write_bytecode = True
 sys.path.insert(0, str(pathlib.Path(__file__).resolve().parent.parent / "demo"))
-from phone import LIST, POST, REFUSED, REQUEST_OVERHEAD, SUMMARY, TOKEN, TRY_LATER
+from phone import FETCH, LIST, POST, REFUSED, REQUEST_OVERHEAD, SUMMARY, TOKEN, TRY_LATER
 from phone import Phone, id_of, read_notice, write_notice
 
 PORT = int(os.environ["PORT"])
@@ -121,16 +121,20 @@ def datagrams_of_the_wrong_size_are_ignored():
 
 
 def fill_memory():
-    """Posts until a notice is refused. The authors take turns, to stay under the rate limit."""
+    """Posts until notices stay refused. After the first refusal, there's often room a second later."""
     authors = [WatchedPhone(author) for author in range(50, 60)]
     for author in authors:
         author.timeout = 30
         author.ask(LIST, b"")  # This gets a token.
 
-    for author in authors * 1_000:
+    refusals = 0
+    for author in authors * 1_000:  # They take turns, to stay under the rate limit.
         notice = write_notice(author.volunteer, 2, TOMORROW, range(101, 301), os.urandom(1000))
-        if author.try_once(POST, notice) == (REFUSED, TRY_LATER):
+        refusals = refusals + 1 if author.try_once(POST, notice) == (REFUSED, TRY_LATER) else 0
+        if refusals == 20:
             return
+        if refusals > 0:
+            time.sleep(0.1)
     raise AssertionError("memory never filled")
 
 
@@ -139,6 +143,19 @@ def phones_can_confirm_when_memory_is_full():
     post_all(notices)
     fill_memory()
     sync_without(WatchedPhone(10), notices, 1)
+
+    # Each way to confirm works for any number of notices, up to the most that it can name.
+    ways = [
+        (179, lambda phone, ids: phone.ask(LIST, b"".join(ids))),
+        (178, lambda phone, ids: phone.ask(FETCH, bytes(10) + b"".join(ids))),
+        (len(notices), Phone.reconcile),
+    ]
+    phones = map(WatchedPhone, range(11, 40))
+    for most, confirm in ways:
+        for count in [most >> halvings for halvings in range(8)]:
+            phone = next(phones)
+            confirm(phone, [id_of(notice) for notice in notices[:count]])
+            assert list(phone.sync([])) == notices[count:], count
 
 
 def main():
