@@ -26,3 +26,4 @@ PROTOCOL.md gives the sizes, quotas and replies.
 - A volunteer who's taken off the roster still counts as an addressee, so their notices remain until they expire.
 - Repeating a post that's on record gets `posted`, even if the notice has since expired or an addressee has left the roster.
 - If confirmations can't be saved, the whole request is refused, and no notices are sent with it. Part of a long summary may have been recorded by then.
+- When memory is full, posts are told to try later, but phones can still fetch and confirm.

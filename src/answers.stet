@@ -10,8 +10,9 @@ import ./roster { Roster }
 import ./summary { Summary }
 import ./wire { Reply, Room }
 
-// Other writers wait for a change, so a long list is confirmed in several.
-const confirmations_per_change = 500
+// A long list is confirmed in several changes. Once memory is full, the store only allows small
+// ones, which in practice have at most about 90 confirmations.
+const confirmations_per_change = 50
 
 // Whether a request lists this id, or is a summary that has been decoded to a set which has it.
 pub spec fn says_held(request: [u8], id: NoticeId) -> Bool {

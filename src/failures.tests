@@ -78,10 +78,10 @@ test "whatever fails, an acknowledged confirmation is kept, and no other notice 
 }
 
 test "a summary of over 500 notices that fails partway brings nothing, and its repeat finishes it" {
-  // Each of these hits the sync of the second of the summary's two changes.
+  // Each of these hits the sync of the last of the summary's 11 changes.
   (fault, reply) = each(
-    ("error(Disk.sync_yielding, 2, failed(full))", refused(2)),
-    ("crash(Disk.sync_yielding, 2), power_loss(crash, 1)", List<u8>()),
+    ("error(Disk.sync_yielding, 11, failed(full))", refused(2)),
+    ("crash(Disk.sync_yielding, 11), power_loss(crash, 1)", List<u8>()),
   )
   with_server(() => {
     rice = numbered("rice", 505)
