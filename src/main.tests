@@ -493,6 +493,20 @@ test "a volunteer who floods the server is told to wait, and the others are stil
   })
 }
 
+test "short summaries of a large inbox are refused well before the limit on requests" {
+  with_server(() => {
+    post_all(numbered("rice", 2_000))
+    flooder = phone(bilal)
+    request = flooder.wrap(flooder.send(no_token, [])[1..], summary_bytes([], 4))
+    var replies = List<List<u8>>()
+    for _ in 0..10 {
+      replies.append(tasks.map_index(100, i => exchange("flood-{i}", request)))
+    }
+
+    expect replies.any(reply => reply.slice(4, 6) == refused(2))
+  })
+}
+
 test "the server stops cleanly when it's told to" {
   with_server(() => {
     since = checkpoint()
