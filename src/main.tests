@@ -493,17 +493,41 @@ test "a volunteer who floods the server is told to wait, and the others are stil
   })
 }
 
-test "short summaries of a large inbox are refused well before the limit on requests" {
-  with_server(() => {
-    post_all(numbered("rice", 2_000))
-    flooder = phone(bilal)
-    request = flooder.wrap(flooder.send(no_token, [])[1..], summary_bytes([], 4))
-    var replies = List<List<u8>>()
-    for _ in 0..10 {
-      replies.append(tasks.map_index(100, i => exchange("flood-{i}", request)))
-    }
+// Sends a request as Bilal 800 times, and returns how many were answered and not refused.
+fn count_answers(request: [u8]) -> Int {
+  datagram = phone(bilal).wrap(phone(bilal).send(no_token, [])[1..], request)
+  var replies = List<List<u8>>()
+  for _ in 0..8 {
+    replies.append(tasks.map_index(100, i => exchange("flood-{i}", datagram)))
+  }
 
-    expect replies.any(reply => reply.slice(4, 6) == refused(2))
+  expect replies.all(reply => not reply.is_empty())
+  replies.count(reply => reply.slice(4, 6) != refused(2))
+}
+
+type Stage = waiting | confirmed | expired
+
+test "a volunteer's summaries may cover a million notices at once, and then 100,000 a second" {
+  set_time_limit(120s)
+  stage = each(Stage.all)
+  with_server(() => {
+    rice = numbered("rice", 2_000)
+    post_all(rice)
+    if stage is not :waiting { expect phone(bilal).ask(summary_bytes(rice, 4)) == [2] }
+    if stage is :expired { move_clock(48h) }
+
+    // They count whether or not they decode, and only for the notices in their span.
+    for (held, first) in [(rice[..0], u8(0)), (rice[..], u8(32))] {
+      covered = rice.count(notice => id_of(notice) >> 56 >= first)
+      began = checkpoint().at
+      answered = count_answers(summary_bytes(held, 4, first: first))
+      expect answered * covered <= 1_000_000 + 100 * (checkpoint().at - began)
+      expect answered >= 1_000_000 / covered
+
+      expect phone(bilal).list([]) == noted
+      expect phone(chand).ask(summary_bytes([], 4)) == [2]
+      wait(10s)
+    }
   })
 }
 
