@@ -49,7 +49,7 @@ A notice's **id** is the first 8 bytes of the SHA-256 of all that. So a notice t
 | Reason | Meaning |
 |-|-|
 | 1 | The request is malformed. |
-| 2 | The server couldn't save the change, or isn't sure that it did, or the caller is over 100 requests a second after a burst of 2,000. Try again later. |
+| 2 | The server couldn't save the change, or isn't sure that it did, or the caller is over 100 requests a second after a burst of 2,000, or over the allowance for summaries. Try again later. |
 | 3 | The caller isn't the notice's author. |
 | 4 | A different notice has that id. |
 | 5 | An addressee isn't on the roster. |
@@ -78,6 +78,8 @@ A summary stands for a list. It covers the notices that the phone holds, that ar
 - **After `lists`,** send the span's ids in as many `list` requests as they need. That's the reply when attempt 3 fails, or sooner if a list would be no longer than the larger summary.
 
 Once every span is settled, `fetch` until nothing is waiting.
+
+A volunteer's summaries may cover 100,000 notices a second, after a burst of a million. Each counts all that the server has on record for that volunteer in its span, up to that million.
 
 ## Sketches
 A sketch is an invertible Bloom lookup table of a set of ids.

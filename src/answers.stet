@@ -1,5 +1,6 @@
 // Carries out each request. A reply is only made once the request's change is on disk.
 import error
+import server/rate
 import server/saved_state
 import ./changes
 import ./mailbox { database, Mailbox }
@@ -7,12 +8,16 @@ import ./notice { Notice, NoticeId, Volunteer }
 import ./pieces { Piece, Resume }
 import ./refusal { Refusal }
 import ./roster { Roster }
-import ./summary { Summary }
+import ./summary { Span, Summary }
 import ./wire { Reply, Room }
 
 // A long list is confirmed in several changes. Once memory is full, the store only allows small
 // ones, which in practice have at most about 90 confirmations.
 const confirmations_per_change = 50
+
+// However short a summary is, decoding it takes about 0.5 us for each notice that it covers.
+const max_covered_at_once = 1_000_000
+const covered_per_volunteer = rate.Rate { name: "covered", n: 100_000, burst: max_covered_at_once }
 
 // Whether a request lists this id, or is a summary that has been decoded to a set which has it.
 pub spec fn says_held(request: [u8], id: NoticeId) -> Bool {
@@ -57,6 +62,7 @@ pub fn answer(roster: Roster, caller: Volunteer, request: [u8], room: Room) -> R
   // The mailbox is only read as the caller, and only the caller's own notices are posted.
   claim before Mailbox.report(_, viewer, _, _, _, _) { viewer == caller }
   claim before Mailbox.addressed_to(_, viewer, _, _) { viewer == caller }
+  claim before Mailbox.count_deliveries(_, viewer, _) { viewer == caller }
   claim before Mailbox.awaits(_, viewer, _, _) { viewer == caller }
   claim before Mailbox.next_pieces(_, viewer, _, _, _) { viewer == caller }
   claim before Mailbox.post(_, notice, _) { notice.author == caller }
@@ -135,6 +141,7 @@ fn reconcile(caller: Volunteer, summary: Summary, room: Room) -> Reply {
     summary.attempt < 3 and cells >= 2 * summary.sketch.cells.size
   }
 
+  charge_for_summary(caller, summary.span)
   addressed = database.state().addressed_to(caller, summary.span, Clock.now())
   held = summary.decode(addressed) else return :retry(summary.retry(addressed.size))
 
@@ -143,6 +150,12 @@ fn reconcile(caller: Volunteer, summary: Summary, room: Room) -> Reply {
 
   // After just one span, the queue may still have notices that the phone holds.
   if summary.span.is_everything() { next_notices(caller, pieces.from_start, room) } else { :noted }
+}
+
+fn charge_for_summary(caller: Volunteer, span: Span) {
+  // No inbox is so large that waiting doesn't help.
+  cost = min(database.state().count_deliveries(caller, span), max_covered_at_once)
+  if not rate.spend(covered_per_volunteer, "{caller}", cost) { fail Refusal.try_later }
 }
 
 fn confirm(caller: Volunteer, held: [NoticeId]) {

@@ -299,6 +299,14 @@ pub fn Mailbox.addressed_to(self, volunteer: Volunteer, span: Span, now: Moment)
   @waiting_ids(volunteer, span, now) + @confirmed_ids(volunteer, span, now)
 }
 
+// Returns how many rows `addressed_to` would visit, expired or not, without visiting them.
+pub fn Mailbox.count_deliveries(self, volunteer: Volunteer, span: Span) -> Int {
+  first = (span.first_id(), volunteer)
+  last = (span.last_id(), volunteer)
+  @waiting.all_with_key(it => it.addressee, volunteer).from(first).through(last).count()
+    + @receipts.all_with_key(it => it.addressee, volunteer).from(first).through(last).count()
+}
+
 fn Mailbox.waiting_ids(self, volunteer: Volunteer, span: Span, now: Moment) -> List<NoticeId> {
   claim every id: NoticeId {
     result.has(id) == (span.has(id) and @is_waiting(volunteer, id, now))

@@ -56,6 +56,76 @@ pub proof fn summaries_reveal_nothing(
   )
 }
 
+pub proof fn counts_reveal_nothing(a: Mailbox, b: Mailbox, viewer: Volunteer, span: Span) {
+  require look_alike(a, b, viewer)
+  claim a.count_deliveries(viewer, span) == b.count_deliveries(viewer, span)
+
+  same_size(a.waits_in(viewer, span), b.waits_in(viewer, span))
+  same_size(a.receipts_in(viewer, span), b.receipts_in(viewer, span))
+}
+
+// These two are the rows that `count_deliveries` counts.
+spec fn Mailbox.waits_in(self, viewer: Volunteer, span: Span) -> SpecMap<Delivery, Waiting> {
+  claim every delivery: Delivery {
+    is_counted = delivery.1 == viewer and span.has(delivery.0)
+    result.get(delivery) == if is_counted { @waiting.row((delivery.0, viewer)) } else { none }
+  }
+
+  (first, last) = ((span.first_id(), viewer), (span.last_id(), viewer))
+  rows = @waiting.all_with_key(it => it.addressee, viewer).from(first).through(last).rows_left()
+  prove every id: NoticeId { span.has(id) == (span.first_id() <= id <= span.last_id()) }
+  prove every id: NoticeId {
+    rows.get((id, viewer)) == if span.has(id) { @waiting.row((id, viewer)) } else { none }
+  }
+
+  prove every other: Delivery {
+    if other.1 != viewer {
+      @waiting.rows_with(it => it.addressee, viewer).get(other) is none
+    }
+  }
+
+  prove every other: Delivery {
+    if other.1 != viewer { rows.get(other) is none }
+  }
+
+  rows
+}
+
+spec fn Mailbox.receipts_in(self, viewer: Volunteer, span: Span) -> SpecMap<Delivery, Receipt> {
+  claim every delivery: Delivery {
+    is_counted = delivery.1 == viewer and span.has(delivery.0)
+    result.get(delivery) == if is_counted { @receipts.row((delivery.0, viewer)) } else { none }
+  }
+
+  (first, last) = ((span.first_id(), viewer), (span.last_id(), viewer))
+  rows = @receipts.all_with_key(it => it.addressee, viewer).from(first).through(last).rows_left()
+  prove every id: NoticeId { span.has(id) == (span.first_id() <= id <= span.last_id()) }
+  prove every id: NoticeId {
+    rows.get((id, viewer)) == if span.has(id) { @receipts.row((id, viewer)) } else { none }
+  }
+
+  prove every other: Delivery {
+    if other.1 != viewer {
+      @receipts.rows_with(it => it.addressee, viewer).get(other) is none
+    }
+  }
+
+  prove every other: Delivery {
+    if other.1 != viewer { rows.get(other) is none }
+  }
+
+  rows
+}
+
+proof fn same_size<V: Equal>(a: SpecMap<Delivery, V>, b: SpecMap<Delivery, V>) {
+  require every delivery: Delivery { a.get(delivery) == b.get(delivery) }
+  claim a.size() == b.size()
+  decreases a.size()
+
+  if a.keys().first() is some(delivery) { same_size(a.without(delivery), b.without(delivery)) }
+  if b.keys().first() is some(delivery) { prove a.has(delivery) }
+}
+
 pub proof fn lists_reveal_nothing(
   a: Mailbox,
   b: Mailbox,
