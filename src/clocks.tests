@@ -1,0 +1,21 @@
+// Posts and confirmations while the server's clock is set forward and back.
+import server/scenarios { move_clock, wait }
+import ./phones { noted, phone, post_all, posted, with_server }
+import ./samples { amina, bilal, chand, notice_bytes }
+
+with scenarios
+
+test "a post that's repeated after a fast clock removed its notice delivers it to the rest" {
+  with_server(() => {
+    boats = notice_bytes("boats", to: [bilal, chand])
+    post_all([boats])
+    expect phone(bilal).list([boats]) == noted
+    move_clock(48h)
+    wait(1m)
+    move_clock(-48h)
+
+    expect phone(amina).post(boats) == posted(boats)
+    expect phone(chand).inbox() == [boats]
+    expect phone(bilal).inbox().is_empty()
+  })
+}
