@@ -186,6 +186,14 @@ pub fn Mailbox.post(edit self, notice: Notice, now: Moment) fails Refusal {
       and every addressee in notice.addressees { @awaits(addressee, notice.id(), now) }
   }
 
+  // Even a repeated post only succeeds if every addressee has the notice or can still get it. For a
+  // notice that's already here, `is_valid` says so.
+  claim if succeeds and now < notice.expires and not (old @notices).has(notice.id()) {
+    every addressee in notice.addressees {
+      @is_waiting(addressee, notice.id(), now) or @has_receipt(addressee, notice.id())
+    }
+  }
+
   // A new notice is accepted if its expiry and its author's quota allow.
   claim if not (old @postings).has(notice.id()) {
     succeeds
