@@ -22,7 +22,7 @@ PROTOCOL.md gives the sizes, quotas and replies.
 - A confirmation is final. A phone that loses a notice after confirming it isn't sent it again.
 - A confirmation that arrives after the notice expired, or before it was posted, isn't recorded. In the second case, the phone's next summary confirms it.
 - A notice can't be edited or withdrawn. Its author posts another.
-- Expiry goes by the server's clock, and a notice that has been removed doesn't come back if that clock is corrected.
+- Expiry goes by the server's clock. If that ran fast and is corrected, a notice that it removed only comes back when its author posts it again.
 - A volunteer who's taken off the roster still counts as an addressee, so their notices remain until they expire.
 - Repeating a post that's on record gets `posted`, even if the notice has since expired or an addressee has left the roster.
 - If confirmations can't be saved, the whole request is refused, and no notices are sent with it. Part of a long summary may have been recorded by then.

@@ -179,7 +179,8 @@ pub spec fn Mailbox.is_valid(self) -> Bool {
 
 pub proof fn new_mailbox_is_valid() { claim Mailbox {}.is_valid() }
 
-// Posting a notice again changes nothing, so a phone can retry.
+// A phone can retry, since posting a notice again normally changes nothing. But if a fast clock has
+// removed it too soon, it's put back for those who haven't confirmed it.
 pub fn Mailbox.post(edit self, notice: Notice, now: Moment) fails Refusal {
   claim if succeeds and not (old @postings).has(notice.id()) {
     @notices.row(notice.id()) == notice
@@ -202,8 +203,18 @@ pub fn Mailbox.post(edit self, notice: Notice, now: Moment) fails Refusal {
   }
 
   id = notice.id()
+  posting = Posting {
+    author: notice.author,
+    expires: notice.expires,
+    addressee_count: u8(notice.addressees.size),
+    digest: notice.digest,
+  }
+
   if @postings.get(id) is some(earlier) {
-    if earlier.digest != notice.digest { fail :id_taken }
+    if earlier != posting { fail :id_taken }
+    if notice.expires <= now or @notices.has(id) { return }
+    unconfirmed = notice.addressees.filter(each => not @receipts.has((id, each)))
+    if not unconfirmed.is_empty() { @enqueue(notice, unconfirmed) }
     return
   }
 
@@ -212,15 +223,26 @@ pub fn Mailbox.post(edit self, notice: Notice, now: Moment) fails Refusal {
     fail :over_quota
   }
 
-  @postings.insert(id, Posting {
-    author: notice.author,
-    expires: notice.expires,
-    addressee_count: u8(notice.addressees.size),
-    digest: notice.digest,
-  })
+  @postings.insert(id, posting)
+  @enqueue(notice, notice.addressees)
+}
 
+fn Mailbox.enqueue(edit self, notice: Notice, addressees: [Volunteer]) {
+  claim every delivery: Delivery {
+    @waiting.row(delivery)
+      == if delivery.0 == notice.id() and addressees.has(delivery.1) {
+        Waiting { urgency: notice.urgency, expires: notice.expires }
+      } else {
+        (old @waiting).row(delivery)
+      }
+  }
+
+  claim @notices.row(notice.id()) == notice and @notices.differs_only_at(old @notices, notice.id())
+  claim identical(@postings, old @postings) and identical(@receipts, old @receipts)
+
+  id = notice.id()
   @notices.insert(id, notice)
-  for addressee in notice.addressees {
+  for addressee in addressees {
     @waiting.put((id, addressee), Waiting { urgency: notice.urgency, expires: notice.expires })
   }
 }
