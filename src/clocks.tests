@@ -1,5 +1,5 @@
 // Posts and confirmations while the server's clock is set forward and back.
-import server/scenarios { move_clock, wait }
+import server/scenarios { checkpoint, move_clock, wait }
 import ./phones { noted, phone, post_all, posted, with_server }
 import ./samples { amina, bilal, chand, notice_bytes }
 
@@ -17,5 +17,17 @@ test "a post that's repeated after a fast clock removed its notice delivers it t
     expect phone(amina).post(boats) == posted(boats)
     expect phone(chand).inbox() == [boats]
     expect phone(bilal).inbox().is_empty()
+  })
+}
+
+test "a fetch doesn't bring the notice that it confirms, when the clock has just been set back" {
+  with_server(() => {
+    boats = notice_bytes("boats", expires: u32(checkpoint().at / 1_000 + 30))
+    post_all([boats])
+    move_clock(40s)
+    post_all([notice_bytes("rice", to: [chand])])
+    move_clock(-40s)
+
+    expect phone(bilal).fetch(held: [boats]).is_empty()
   })
 }
