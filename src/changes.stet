@@ -33,9 +33,9 @@ pub fn save_confirmations(volunteer: Volunteer, ids: [NoticeId]) {
   }
 
   database.change(rules.no_caller(), (mailbox, tx) => {
-    // Each of them that was waiting gets a receipt, and none waits any longer.
+    // Each of them that was waiting gets a receipt, and none can be sent again, by any clock.
     claim every id in ids {
-      not mailbox.is_waiting(volunteer, id, tx.now)
+      not mailbox.is_queued(volunteer, id)
         and if (old mailbox).is_waiting(volunteer, id, tx.now) {
           mailbox.has_receipt(volunteer, id)
         }

@@ -134,6 +134,11 @@ pub spec fn Mailbox.is_waiting(self, volunteer: Volunteer, id: NoticeId, now: Mo
   @waiting.row((id, volunteer)) is some(waiting) and now < waiting.expires
 }
 
+// This is true even of a notice that has expired, until it's removed.
+pub spec fn Mailbox.is_queued(self, volunteer: Volunteer, id: NoticeId) -> Bool {
+  @waiting.row((id, volunteer)) is not none
+}
+
 pub spec fn Mailbox.has_receipt(self, volunteer: Volunteer, id: NoticeId) -> Bool {
   @receipts.row((id, volunteer)) is not none
 }
