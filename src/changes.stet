@@ -51,7 +51,8 @@ pub fn save_confirmations(volunteer: Volunteer, ids: [NoticeId]) {
     }
 
     tx.allow_when_full()  // Confirming is how a full mailbox empties.
-    for id in ids {
+    for done, id in ids {
+      invariant every each in ids[..done] { not mailbox.is_waiting(volunteer, each, tx.now) }
       invariant every each: NoticeId {
         if (old mailbox).is_waiting(volunteer, each, tx.now) {
           mailbox.is_waiting(volunteer, each, tx.now) or mailbox.has_receipt(volunteer, each)
@@ -60,5 +61,9 @@ pub fn save_confirmations(volunteer: Volunteer, ids: [NoticeId]) {
 
       mailbox.confirm(volunteer, id, tx.now)
     }
+
+    // After the clock is set back, `tx.now` can be a minute ahead of it. A notice that it was too
+    // late to confirm would then still be sent.
+    mailbox.remove_expired(volunteer, ids, tx.now)
   })
 }

@@ -276,6 +276,30 @@ pub fn Mailbox.confirm(edit self, volunteer: Volunteer, id: NoticeId, now: Momen
   if @waiting.count_under(id) == 0 { @notices.remove(id) }
 }
 
+// Removes those of these notices that have expired but are still in a volunteer's queue.
+pub fn Mailbox.remove_expired(edit self, volunteer: Volunteer, ids: [NoticeId], now: Moment) {
+  claim every id in ids {
+    @is_queued(volunteer, id) == (old self).is_waiting(volunteer, id, now)
+  }
+
+  claim if (old self).is_valid() { @is_valid() and @keeps_unexpired(old self, now) }
+  claim identical(@postings, old @postings) and identical(@receipts, old @receipts)
+
+  for id in ids {
+    invariant if (old self).is_valid() { @is_valid() and @keeps_unexpired(old self, now) }
+    invariant every delivery: Delivery {
+      @waiting.row(delivery) is none or @waiting.row(delivery) == (old @waiting).row(delivery)
+    }
+
+    invariant every each: NoticeId {
+      @is_waiting(volunteer, each, now) == (old self).is_waiting(volunteer, each, now)
+    }
+
+    waiting = @waiting.get((id, volunteer)) else continue
+    if waiting.expires <= now { @remove_notice(id) }
+  }
+}
+
 // Removes up to `count` notices that have expired, and up to that many postings that are no longer
 // kept. Returns how many of the two it removed.
 pub fn Mailbox.sweep(edit self, now: Moment, count: Size) -> Size {
