@@ -37,3 +37,9 @@ test "a larger summary isn't asked for if a list would be no longer" {
   expect summary_of(first_ids(33), 12).retry(33) == :lists
   expect summary_of([], 12).retry(5_000) == :lists
 }
+
+test "a span that can't be split falls back to lists once its summary would outgrow a datagram" {
+  span = Span { first: 0, last: 0 }
+  expect Summary { ..summary_of(first_ids(450), 64), span }.retry(450) == :larger(2, 128)
+  expect Summary { ..summary_of(first_ids(450), 64), span }.retry(each(515, 600)) == :lists
+}
