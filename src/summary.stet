@@ -67,6 +67,12 @@ pub fn Summary.retry(self, addressed_count: Size) -> Retry {
   // A phone is never asked for a summary that costs as much as listing what it holds.
   claim if result is :larger(_, size) { 11 * size < 8 * @held_count }
 
+  // Nor for one that can't be sent. A span splits into at most one part for each first byte, and a
+  // datagram needs 61 bytes besides its cells.
+  claim if result is :larger(_, size) {
+    61 + 11 * Int(size).ceil_div(@span.last - @span.first + 1).round_up(4) <= 1_472
+  }
+
   // Before the third failure, lists are only asked for if they'd be about as short as a summary.
   claim if result is :lists and @attempt < 3 {
     8 * @held_count <= 22 * max(@sketch.cells.size, (@held_count - addressed_count).abs() + 1)
