@@ -18,7 +18,6 @@
 
 ## Other rules
 PROTOCOL.md gives the sizes, quotas and replies.
-- Lists are asked for before the third failure if they'd be no longer than the larger summary.
 - A confirmation is final. A phone that loses a notice after confirming it isn't sent it again.
 - A confirmation that arrives after the notice expired, or before it was posted, isn't recorded. In the second case, the phone's next summary confirms it.
 - A notice can't be edited or withdrawn. Its author posts another.

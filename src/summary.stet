@@ -9,6 +9,8 @@ const max_attempts = 3
 const cell_size = 11
 const id_size = 8
 
+const max_cells_per_datagram = 128
+
 // The ids whose first byte is in this range. A summary that's too large for one datagram is sent as
 // several, each for a span of its own, so the server has nothing to reassemble.
 pub data Span { first: u8, last: u8 } where first <= last
@@ -73,9 +75,12 @@ pub fn Summary.retry(self, addressed_count: Size) -> Retry {
     61 + 11 * Int(size).ceil_div(@span.last - @span.first + 1).round_up(4) <= 1_472
   }
 
-  // Before the third failure, lists are only asked for if they'd be about as short as a summary.
+  // Before the third failure, lists are only asked for if they'd be about as short as a summary, or
+  // if it couldn't be sent.
   claim if result is :lists and @attempt < 3 {
-    8 * @held_count <= 22 * max(@sketch.cells.size, (@held_count - addressed_count).abs() + 1)
+    difference = (@held_count - addressed_count).abs()
+    8 * @held_count <= 22 * max(@sketch.cells.size, difference + 1)
+      or 2 * max(@sketch.cells.size, difference) > 128 * (@span.last - @span.first + 1)
   }
 
   if @attempt >= max_attempts { return :lists }
@@ -84,5 +89,6 @@ pub fn Summary.retry(self, addressed_count: Size) -> Retry {
   least_difference = (Int(@held_count) - addressed_count).abs()
   cells = (2 * max(@sketch.cells.size, least_difference)).round_up(sketch.rows)
   is_list_shorter = Int(@held_count) * id_size <= cells * cell_size
-  if is_list_shorter { :lists } else { :larger(@attempt + 1, u32(cells)) }
+  can_be_sent = cells <= max_cells_per_datagram * (Int(@span.last) - @span.first + 1)
+  if is_list_shorter or not can_be_sent { :lists } else { :larger(@attempt + 1, u32(cells)) }
 }
