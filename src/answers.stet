@@ -65,6 +65,7 @@ pub fn answer(roster: Roster, caller: Volunteer, request: [u8], room: Room) -> R
   claim before Mailbox.count_deliveries(_, viewer, _) { viewer == caller }
   claim before Mailbox.awaits(_, viewer, _, _) { viewer == caller }
   claim before Mailbox.next_pieces(_, viewer, _, _, _) { viewer == caller }
+  claim before Mailbox.has_posted(_, notice) { notice.author == caller }
   claim before Mailbox.post(_, notice, _) { notice.author == caller }
 
   carry_out(roster, caller, request, room) catch e {

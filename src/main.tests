@@ -29,6 +29,16 @@ test "a notice for someone who isn't on the roster is refused" {
   })
 }
 
+test "of two notices that have one id, only the first is posted" {
+  with_server(() => {
+    (first, second) = (notice_bytes("n dipcdbdblglpphpj"), notice_bytes("n jemhdlnddcopcmgj"))
+    expect id_of(first) == id_of(second)
+    post_all([first])
+    expect phone(amina).post(second) == refused(4)
+    expect phone(bilal).inbox() == [first]
+  })
+}
+
 test "a notice that can't be saved is refused, and can be posted later" {
   with_server(() => {
     rice = notice_bytes("rice")
