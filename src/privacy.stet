@@ -123,7 +123,6 @@ proof fn same_size<V: Equal>(a: SpecMap<Delivery, V>, b: SpecMap<Delivery, V>) {
   decreases a.size()
 
   if a.keys().first() is some(delivery) { same_size(a.without(delivery), b.without(delivery)) }
-  if b.keys().first() is some(delivery) { prove a.has(delivery) }
 }
 
 pub proof fn lists_reveal_nothing(
