@@ -54,7 +54,7 @@ A notice's **id** is the first 8 bytes of the SHA-256 of all that. So a notice t
 | 4 | A different notice has that id. |
 | 5 | An addressee isn't on the roster. |
 | 6 | The notice has expired, or would last over 366 days. |
-| 7 | The author has 10,000 notices on record. Each counts until a week after it expires. |
+| 7 | The author has 10,000 notices on record. Each counts until it's cleared away, a week and about a minute after it expires. |
 | 8 | The caller has no notice on record with that id. |
 
 ## Fetching

@@ -1,5 +1,5 @@
-// Frees the room that expired notices take. Requests check expiry for themselves, so no reply
-// depends on how soon this runs.
+// Frees the room that expired notices take. Requests check expiry for themselves, so only the
+// reply to a post depends on how soon this runs: a posting counts until it's removed.
 import tasks
 import ./changes
 
