@@ -115,13 +115,14 @@ pub fn summary_bytes(
   attempt: u8 = 1,
   first: u8 = 0,
   last: u8 = 255,
+  seed: u32? = none,
 ) -> List<u8> {
   ids = held.map(notice => id_of(notice)).filter(id => first <= id >> 56 <= last)
   var bytes: List<u8> = [5, attempt, first, last]
   bytes.put_be32(u32(ids.size))
   bytes.extend(samples.fingerprint_of(ids))
-  bytes.put_be32(attempt)
-  for cell in samples.sketch_of(ids, cell_count, seed: attempt).cells {
+  bytes.put_be32(seed else attempt)
+  for cell in samples.sketch_of(ids, cell_count, seed: seed else attempt).cells {
     bytes.extend(concat([[cell.count], cell.ids.be_bytes(), cell.checks.be_bytes()]))
   }
 
