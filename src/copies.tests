@@ -1,12 +1,12 @@
 // Datagrams that arrive again, from an eavesdropper or from a phone whose reply was lost.
 import tasks
-import server/scenarios { udp_connect_to, wait, write_bytes }
+import server/scenarios { checkpoint, udp_connect_to, wait, write_bytes }
 import ./notice { Volunteer }
 import ./phones {
-  exchange, no_token, noted, notices_in, numbered, phone, post_all, posted, summary_bytes,
+  exchange, no_token, noted, notices_in, numbered, phone, post_all, posted, refused, summary_bytes,
   with_server,
 }
-import ./samples { amina, bilal, chand, notice_bytes }
+import ./samples { amina, bilal, chand, id_of, notice_bytes }
 
 with scenarios
 
@@ -95,5 +95,89 @@ test "a copy of a fetch doesn't bring a notice that has since been confirmed" {
     expect phone(bilal).list([rice]) == noted
     wait(2s)
     expect opened(exchange("phone", fetch)) == [2]
+  })
+}
+
+fn is_answer(reply: [u8]) -> Bool { not reply.is_empty() and reply != refused(2) }
+
+// Sends datagrams at 2,500 a second.
+fn count_answered(sent: [List<u8>]) -> Int {
+  sent.chunks(250).map(batch => wave(batch).count(reply => is_answer(reply))).sum()
+}
+
+fn copies_of(overheard: [List<u8>], count: Int) -> List<List<u8>> {
+  List.filled_by(count, i => overheard[i % overheard.size])
+}
+
+// Returns one of Bilal's requests of each kind, and a malformed one.
+fn every_kind() -> List<List<u8>> {
+  boats = notice_bytes("boats", to: [chand], author: bilal)
+  [
+    concat([[1], boats]),
+    concat([[2], [0; 10]]),
+    [3],
+    concat([[4], id_of(boats).be_bytes(), [0, 0]]),
+    summary_bytes([], 4),
+    [99],
+  ]
+}
+
+// Returns different datagrams from Bilal, which take each kind of request in turn.
+fn mixed_datagrams(count: Int) -> List<List<u8>> {
+  (token, requests) = (phone(bilal).send(no_token, [])[1..], every_kind())
+  List.filled_by(count, i => phone(bilal).wrap(token, requests[i % requests.size]))
+}
+
+test "copies of any of the latest 2,000 requests leave the whole allowance for new ones" {
+  set_time_limit(120s)
+  sent_count = each(6, 2_000, 4_000)  // Of 4,000, most of the latest are refused.
+  with_server(() => {
+    sent = mixed_datagrams(sent_count)
+    _ = count_answered(sent)
+    wait(20s)
+
+    _ = count_answered(copies_of(sent.last_items(2_000), 2_500))
+    expect count_answered(mixed_datagrams(2_000)) == 2_000
+  })
+}
+
+test "copies of summaries cover a bounded number of notices, and leave new ones a million" {
+  set_time_limit(120s)
+  with_server(() => {
+    post_all(numbered("rice", 2_000))
+    overheard = datagrams(bilal, summary_bytes([], 4), 400)
+    expect count_answered(overheard) == 400
+    wait(10s)
+
+    began = checkpoint().at
+    answered = count_answered(copies_of(overheard, 1_200))
+    expect answered * 2_000 <= 2 * (1_000_000 + 100 * (checkpoint().at - began))
+
+    fresh = datagrams(bilal, summary_bytes([], 4), 500)
+    expect count_answered(fresh) == 500
+  })
+}
+
+test "a volunteer can't escape the allowance by sending each request twice" {
+  set_time_limit(120s)
+  with_server(() => {
+    twice = datagrams(bilal, [3], 5_000).flat_map(each => List.filled(2, each))
+    began = checkpoint().at
+    answered = count_answered(twice)
+    expect answered <= 2 * (2_000 + (checkpoint().at - began) / 10)
+  })
+}
+
+test "each kind of request is answered twenty times, while earlier ones are being copied" {
+  set_time_limit(120s)
+  with_server(() => {
+    overheard = mixed_datagrams(1_000)
+    _ = count_answered(copies_of(overheard, 4_000))
+    retried = mixed_datagrams(6)
+    for _ in 0..20 {
+      _ = wave(overheard[..250])
+      expect wave(overheard[250..300] + retried)[50..].all(reply => is_answer(reply))
+      wait(1.8s)
+    }
   })
 }
