@@ -1,12 +1,12 @@
 # Notes
 
 ## Open questions about the spec
+- **Should memory be set aside for knowing copies?** It isn't. Once 76% of memory is in use, a volunteer's record of requests stops growing, at no fewer than 32, since it would take the room that confirmations need. A copy of a request that's been forgotten counts as new. The alternative is to take 50 KB for everyone on the roster at startup, which a large roster or an already full mailbox may not have.
 - **Who may use the mailbox?** The spec doesn't say, but a forged confirmation would lose a notice. So the operator lists the volunteers, each with a key, and every datagram is signed. Nothing is encrypted.
 - **Does holding a notice confirm it?** Yes. A summary that decodes confirms the notices in it, wherever the phone got them. Sending a notice confirms nothing.
 - **How many failures are "repeated"?** Three. The phone numbers its attempts, so a datagram that the network repeats doesn't count twice.
 - **May a phone post a notice that it carries for someone else?** No. Only the author posts, though the notice may pass between phones before that.
 - **Must it withstand forged notices that are passed offline?** It doesn't. Phones can't check who wrote one, and a phone that holds a different notice with the same 64-bit id confirms the real one, and is never sent it. An author can make such a pair in a minute or two. Matching one of 10,000 known notices would take about 2^51 hashes. Longer ids would stop that, at the cost of larger summaries.
-- **Must it withstand an eavesdropper who shares or forges a phone's address?** It doesn't. Copies of one request use up that volunteer's allowances until its token ends, in up to two hours. The alternative is to remember each request's tag for that long.
 - **Should a lost phone's notices go when it's shut out?** They stay, and it may have posted 10,000 emergencies that last a year. Nor is memory set aside for each author, so a few can fill it and stop all posts, and receipts keep it full until a week after their notices expire. The alternative is to let the operator withdraw notices.
 - **Should a replacement phone get the live notices that the lost one confirmed?** It doesn't. That would mean keeping every notice until it expires.
 - **May two volunteers have the same key?** The roster allows it, though each can then read and confirm the other's notices. The alternative is to refuse to start.
@@ -20,6 +20,7 @@
 6. Summaries can't keep failing forever: repeated failures fall back to explicit lists.
 7. Once my list or summary is acknowledged, each notice in it that was waiting for me is confirmed.
 8. A notice's text is only for its addressees, and a receipt for its author and whoever gave it. No reply to anyone else depends on them.
+9. Someone who only copies my recent requests can't get my new ones refused.
 
 ## Other rules
 PROTOCOL.md gives the sizes, quotas and replies.

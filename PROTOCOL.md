@@ -1,5 +1,5 @@
 # The protocol
-A phone sends a request in one UDP datagram, and gets at most one datagram back. If nothing comes, it sends the request again, which is always safe.
+A phone sends a request in one UDP datagram, and gets at most one datagram back. If nothing comes, it sends the request again, which is always safe (see Copies).
 
 Numbers are unsigned and big-endian, and `name:4` is a field of four bytes. A time is in seconds since 1970.
 
@@ -14,6 +14,13 @@ Numbers are unsigned and big-endian, and `name:4` is a field of four bytes. A ti
 - `tag` is the first 16 bytes of an HMAC-SHA-256 under the volunteer's key. A request's is of the text `request` and then the bytes before the tag. A reply's is of the text `reply`, the request's tag, and then the bytes before its own.
 
 A datagram gets no reply if it has another version, a wrong tag or a limit under 64, is too short, or is over 1,472 bytes.
+
+## Copies
+A copy is a datagram that's the same, byte for byte, as one of the volunteer's latest 2,000 that came with a good token. It's carried out afresh, so its reply shows the mailbox as it is now.
+
+A datagram is answered three times at once and then once a second, up to 50 times in all. Faster or further copies get no reply. That allows for a phone's twenty tries, two seconds apart. But an eavesdropper's copies of that datagram count too, so a phone that keeps hearing nothing should ask with a new nonce.
+
+Copies never count against the allowances for new requests and summaries. Copies of a volunteer's latest 32 requests have allowances of their own, of the same sizes, and so do copies of the older ones.
 
 ## Notices
     author:2  urgency:1  expires:4  count:1  addressee:2 …  text

@@ -3,6 +3,7 @@ import error
 import server/rate
 import server/saved_state
 import ./changes
+import ./copies { Arrival }
 import ./mailbox { database, Mailbox }
 import ./notice { Notice, NoticeId, Volunteer }
 import ./pieces { Piece, Resume }
@@ -50,7 +51,13 @@ spec fn are_next_pieces(sent: [Piece], caller: Volunteer, resume: Resume) -> Boo
     }
 }
 
-pub fn answer(roster: Roster, caller: Volunteer, request: [u8], room: Room) -> Reply {
+pub fn answer(
+  roster: Roster,
+  caller: Volunteer,
+  request: [u8],
+  room: Room,
+  arrival: Arrival,
+) -> Reply {
   claim result.size() <= room
   claim before changes.save_confirmations(volunteer, ids) {
     volunteer == caller and every id in ids { says_held(request, id) }
@@ -68,7 +75,7 @@ pub fn answer(roster: Roster, caller: Volunteer, request: [u8], room: Room) -> R
   claim before Mailbox.has_posted(_, notice) { notice.author == caller }
   claim before Mailbox.post(_, notice, _) { notice.author == caller }
 
-  carry_out(roster, caller, request, room) catch e {
+  carry_out(roster, caller, request, room, arrival) catch e {
     match e {
       Refusal(reason) => :refused(reason)
       error.Error(failure) => {
@@ -79,7 +86,13 @@ pub fn answer(roster: Roster, caller: Volunteer, request: [u8], room: Room) -> R
   }
 }
 
-fn carry_out(roster: Roster, caller: Volunteer, request: [u8], room: Room) -> Reply {
+fn carry_out(
+  roster: Roster,
+  caller: Volunteer,
+  request: [u8],
+  room: Room,
+  arrival: Arrival,
+) -> Reply {
   // Whatever the request, a notice is only confirmed for the caller, who said that it's held.
   claim before confirm(volunteer, ids) {
     volunteer == caller and any wire.parse(bytes) returned some(parsed) {
@@ -107,7 +120,7 @@ fn carry_out(roster: Roster, caller: Volunteer, request: [u8], room: Room) -> Re
       count = (room - wire.report_header_size) / wire.receipt_size
       :report(database.state().report(caller, id, first, count, Clock.now()))
     }
-    :summary(summary) => reconcile(caller, summary, room)
+    :summary(summary) => reconcile(caller, summary, room, arrival)
   }
 }
 
@@ -126,7 +139,7 @@ fn post(roster: Roster, caller: Volunteer, notice: Notice) -> Reply {
   :posted(notice.id())
 }
 
-fn reconcile(caller: Volunteer, summary: Summary, room: Room) -> Reply {
+fn reconcile(caller: Volunteer, summary: Summary, room: Room, arrival: Arrival) -> Reply {
   // A summary that fails to decode never acknowledges anything, and changes nothing else either.
   claim before confirm(volunteer, ids) {
     volunteer == caller
@@ -142,7 +155,7 @@ fn reconcile(caller: Volunteer, summary: Summary, room: Room) -> Reply {
     summary.attempt < 3 and cells >= 2 * summary.sketch.cells.size
   }
 
-  charge_for_summary(caller, summary.span)
+  charge_for_summary(caller, summary.span, arrival)
   addressed = database.state().addressed_to(caller, summary.span, Clock.now())
   held = summary.decode(addressed) else return :retry(summary.retry(addressed.size))
 
@@ -153,10 +166,10 @@ fn reconcile(caller: Volunteer, summary: Summary, room: Room) -> Reply {
   if summary.span.is_everything() { next_notices(caller, pieces.from_start, room) } else { :noted }
 }
 
-fn charge_for_summary(caller: Volunteer, span: Span) {
+fn charge_for_summary(caller: Volunteer, span: Span, arrival: Arrival) {
   // No inbox is so large that waiting doesn't help.
   cost = min(database.state().count_deliveries(caller, span), max_covered_at_once)
-  if not rate.spend(covered_per_volunteer, "{caller}", cost) { fail Refusal.try_later }
+  if not rate.spend(covered_per_volunteer, arrival.account(caller), cost) { fail Refusal.try_later }
 }
 
 fn confirm(caller: Volunteer, held: [NoticeId]) {

@@ -1,6 +1,6 @@
 // Datagrams that arrive again, from an eavesdropper or from a phone whose reply was lost.
 import tasks
-import server/scenarios { checkpoint, udp_connect_to, wait, write_bytes }
+import server/scenarios { checkpoint, move_clock, udp_connect_to, wait, write_bytes }
 import ./notice { Volunteer }
 import ./phones {
   exchange, no_token, noted, notices_in, numbered, phone, post_all, posted, refused, summary_bytes,
@@ -180,4 +180,51 @@ test "each kind of request is answered twenty times, while earlier ones are bein
       wait(1.8s)
     }
   })
+}
+
+test "a datagram is answered three times at once, then once a second, and 50 times in all" {
+  with_server(() => {
+    list = datagram(amina, [3])
+    expect wave(List.filled(5, list)).sorted() == [[], [], noted, noted, noted]
+    for answers in 3..52 {
+      wait(0.9s)
+      expect count_answered([list, list]) == if answers < 50 { 1 } else { 0 }
+    }
+  })
+}
+
+test "a request that was told to try later is answered when the same datagram comes again" {
+  with_server(() => {
+    expect count_answered(datagrams(amina, [3], 2_000)) == 2_000
+    extra = datagrams(amina, [3], 200)
+    expect wave(extra).has(refused(2))
+    wait(2s)
+    expect wave(extra).all(reply => reply == noted)
+  })
+}
+
+test "datagrams whose token has ended don't make the server forget later ones" {
+  with_server(() => {
+    stale = datagrams(amina, [3], 2_000)
+    move_clock(2h)
+    list = datagram(amina, [3])
+    flood(list, 10, 50)
+    expect stale.chunks(250).all(batch => wave(batch).all(reply => reply.first() == 7))
+    expect count_answered([list]) == 0
+  })
+}
+
+test "each volunteer's latest 2,000 requests are known, or fewer when memory is short" {
+  (has_room, known) = each((true, 2_000), (false, 32))
+  var histories = Histories()
+  now = Clock.monotonic()
+  for id in u64(1)..=3_000 { expect histories.admit(amina, id, now, has_room) == :new }
+  expect histories.admit(bilal, 3_000, now, has_room) == :new
+
+  for age in 0..known {
+    expected: Arrival = if age < 32 { :copy_of_recent } else { :copy_of_older }
+    expect histories.admit(amina, u64(3_000 - age), now, has_room) == expected
+  }
+
+  expect histories.admit(amina, u64(3_000 - known), now, has_room) == :new
 }

@@ -26,6 +26,11 @@ pub type Envelope {
   tag: Tag,
 }
 
+// The start of a request's tag, which is a hash of the whole datagram.
+pub type RequestId = u64
+
+pub fn Envelope.id(self) -> RequestId { @tag.be64(0) else panic("a tag has 16 bytes") }
+
 fn sign(key: Key, message: [u8]) -> Tag { sha256.hmac(key, message).to_send()[..tag_size] }
 
 // Whether a reply of this size is within the limit that a request's datagram states.

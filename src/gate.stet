@@ -3,6 +3,7 @@
 import addr
 import server/rate
 import ./answers
+import ./copies { Arrival }
 import ./envelope { Envelope }
 import ./roster { Roster }
 import ./tokens { Issuer }
@@ -17,15 +18,19 @@ pub fn Gate.new(roster: Roster) -> Gate { Gate { roster, issuer: Issuer() } }
 // Returns the datagram to send back, if any.
 pub fn Gate.respond(self, datagram: [u8], sender: addr.Addr) -> List<u8>? {
   call = try envelope.open(datagram, @roster)
-  call.seal(@reply_to(call, sender))
+  now = Clock.now()
+  if not @issuer.accepts(call.token, sender, now) {
+    return call.seal(:token(@issuer.issue(sender, now)))
+  }
+
+  // This comes after the token, so that old datagrams can't push a volunteer's latest out of mind,
+  // and copies from another address cost them nothing. A surplus copy isn't told to try later,
+  // since that could reach the phone ahead of its real answer.
+  arrival = try copies.admit(call.caller, call.id())
+  call.seal(@reply_to(call, arrival))
 }
 
-fn Gate.reply_to(self, call: Envelope, sender: addr.Addr) -> Reply {
-  now = Clock.now()
-  if not @issuer.accepts(call.token, sender, now) { return :token(@issuer.issue(sender, now)) }
-
-  // This comes after the token, so that a copy of a request can't use up its caller's allowance
-  // from another address.
-  if not rate.spend(per_volunteer, "{call.caller}", 1) { return :refused(:try_later) }
-  answers.answer(@roster, call.caller, call.request, call.room)
+fn Gate.reply_to(self, call: Envelope, arrival: Arrival) -> Reply {
+  if not rate.spend(per_volunteer, arrival.account(call.caller), 1) { return :refused(:try_later) }
+  answers.answer(@roster, call.caller, call.request, call.room, arrival)
 }

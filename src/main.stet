@@ -10,6 +10,7 @@ import tasks
 import server/saved_state
 import ./answers
 import ./changes
+import ./copies
 import ./envelope
 import ./gate { Gate }
 import ./mailbox { database, Mailbox }
@@ -67,7 +68,7 @@ fn handle_datagram(socket: net.Socket, gate: Gate, datagram: Datagram) {
 
   // Any reply but a token or a refusal is the answer to the signed request, for whoever signed it.
   claim before Udp.reply(_, _, bytes) {
-    bytes.get(4) is some(0 | 7) or any answers.answer(_, caller, request, _) returned answer {
+    bytes.get(4) is some(0 | 7) or any answers.answer(_, caller, request, _, _) returned answer {
       envelope.is_signed_by(datagram.bytes, gate.roster, caller)
         and request == envelope.request_in(datagram.bytes)
         and envelope.carries(bytes, answer)
@@ -115,7 +116,8 @@ fn main() -> u8 {
   system.private_file_modes()
   options = cli.read<Options>("inbox")
   gate = Gate(settings.load(read_roster))
-  with saved_state.Store = database.open_in(options.data.path()) {
+  with saved_state.Store = database.open_in(options.data.path()),
+      copies.Requests = copies.Histories() {
     database.upkeep().run(() => tasks.cancel_when(() => run(options.listen, gate), sweeper.run))
   }
 }

@@ -487,12 +487,12 @@ test "without a live token, a request does nothing, and its reply is shorter tha
 test "a volunteer who floods the server is told to wait, and the others are still served" {
   with_server(() => {
     flooder = phone(bilal)
-    request = flooder.wrap(flooder.send(no_token, [])[1..], [3])
+    token = flooder.send(no_token, [])[1..]
 
     // Each wave takes about 100 ms, which earns back 10 requests.
     var refusals = 0
     for _ in 0..25 {
-      replies = tasks.map_index(100, i => exchange("flood-{i}", request))
+      replies = tasks.map_index(100, i => exchange("flood-{i}", flooder.wrap(token, [3])))
       refusals += replies.count(reply => reply[4..].starts_with(refused(2)))
     }
 
@@ -505,10 +505,12 @@ test "a volunteer who floods the server is told to wait, and the others are stil
 
 // Sends a request as Bilal 800 times, and returns how many were answered and not refused.
 fn count_answers(request: [u8]) -> Int {
-  datagram = phone(bilal).wrap(phone(bilal).send(no_token, [])[1..], request)
+  token = phone(bilal).send(no_token, [])[1..]
   var replies = List<List<u8>>()
   for _ in 0..8 {
-    replies.append(tasks.map_index(100, i => exchange("flood-{i}", datagram)))
+    replies.append(
+      tasks.map_index(100, i => exchange("flood-{i}", phone(bilal).wrap(token, request)))
+    )
   }
 
   expect replies.all(reply => not reply.is_empty())

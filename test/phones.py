@@ -15,7 +15,7 @@ import time
 
 sys.dont_write_bytecode = True
 sys.path.insert(0, str(pathlib.Path(__file__).resolve().parent.parent / "demo"))
-from phone import FETCH, LIST, POST, REFUSED, REQUEST_OVERHEAD, SUMMARY, TOKEN, TRY_LATER
+from phone import FETCH, LIST, NOTED, POST, REFUSED, REQUEST_OVERHEAD, SUMMARY, TOKEN, TRY_LATER
 from phone import Phone, id_of, read_notice, write_notice
 
 PORT = int(os.environ["PORT"])
@@ -138,10 +138,19 @@ def fill_memory():
     raise AssertionError("memory never filled")
 
 
+def send_more_requests_than_can_be_remembered():
+    for phone in map(WatchedPhone, range(61, 301)):
+        phone.timeout = 30
+        phone.ask(LIST, b"")
+        for _ in range(1_100):
+            assert phone.try_once(LIST, b"") == (NOTED, b"")
+
+
 def phones_can_confirm_when_memory_is_full():
     notices = numbered(1_200, [1], range(10, 40))
     post_all(notices)
     fill_memory()
+    send_more_requests_than_can_be_remembered()
     sync_without(WatchedPhone(10), notices, 1)
 
     # Each way to confirm works for any number of notices, up to the most that it can name.
