@@ -1,4 +1,5 @@
 // These tests run the real main on a simulated network, disk and clock.
+import codec
 import tasks
 import server/scenarios {
   checkpoint, move_clock, wait, power_loss, start, stored_rows, send_sigterm, set_disk_fault,
@@ -423,6 +424,24 @@ test "a volunteer who's added to the roster can post and be posted to" {
     restart_with([phone(9)])
     expect phone(9).post(boats) == posted(boats)
     expect phone(9).inbox() == [boats]
+  })
+}
+
+test "the server won't start if two volunteers have one key, unless one is in a comment" {
+  with_server(() => {
+    key = codec.hex(key_of(amina))
+    text = "{roster_of([phone(amina), phone(bilal)])}3 {key.upper_ascii()}\n"
+    send_sigterm()
+    write_file("roster", text)
+    since = checkpoint()
+    start([])
+    expect since.exit_codes() == [2] and since.output().is_empty()
+    expect since.was_logged("line 3 repeats a key")
+    expect not since.log_lines().any(line => line.lower_ascii().contains(key[..8]))
+
+    write_file("roster", "#{text}")
+    start([])
+    expect Phone { ..phone(chand), key: key_of(amina) }.list([]) == noted
   })
 }
 
