@@ -5,6 +5,10 @@ import ./notice { Volunteer }
 pub type Key = List<u8> where it.size == 32
 
 pub type Roster { keys: Map<Volunteer, Key> }
+  // Nobody can sign as someone else.
+  claim every one, key in @keys {
+    every other, other_key in @keys { one == other or key != other_key }
+  }
 
 pub data BadLine { number: Int, is_repeat: Bool = false }
 
