@@ -9,7 +9,6 @@
 - **Must it withstand forged notices that are passed offline?** It doesn't. Phones can't check who wrote one, and a phone that holds a different notice with the same 64-bit id confirms the real one, and is never sent it. An author can make such a pair in a minute or two. Matching one of 10,000 known notices would take about 2^51 hashes. Longer ids would stop that, at the cost of larger summaries.
 - **Should a lost phone's notices go when it's shut out?** They stay, and it may have posted 10,000 emergencies that last a year. Nor is memory set aside for each author, so a few can fill it and stop all posts, and receipts keep it full until a week after their notices expire. The alternative is to let the operator withdraw notices.
 - **Should a replacement phone get the live notices that the lost one confirmed?** It doesn't. That would mean keeping every notice until it expires.
-- **May two volunteers have the same key?** The roster allows it, though each can then read and confirm the other's notices. The alternative is to refuse to start.
 
 ## Rules that must always hold
 1. A summary that fails to decode never acknowledges anything.
@@ -21,6 +20,7 @@
 7. Once my list or summary is acknowledged, each notice in it that was waiting for me is confirmed.
 8. A notice's text is only for its addressees, and a receipt for its author and whoever gave it. No reply to anyone else depends on them.
 9. Someone who only copies my recent requests can't get my new ones refused.
+10. No two volunteers on a running server have the same key.
 
 ## Other rules
 PROTOCOL.md gives the sizes, quotas and replies.
