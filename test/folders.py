@@ -5,8 +5,10 @@ The test runner sets PROGRAM and PORT, and starts this in an empty folder.
 """
 import contextlib
 import io
+import itertools
 import os
 import pathlib
+import shutil
 import subprocess
 import sys
 import time
@@ -15,7 +17,7 @@ from unittest import mock
 sys.dont_write_bytecode = True
 sys.path.insert(0, str(pathlib.Path(__file__).resolve().parent.parent / "demo"))
 import phone
-from phone import Phone, id_of, write_notice
+from phone import FETCH, LIST, SUMMARY, Phone, id_of, sketch_of, write_notice
 
 PORT = int(os.environ["PORT"])
 COMMAND = [os.environ["PROGRAM"], "--listen", f"127.0.0.1:{PORT}", "--data", "data", "--roster", "roster"]
@@ -67,6 +69,115 @@ def a_notice_that_cannot_be_synced_is_not_confirmed():
     assert confirmers(rice) == []
 
 
+class Disk:
+    """Knows what a power cut would be sure to leave: each file and folder as it was when last synced."""
+
+    def __init__(self, failing_sync):
+        self.synced, self.sync_count, self.failing_sync = {}, 0, failing_sync
+
+    def fsync(self, descriptor):
+        self.sync_count += 1
+        if self.sync_count == self.failing_sync:
+            raise OSError("the sync failed")
+        inode = os.fstat(descriptor).st_ino
+        for path in [pathlib.Path(), *pathlib.Path().rglob("*")]:
+            if path.parts[:1] != ("data",) and path.stat().st_ino == inode:
+                self.synced[inode] = self.contents(path)
+
+    def contents(self, path):
+        return {each.name: each.stat().st_ino for each in path.iterdir()} if path.is_dir() else path.read_bytes()
+
+    def safe_ids(self, folder):
+        entries = self.synced.get(os.stat(".").st_ino, {})
+        for name in folder.parts:
+            entries = self.synced.get(entries.get(name), {})
+        return {id_of(self.synced.get(inode, b"")) for name, inode in entries.items() if name.endswith(".notice")}
+
+
+def watched_sync(volunteer, folder, disk):
+    """Checks each id as the phone names it. Returns the kinds of request that named any."""
+    kinds, ask = set(), Phone.ask
+
+    def check(kind, ids):
+        for id in ids:
+            assert id in disk.safe_ids(folder), f"request {kind} names a notice that isn't safe"
+            kinds.add(kind)
+
+    def watched_ask(self, kind, body):
+        named = {FETCH: body[10:], LIST: body}.get(kind, b"")
+        check(kind, [named[at : at + 8] for at in range(0, len(named), 8)])
+        return ask(self, kind, body)
+
+    def watched_sketch(ids, width):
+        check(SUMMARY, ids)
+        return sketch_of(ids, width)
+
+    with (
+        mock.patch("os.fsync", disk.fsync),
+        mock.patch("phone.Phone.ask", watched_ask),
+        mock.patch("phone.sketch_of", watched_sketch),
+    ):
+        run(volunteer, folder, "sync")
+    return kinds
+
+
+def whatever_fails_only_notices_that_would_survive_a_power_cut_are_named():
+    kinds, folder = set(), pathlib.Path("card/notices")
+    for passed_count, missing_count in [(0, 2), (2, 2), (2, 20)]:
+        for failing_sync in itertools.count(1):
+            notices = [post(4, os.urandom(8)) for _ in range(passed_count + missing_count)]
+            for notice in notices[:passed_count]:
+                put_file(folder, notice, notice)
+
+            # The second sync starts from whatever the first left behind.
+            disk = Disk(failing_sync)
+            with contextlib.suppress(OSError):
+                kinds |= watched_sync(4, folder, disk)
+            has_failed, disk.failing_sync = disk.sync_count >= failing_sync, None
+            kinds |= watched_sync(4, folder, disk)
+            assert all(confirmers(notice) == [4] for notice in notices)
+            assert disk.safe_ids(folder) == set(map(id_of, notices))
+            shutil.rmtree("card")
+            if not has_failed:
+                break
+    assert kinds == {FETCH, LIST, SUMMARY}
+
+
+def every_command_skips_just_the_files_that_are_not_whole():
+    cut = [post(5, b"cut %2d" % size) for size in range(16)]
+    zeroed = post(5, b"zeroed")
+    bad = [put_file("damaged", notice, notice[:size]) for size, notice in enumerate(cut)]
+    bad.append(put_file("damaged", zeroed, zeroed[:-3] + bytes(3)))
+
+    # These match their names, but no notice is like them.
+    header = zeroed[:7]
+    for contents in [
+        write_notice(5, 3, TOMORROW, [5], b"no such urgency"),
+        write_notice(5, 0, TOMORROW, [], b"no addressees"),
+        write_notice(5, 0, TOMORROW, range(201), b"too many addressees"),
+        write_notice(5, 0, TOMORROW, [5], b""),
+        write_notice(5, 0, TOMORROW, range(200), bytes(1001)),
+        header + b"\2\0\5\0\5repeated addressee",
+        header + b"\2\0\5",
+        header,
+    ]:
+        bad.append(put_file("damaged", contents, contents))
+    bad.append(pathlib.Path("damaged/folder.notice"))
+    bad[-1].mkdir()
+
+    largest, renamed = write_notice(1, 0, TOMORROW, range(200), bytes(1000)), post(5, b"renamed")
+    put_file("damaged", largest, largest)
+    pathlib.Path("damaged/from Chand.notice").write_bytes(renamed)
+
+    for command, line_count in [(["post", "routine", "rice", "6"], 1), (["receipts"], 1), (["sync"], 17)]:
+        output, warnings = run(5, "damaged", *command)
+        assert len(output) == line_count and len(warnings) == len(bad), command
+        assert all(any(path.name in warning for warning in warnings) for path in bad)
+
+    assert [path.read_bytes() for path in bad[:17]] == cut + [zeroed]
+    assert all(confirmers(notice) == [5] for notice in cut + [zeroed, renamed])
+
+
 def main():
     pathlib.Path("roster").write_text("".join(f"{each} {key.hex()}\n" for each, key in KEYS.items()))
     server = subprocess.Popen(COMMAND, stdout=subprocess.PIPE)
@@ -74,6 +185,8 @@ def main():
         assert server.stdout.readline() == b"ready\n"
         an_empty_file_is_skipped_and_replaced()
         a_notice_that_cannot_be_synced_is_not_confirmed()
+        whatever_fails_only_notices_that_would_survive_a_power_cut_are_named()
+        every_command_skips_just_the_files_that_are_not_whole()
     finally:
         server.kill()
 
