@@ -21,6 +21,7 @@
 8. A notice's text is only for its addressees, and a receipt for its author and whoever gave it. No reply to anyone else depends on them.
 9. Someone who only copies my recent requests can't get my new ones refused.
 10. No two volunteers on a running server have the same key.
+11. The demo phone never confirms a notice that a power cut could still take from it.
 
 ## Other rules
 PROTOCOL.md gives the sizes, quotas and replies.
@@ -32,3 +33,4 @@ PROTOCOL.md gives the sizes, quotas and replies.
 - Repeating a post that's on record gets `posted`, even if the notice has since expired or an addressee has left the roster.
 - If confirmations can't be saved, the whole request is refused, and no notices are sent with it. Part of a long summary may have been recorded by then.
 - When memory is full, posts are told to try later, but phones can still fetch and confirm.
+- The demo phone takes a `.notice` file as whole if it's well formed and, where its name is an id, has that id. It skips one that it can't read. If it can't sync one to disk, the command stops with an error.

@@ -70,7 +70,7 @@ A notice's **id** is the first 8 bytes of the SHA-256 of all that. So a notice t
 The last notice may be cut short. To get the rest, pass its id as `resume`, and how many of its bytes have arrived as `offset`. Otherwise pass zeros. An offset that isn't inside the notice counts as 0.
 
 ## Confirming
-The ids in a `fetch` or a `list` are notices that the phone holds in full, and the server records them as confirmed before it replies. It ignores any that weren't waiting for the caller. A notice is sent again until it's confirmed, so a phone saves what each `fetch` brings, and names it in the next.
+The ids in a `fetch` or a `list` are notices that the phone holds in full, and the server records them as confirmed before it replies. It ignores any that weren't waiting for the caller. A notice is sent again until it's confirmed, so a phone saves what each `fetch` brings, and names it in the next. A confirmation is final, so a notice must be safely on disk before it's in a fetch, a list or a summary, wherever the phone got it.
 
 ## Receipts
 A notice's author can ask who has confirmed it, until a week after it expires. `report` has the receipts of the volunteers numbered `first` and up, in rising order. If `more` is 1, ask again from the number after the last. `unconfirmed` is how many of all the addressees haven't confirmed.

@@ -8,6 +8,7 @@ import hashlib
 import hmac
 import os
 import pathlib
+import re
 import socket
 import struct
 import sys
@@ -131,7 +132,11 @@ class Phone:
         return self.volunteer in addressees and time.time() < expires
 
     def sync(self, held):
-        """Yields each missing notice, and confirms it only after the caller has dealt with it."""
+        """Confirms the held notices, and yields each missing one.
+
+        A confirmation is final. So the caller must have safely stored those that it holds, and must
+        store each new one before it takes the next.
+        """
         pieces = self.reconcile([id_of(notice) for notice in held if self.is_for_me(notice)])
         partial_id, partial = bytes(8), b""
         while pieces != b"":
@@ -146,6 +151,63 @@ class Phone:
                     yield notice
                     arrived.append(id)
             _, pieces = self.ask(FETCH, struct.pack(">8sH", partial_id, len(partial)) + b"".join(arrived))
+
+
+def is_whole(notice, name):
+    try:
+        _, urgency, _, addressees, text = read_notice(notice)
+    except struct.error:
+        return False
+
+    # Only the id in a file's name can show that the text was cut short.
+    if re.fullmatch("[0-9a-f]{16}", name.lower()) and name.lower() != id_of(notice).hex():
+        return False
+    are_rising = list(addressees) == sorted(set(addressees))
+    return urgency < len(URGENCIES) and are_rising and 1 <= len(addressees) <= 200 and 1 <= len(text) <= 1000
+
+
+def load(folder):
+    """Returns a folder's whole notices, by their paths."""
+    held = {}
+    for path in folder.glob("*.notice"):
+        try:
+            notice = path.read_bytes()
+        except OSError:
+            notice = b""
+        if is_whole(notice, path.stem):
+            held[path] = notice
+        else:
+            print(f"phone: skipping {printable(bytes(path))}, which can't be read as a whole notice", file=sys.stderr)
+    return held
+
+
+def flush(path):
+    """Waits until a file's bytes, or a folder's names, are on disk."""
+    descriptor = os.open(path, os.O_RDONLY)
+    try:
+        os.fsync(descriptor)  # On Apple's systems, it takes F_FULLFSYNC to outlast a power cut.
+    finally:
+        os.close(descriptor)
+
+
+def flush_folder(folder, files):
+    """Makes files safe that may only just have been copied in, along with the folders that lead to them."""
+    parents = [parent for parent in folder.resolve().parents if os.access(parent, os.R_OK | os.W_OK)]
+    for path in [*files, folder, *parents]:
+        flush(path)
+
+
+def save(folder, notice):
+    """Stores a notice under its id, so that a power cut leaves all of it there or none."""
+    path = folder / f"{id_of(notice).hex()}.notice"
+    draft = path.with_suffix(f".{os.getpid()}.draft")
+    try:
+        draft.write_bytes(notice)
+        flush(draft)
+        draft.replace(path)
+    finally:
+        draft.unlink(missing_ok=True)
+    flush(folder)
 
 
 def parse_arguments():
@@ -175,23 +237,21 @@ def main():
     key = bytes.fromhex(os.environ.get("PHONE_KEY") or sys.exit("set PHONE_KEY"))
     phone = Phone((host.strip("[]"), int(port)), options.volunteer, key, options.limit)
     options.folder.mkdir(parents=True, exist_ok=True)
-    held = [path.read_bytes() for path in options.folder.glob("*.notice")]
-
-    def save(notice):
-        (options.folder / f"{id_of(notice).hex()}.notice").write_bytes(notice)
+    held = load(options.folder)
 
     if options.command == "post":
         urgency, expires = URGENCIES.index(options.urgency), int(time.time() + options.hours * 3600)
         notice = write_notice(options.volunteer, urgency, expires, options.addressees, options.text.encode())
         print("posted", phone.post(notice).hex())
-        save(notice)
+        save(options.folder, notice)
     elif options.command == "sync":
-        for notice in phone.sync(held):
-            save(notice)
+        flush_folder(options.folder, held)
+        for notice in phone.sync(held.values()):
+            save(options.folder, notice)
             author, urgency, _, _, text = read_notice(notice)
             print(f"{URGENCIES[urgency]} from {author}: {printable(text)}")
     else:
-        for notice in held:
+        for notice in held.values():
             author, _, expires, _, text = read_notice(notice)
             if author == options.volunteer and time.time() < expires + 7 * 86400:
                 times, unconfirmed = phone.receipts(id_of(notice))
