@@ -2,13 +2,6 @@
 
 ## Open questions about the spec
 - **Should memory be set aside for knowing copies?** It isn't. Once 76% of memory is in use, a volunteer's record of requests stops growing, at no fewer than 32, since it would take the room that confirmations need. A copy of a request that's been forgotten counts as new. The alternative is to take 50 KB for everyone on the roster at startup, which a large roster or an already full mailbox may not have.
-- **Who may use the mailbox?** The spec doesn't say, but a forged confirmation would lose a notice. So the operator lists the volunteers, each with a key, and every datagram is signed. Nothing is encrypted.
-- **Does holding a notice confirm it?** Yes. A summary that decodes confirms the notices in it, wherever the phone got them. Sending a notice confirms nothing.
-- **How many failures are "repeated"?** Three. The phone numbers its attempts, so a datagram that the network repeats doesn't count twice.
-- **May a phone post a notice that it carries for someone else?** No. Only the author posts, though the notice may pass between phones before that.
-- **Must it withstand forged notices that are passed offline?** It doesn't. Phones can't check who wrote one, and a phone that holds a different notice with the same 64-bit id confirms the real one, and is never sent it. An author can make such a pair in a minute or two. Matching one of 10,000 known notices would take about 2^51 hashes. Longer ids would stop that, at the cost of larger summaries.
-- **Should a lost phone's notices go when it's shut out?** They stay, and it may have posted 10,000 emergencies that last a year. Nor is memory set aside for each author, so a few can fill it and stop all posts, and receipts keep it full until a week after their notices expire. The alternative is to let the operator withdraw notices.
-- **Should a replacement phone get the live notices that the lost one confirmed?** It doesn't. That would mean keeping every notice until it expires.
 
 ## Rules that must always hold
 1. A summary that fails to decode never acknowledges anything.
@@ -25,6 +18,9 @@
 
 ## Other rules
 PROTOCOL.md gives the sizes, quotas and replies.
+- Holding a notice confirms it. A summary that decodes confirms the notices in it, wherever the phone got them. Sending a notice confirms nothing.
+- The phone numbers its three attempts at a summary, so a datagram that the network repeats doesn't count twice.
+- Only its author may post a notice, though it may pass between phones before that.
 - A confirmation is final. A phone that loses a notice after confirming it isn't sent it again.
 - A confirmation that arrives after the notice expired, or before it was posted, isn't recorded. In the second case, the phone's next summary confirms it.
 - A notice can't be edited or withdrawn. Its author posts another.
@@ -32,5 +28,5 @@ PROTOCOL.md gives the sizes, quotas and replies.
 - A volunteer who's taken off the roster still counts as an addressee, so their notices remain until they expire.
 - Repeating a post that's on record gets `posted`, even if the notice has since expired or an addressee has left the roster.
 - If confirmations can't be saved, the whole request is refused, and no notices are sent with it. Part of a long summary may have been recorded by then.
-- When memory is full, posts are told to try later, but phones can still fetch and confirm.
+- When memory is full, posts are told to try later, but phones can still fetch and confirm. No memory is set aside for each author, so a few can fill it, and receipts keep it full until a week after their notices expire.
 - The demo phone takes a `.notice` file as whole if it's well formed and, where its name is an id, has that id. It skips one that it can't read. If it can't sync one to disk, the command stops with an error.
