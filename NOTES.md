@@ -1,8 +1,7 @@
 # Notes
 
 ## Open questions about the spec
-- **Should memory be set aside for knowing copies?** It isn't. Once 76% of memory is in use, a volunteer's record of requests stops growing, at no fewer than 32, since it would take the room that confirmations need. A copy of a request that's been forgotten counts as new. The alternative is to take 50 KB for everyone on the roster at startup, which a large roster or an already full mailbox may not have.
-- **Must a phone's twenty tries be answered whatever an eavesdropper sends?** They aren't always, since the work that copies cause is bounded. Copies of that very datagram can take its turns. Copies of other recent summaries can use up the allowance for a retried one, if together they cover over 100,000 notices. And a request that's 32 or more behind the latest shares its allowances with all the older ones. None of these affects a try with a new nonce, which is what the demo phone sends.
+None.
 
 ## Rules that must always hold
 1. A summary that fails to decode never acknowledges anything.
