@@ -15,16 +15,20 @@ None.
 9. Someone who only copies my recent requests can't get my new ones refused.
 10. No two volunteers on a running server have the same key.
 11. The demo phone never confirms a notice that a power cut could still take from it.
+12. No notice goes out in my name unless my own key signed its post or sealed it, exactly as it's sent.
+13. Carrying or offering a notice never confirms it, and tells the carrier nothing of who has.
+14. Nothing that the demo phone carries keeps it from its own notices.
 
 ## Other rules
 PROTOCOL.md gives the sizes, quotas and replies.
 - Holding a notice confirms it. A summary that decodes confirms the notices in it, wherever the phone got them. Sending a notice confirms nothing.
 - The phone numbers its three attempts at a summary, so a datagram that the network repeats doesn't count twice.
-- Only its author may post a notice, though it may pass between phones before that.
+- Only its author may `post` a notice, but anyone on the roster may `carry` it with its author's seal. That counts as the author's post, except that it spends the carrier's allowance of requests.
+- An offer only shows that a notice is on record to someone who has its seal.
 - A confirmation is final. A phone that loses a notice after confirming it isn't sent it again.
 - A confirmation that arrives after the notice expired, or before it was posted, isn't recorded. In the second case, the phone's next summary confirms it.
 - A notice can't be edited or withdrawn. Its author posts another.
-- Expiry goes by the server's clock. If that ran fast and is corrected, a notice that it removed only comes back when its author posts it again.
+- Expiry goes by the server's clock. If that ran fast and is corrected, a notice that it removed only comes back when it's posted or carried again. It's still on record, so an offer doesn't ask for it.
 - A volunteer who's taken off the roster still counts as an addressee, so their notices remain until they expire.
 - Repeating a post that's on record gets `posted`, even if the notice has since expired or an addressee has left the roster.
 - If confirmations can't be saved, the whole request is refused, and no notices are sent with it. Part of a long summary may have been recorded by then.
