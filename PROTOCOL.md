@@ -32,6 +32,8 @@ Copies never count against the allowances for new requests and summaries. Copies
 
 A notice's **id** is the first 8 bytes of the SHA-256 of all that. So a notice that's written offline has its id before the server has seen it.
 
+Its **seal** is the first 16 bytes of an HMAC-SHA-256, under its author's key, of the text `seal` and then the notice's whole 32-byte SHA-256.
+
 ## Requests
 | Kind | Body | Reply |
 |-|-|-|
@@ -40,6 +42,7 @@ A notice's **id** is the first 8 bytes of the SHA-256 of all that. So a notice t
 | 3 `list` | `id:8 …` | `noted` |
 | 4 `receipts` | `id:8 first:2` | `report` |
 | 5 `summary` | `attempt:1 first:1 last:1 count:4 fingerprint:16`, and a sketch | `notices`, `noted`, `larger` or `lists` |
+| 6 `carry` | `seal:16`, and a notice | `posted` |
 
 ## Replies
 | Kind | Body | Meaning |
@@ -63,6 +66,12 @@ A notice's **id** is the first 8 bytes of the SHA-256 of all that. So a notice t
 | 6 | The notice has expired, or would last over 366 days. |
 | 7 | The author has 10,000 notices on record. Each counts until it's cleared away, a week and about a minute after it expires. |
 | 8 | The caller has no notice on record with that id. |
+| 9 | The seal is wrong, or the notice's author isn't on the roster. |
+
+## Carrying
+Anyone on the roster may `carry` a notice for its author, whether or not they're an addressee. A malformed request is refused for reason 1. Otherwise, if the author isn't on the roster or the seal is wrong, it's refused for reason 9, even if the notice is on record.
+
+Otherwise it has the reply and the effect that its author's `post` would have. It counts toward the author's 10,000, and is one notice, whoever brings it and however often. But it spends the carrier's allowance of requests. Carrying confirms nothing, and gives no right to see receipts.
 
 ## Fetching
 `notices` has the first of the notices that wait for the caller. The most urgent come first, and among those, the ones that expire soonest. If it's empty, nothing is waiting.

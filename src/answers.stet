@@ -1,5 +1,6 @@
 // Carries out each request. A reply is only made once the request's change is on disk.
 import error
+import sha256
 import server/rate
 import server/saved_state
 import ./changes
@@ -9,6 +10,7 @@ import ./notice { Notice, NoticeId, Volunteer }
 import ./pieces { Piece, Resume }
 import ./refusal { Refusal }
 import ./roster { Roster }
+import ./seals
 import ./summary { Span, Summary }
 import ./wire { Reply, Room }
 
@@ -51,6 +53,24 @@ spec fn are_next_pieces(sent: [Piece], caller: Volunteer, resume: Resume) -> Boo
     }
 }
 
+// Whether a request is a notice's `post` by its author, or its `carry` with its author's seal.
+pub spec fn is_from_author(
+  notice: Notice,
+  roster: Roster,
+  caller: Volunteer,
+  request: [u8],
+) -> Bool {
+  is_own_post = request.size >= 1
+    and request[0] == 1
+    and request[1..] == notice.bytes
+    and notice.author == caller
+  is_sealed = request.size >= 17
+    and request[0] == 6
+    and request[17..] == notice.bytes
+    and seals.is_made_by(request[1..17], roster, notice.author, sha256.sha256_of(notice.bytes))
+  notice.bytes.be16(0) == notice.author and (is_own_post or is_sealed)
+}
+
 pub fn answer(
   roster: Roster,
   caller: Volunteer,
@@ -66,14 +86,16 @@ pub fn answer(
   claim if result is :noted | :notices(_) { has_settled_all(caller, request) }
   claim if result is :notices(sent) { are_next_pieces(sent, caller, wire.resume_in(request)) }
 
-  // The mailbox is only read as the caller, and only the caller's own notices are posted.
+  // The mailbox is only read as the caller.
   claim before Mailbox.report(_, viewer, _, _, _, _) { viewer == caller }
   claim before Mailbox.addressed_to(_, viewer, _, _) { viewer == caller }
   claim before Mailbox.count_deliveries(_, viewer, _) { viewer == caller }
   claim before Mailbox.awaits(_, viewer, _, _) { viewer == caller }
   claim before Mailbox.next_pieces(_, viewer, _, _, _) { viewer == caller }
-  claim before Mailbox.has_posted(_, notice) { notice.author == caller }
-  claim before Mailbox.post(_, notice, _) { notice.author == caller }
+
+  // A notice is only looked up or posted on its author's word.
+  claim before Mailbox.has_posted(_, notice) { is_from_author(notice, roster, caller, request) }
+  claim before Mailbox.post(_, notice, _) { is_from_author(notice, roster, caller, request) }
 
   carry_out(roster, caller, request, room, arrival) catch e {
     match e {
@@ -99,7 +121,7 @@ fn carry_out(
       bytes == request and match parsed {
         :fetch(_, held) | :list(held) => ids == held
         :summary(summary) => Summary.decode(summary, _) returned some(ids)
-        :post(_) | :receipts(_, _) => false
+        :post(_) | :receipts(_, _) | :carry(_, _) => false
       }
     }
   }
@@ -107,7 +129,14 @@ fn carry_out(
   claim never uses Mailbox.confirm except [confirm]
 
   match wire.parse(request) else fail Refusal.malformed {
-    :post(notice) => post(roster, caller, notice)
+    :post(notice) => {
+      if notice.author != caller { fail Refusal.not_author }
+      post(roster, notice)
+    }
+    :carry(seal, notice) => {
+      if not seals.is_right(seal, roster, notice.author, notice.digest) { fail Refusal.bad_seal }
+      post(roster, notice)
+    }
     :fetch(resume, held) => {
       confirm(caller, held)
       next_notices(caller, resume, room)
@@ -124,10 +153,8 @@ fn carry_out(
   }
 }
 
-fn post(roster: Roster, caller: Volunteer, notice: Notice) -> Reply {
+fn post(roster: Roster, notice: Notice) -> Reply {
   claim if succeeds { saved_state.Database.change returned _ }
-
-  if notice.author != caller { fail Refusal.not_author }
 
   // The roster may have changed since a post whose reply was lost.
   if not notice.addressees.all(each => roster.has(each))

@@ -3,8 +3,8 @@ import tasks
 import server/scenarios { checkpoint, move_clock, udp_connect_to, wait, write_bytes }
 import ./notice { Volunteer }
 import ./phones {
-  exchange, no_token, noted, notices_in, numbered, phone, post_all, posted, refused, summary_bytes,
-  with_server,
+  carrying, exchange, no_token, noted, notices_in, numbered, phone, post_all, posted, refused,
+  summary_bytes, with_server,
 }
 import ./samples { amina, bilal, chand, id_of, notice_bytes }
 
@@ -112,12 +112,14 @@ fn copies_of(overheard: [List<u8>], count: Int) -> List<List<u8>> {
 // Returns one of Bilal's requests of each kind, and a malformed one.
 fn every_kind() -> List<List<u8>> {
   boats = notice_bytes("boats", to: [chand], author: bilal)
+  tents = notice_bytes("tents", to: [chand])
   [
     concat([[1], boats]),
     concat([[2], [0; 10]]),
     [3],
     concat([[4], id_of(boats).be_bytes(), [0, 0]]),
     summary_bytes([], 4),
+    carrying(phone(amina).seal(tents), tents),
     [99],
   ]
 }
@@ -130,7 +132,7 @@ fn mixed_datagrams(count: Int) -> List<List<u8>> {
 
 test "copies of any of the latest 2,000 requests leave the whole allowance for new ones" {
   set_time_limit(120s)
-  sent_count = each(6, 2_000, 4_000)  // Of 4,000, most of the latest are refused.
+  sent_count = each(every_kind().size, 2_000, 4_000)  // Of 4,000, most of the latest are refused.
   with_server(() => {
     sent = mixed_datagrams(sent_count)
     _ = count_answered(sent)
@@ -173,7 +175,7 @@ test "each kind of request is answered twenty times, while earlier ones are bein
   with_server(() => {
     overheard = mixed_datagrams(1_000)
     _ = count_answered(copies_of(overheard, 4_000))
-    retried = mixed_datagrams(6)
+    retried = mixed_datagrams(every_kind().size)
     for _ in 0..20 {
       _ = wave(overheard[..250])
       expect wave(overheard[250..300] + retried)[50..].all(reply => is_answer(reply))

@@ -8,7 +8,7 @@ import server/scenarios {
 import ./notice { Volunteer }
 import ./phones {
   Phone, exchange, ids_of, key_of, no_token, noted, notices_in, numbered, phone, post_all, posted,
-  refused, roster_of, summary_bytes, use_lists, with_server,
+  refused, restart_with, roster_of, summary_bytes, use_lists, with_server,
 }
 import ./samples { amina, bilal, chand, id_of, notice_bytes }
 
@@ -364,11 +364,6 @@ test "expired notices stop being sent at once, and are then removed" {
 }
 
 // ## The roster
-
-fn restart_with(roster: [Phone]) {
-  write_file("roster", roster_of(roster))
-  start([])
-}
 
 test "a new key shuts out a lost phone, and its volunteer keeps their notices and receipts" {
   with_server(() => {

@@ -3,7 +3,7 @@
 import codec
 import cursor
 import sha256
-import server/scenarios { udp_connect_to, write_bytes }
+import server/scenarios { start, udp_connect_to, write_bytes, write_file }
 import ./main
 import ./notice { NoticeId, Volunteer }
 import ./samples { amina, id_of, notice_bytes }
@@ -22,6 +22,11 @@ pub fn with_server(scene: fn()) {
     files: [("roster", roster)],
     scene,
   )
+}
+
+pub fn restart_with(roster: [Phone]) {
+  write_file("roster", roster_of(roster))
+  start([])
 }
 
 // Sends a datagram from the named socket, and returns the reply, which is empty if none came.
@@ -71,6 +76,12 @@ pub fn Phone.ask(self, request: [u8]) -> List<u8> {
 }
 
 pub fn Phone.post(self, notice: [u8]) -> List<u8> { @ask(concat([[1], notice])) }
+
+pub fn Phone.seal(self, notice: [u8]) -> List<u8> { @tag(concat(["seal", sha256.sha256(notice)])) }
+
+pub fn carrying(seal: [u8], notice: [u8]) -> List<u8> { concat([[6], seal, notice]) }
+
+pub fn Phone.carry(self, seal: [u8], notice: [u8]) -> List<u8> { @ask(carrying(seal, notice)) }
 
 pub data Piece { id: NoticeId, notice_size: u16, offset: u16, bytes: List<u8> }
 

@@ -8,4 +8,5 @@ pub table Refusal   | code: u8 {
   bad_expiry        | 6
   over_quota        | 7
   unknown_notice    | 8
+  bad_seal          | 9
 }

@@ -6,6 +6,7 @@ import ./sketch { Cell, Sketch }
 pub const amina: Volunteer = 1
 pub const bilal: Volunteer = 2
 pub const chand: Volunteer = 3
+pub const dawood: Volunteer = 4
 
 // 2027-03-02 09:00 UTC, which is about a day after a scene begins.
 pub const tomorrow: u32 = 1_803_978_000

@@ -4,6 +4,7 @@ import ./mailbox { Report }
 import ./notice { Malformed, Notice, NoticeId, Volunteer }
 import ./pieces { Piece, Resume }
 import ./refusal { Refusal }
+import ./seals { Seal }
 import ./sketch { Cell, Cells, Sketch }
 import ./summary { Retry, Span, Summary }
 import ./tokens { Token }
@@ -23,6 +24,7 @@ pub type Request =
   | list(held: List<NoticeId>)
   | receipts(id: NoticeId, first: Volunteer)
   | summary(Summary)
+  | carry(Seal, Notice)
 
 pub type Reply =
   | refused(Refusal)
@@ -82,6 +84,7 @@ fn read_request(edit fields: cursor.Cursor) -> Request {
     3 => :list(read_ids(edit fields))
     4 => :receipts(fields.be64(), fields.be16())
     5 => :summary(read_summary(edit fields))
+    6 => :carry(fields.bytes(seals.size), notice.parse(fields.bytes(fields.remaining())))
     else => fail Malformed {}
   }
 }
