@@ -43,6 +43,7 @@ Its **seal** is the first 16 bytes of an HMAC-SHA-256, under its author's key, o
 | 4 `receipts` | `id:8 first:2` | `report` |
 | 5 `summary` | `attempt:1 first:1 last:1 count:4 fingerprint:16`, and a sketch | `notices`, `noted`, `larger` or `lists` |
 | 6 `carry` | `seal:16`, and a notice | `posted` |
+| 7 `offer` | `id:8 seal:16`, once or more | `wanted` |
 
 ## Replies
 | Kind | Body | Meaning |
@@ -55,6 +56,7 @@ Its **seal** is the first 16 bytes of an HMAC-SHA-256, under its author's key, o
 | 5 `larger` | `attempt:1 cells:4` | The summary didn't decode. Send a larger one. |
 | 6 `lists` | | The summary didn't decode. List the ids instead. |
 | 7 `token` | `token:8` | Send the request again with this token. |
+| 8 `wanted` | a bit for each notice that was offered | See Offering. |
 
 | Reason | Meaning |
 |-|-|
@@ -72,6 +74,11 @@ Its **seal** is the first 16 bytes of an HMAC-SHA-256, under its author's key, o
 Anyone on the roster may `carry` a notice for its author, whether or not they're an addressee. A malformed request is refused for reason 1. Otherwise, if the author isn't on the roster or the seal is wrong, it's refused for reason 9, even if the notice is on record.
 
 Otherwise it has the reply and the effect that its author's `post` would have. It counts toward the author's 10,000, and is one notice, whoever brings it and however often. But it spends the carrier's allowance of requests. Carrying confirms nothing, and gives no right to see receipts.
+
+## Offering
+An `offer` asks which notices still need carrying, and changes nothing. Up to 59 pairs fit in a datagram. `wanted` has a bit for each, in order from the first byte's highest bit, padded with zeros to a whole byte.
+
+The bit is 0 just when that notice is on record, its author is on the roster, and the seal is right. That includes one that its author posted, and one that everyone has confirmed or that has expired, until its record is cleared away. Otherwise it's 1, so someone without the seal learns nothing.
 
 ## Fetching
 `notices` has the first of the notices that wait for the caller. The most urgent come first, and among those, the ones that expire soonest. If it's empty, nothing is waiting.

@@ -121,7 +121,7 @@ fn carry_out(
       bytes == request and match parsed {
         :fetch(_, held) | :list(held) => ids == held
         :summary(summary) => Summary.decode(summary, _) returned some(ids)
-        :post(_) | :receipts(_, _) | :carry(_, _) => false
+        :post(_) | :receipts(_, _) | :carry(_, _) | :offer(_) => false
       }
     }
   }
@@ -136,6 +136,10 @@ fn carry_out(
     :carry(seal, notice) => {
       if not seals.is_right(seal, roster, notice.author, notice.digest) { fail Refusal.bad_seal }
       post(roster, notice)
+    }
+    :offer(offer) => {
+      mailbox = database.state()
+      :wanted(offer.map(offered => mailbox.wants(offered, roster)))
     }
     :fetch(resume, held) => {
       confirm(caller, held)

@@ -3,8 +3,8 @@ import tasks
 import server/scenarios { checkpoint, move_clock, udp_connect_to, wait, write_bytes }
 import ./notice { Volunteer }
 import ./phones {
-  carrying, exchange, no_token, noted, notices_in, numbered, phone, post_all, posted, refused,
-  summary_bytes, with_server,
+  carrying, exchange, no_token, noted, notices_in, numbered, offering, phone, post_all, posted,
+  refused, summary_bytes, with_server,
 }
 import ./samples { amina, bilal, chand, id_of, notice_bytes }
 
@@ -120,6 +120,7 @@ fn every_kind() -> List<List<u8>> {
     concat([[4], id_of(boats).be_bytes(), [0, 0]]),
     summary_bytes([], 4),
     carrying(phone(amina).seal(tents), tents),
+    offering([phone(amina).pair(tents)]),
     [99],
   ]
 }

@@ -6,6 +6,8 @@ import server/store
 import ./notice { Notice, NoticeId, Urgency, Volunteer }
 import ./pieces { Piece, Resume }
 import ./refusal { Refusal }
+import ./roster { Roster }
+import ./seals { Offered }
 import ./summary { Span }
 
 const max_lifetime = 24h * 366
@@ -254,6 +256,13 @@ fn Mailbox.enqueue(edit self, notice: Notice, addressees: [Volunteer]) {
 
 pub fn Mailbox.has_posted(self, notice: Notice) -> Bool {
   @postings.get(notice.id())?.digest == notice.digest
+}
+
+// A notice whose seal is wrong is wanted like an unknown one, so a guess doesn't show that it's
+// here.
+pub fn Mailbox.wants(self, offered: Offered, roster: Roster) -> Bool {
+  posting = @postings.get(offered.id) else return true
+  not seals.is_right(offered.seal, roster, posting.author, posting.digest)
 }
 
 pub fn Mailbox.awaits(self, volunteer: Volunteer, id: NoticeId, now: Moment) -> Bool {

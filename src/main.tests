@@ -7,8 +7,8 @@ import server/scenarios {
 }
 import ./notice { Volunteer }
 import ./phones {
-  Phone, exchange, ids_of, key_of, no_token, noted, notices_in, numbered, phone, post_all, posted,
-  refused, restart_with, roster_of, summary_bytes, use_lists, with_server,
+  Phone, carrying, exchange, ids_of, key_of, no_token, noted, notices_in, numbered, offering, phone,
+  post_all, posted, refused, restart_with, roster_of, summary_bytes, use_lists, with_server,
 }
 import ./samples { amina, bilal, chand, id_of, notice_bytes }
 
@@ -299,6 +299,8 @@ fn pry(volunteer: Volunteer, notice: List<u8>) -> List<List<u8>> {
     concat([[2], id, [0, 0]]),
     concat([[2], id, [0, 12]]),
     concat([[4], id, [0, 0]]),
+    carrying(phone(volunteer).seal(notice), notice),
+    offering([phone(volunteer).pair(notice)]),
     summary_bytes([], 12),
     summary_bytes(unknown + [notice], 4),
     summary_bytes(numbered("rice", 40)[10..], 4),  // The reply has a count of cells.

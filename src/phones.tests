@@ -83,6 +83,15 @@ pub fn carrying(seal: [u8], notice: [u8]) -> List<u8> { concat([[6], seal, notic
 
 pub fn Phone.carry(self, seal: [u8], notice: [u8]) -> List<u8> { @ask(carrying(seal, notice)) }
 
+// Returns a notice's id and this phone's seal of it, as they appear in an offer.
+pub fn Phone.pair(self, notice: [u8]) -> List<u8> {
+  concat([id_of(notice).be_bytes(), @seal(notice)])
+}
+
+pub fn offering(pairs: [List<u8>]) -> List<u8> { concat([[7], pairs.join([])]) }
+
+pub fn Phone.offer(self, pairs: [List<u8>]) -> List<u8> { @ask(offering(pairs)) }
+
 pub data Piece { id: NoticeId, notice_size: u16, offset: u16, bytes: List<u8> }
 
 pub fn pieces_in(reply: [u8]) -> List<Piece> {
@@ -146,6 +155,8 @@ pub const noted: List<u8> = [3]
 pub fn refused(reason: u8) -> List<u8> { [0, reason] }
 
 pub fn posted(notice: [u8]) -> List<u8> { concat([[1], id_of(notice).be_bytes()]) }
+
+pub fn wanted(bits: [u8]) -> List<u8> { concat([[8], bits]) }
 
 pub fn numbered(text: Str, count: Int) -> List<List<u8>> {
   List.filled_by(count, i => notice_bytes("{text} {i}", expires: samples.tomorrow + u32(i)))

@@ -160,7 +160,13 @@ pub proof fn reports_reveal_nothing(
   }
 }
 
-// A post is refused or not by the postings alone, which hold no text and no receipts.
+// An offer is answered from the postings alone, which hold no text and no receipts.
+pub proof fn offers_reveal_nothing(a: Mailbox, b: Mailbox, offered: Offered, roster: Roster) {
+  require a.postings.row(offered.id) == b.postings.row(offered.id)
+  claim a.wants(offered, roster) == b.wants(offered, roster)
+}
+
+// A post or a carry is refused or not by the postings alone, which hold no text and no receipts.
 pub fn posts_reveal_nothing(edit a: Mailbox, edit b: Mailbox, notice: Notice, now: Moment) -> Bool
     fails nothing {
   claim if identical(old a.postings, old b.postings) { result }

@@ -3,8 +3,8 @@ import codec
 import tasks
 import server/scenarios { kill, move_clock, power_loss, set_disk_fault, start, stored_rows, wait }
 import ./phones {
-  Phone, carrying, exchange, key_of, no_token, noted, numbered, phone, posted, refused,
-  restart_with, with_server,
+  Phone, carrying, exchange, key_of, no_token, noted, numbered, offering, phone, post_all, posted,
+  refused, restart_with, wanted, with_server,
 }
 import ./samples { amina, bilal, chand, dawood, notice_bytes, tomorrow }
 
@@ -13,6 +13,11 @@ with scenarios
 // Has a volunteer carry one of Amina's notices, with her seal.
 fn carry(carrier: Volunteer, notice: [u8]) -> List<u8> {
   phone(carrier).carry(phone(amina).seal(notice), notice)
+}
+
+// Has Dawood offer some of Amina's notices, with her seals.
+fn offer(notices: [List<u8>]) -> List<u8> {
+  phone(dawood).offer(notices.map(notice => phone(amina).pair(notice)))
 }
 
 // ## Carrying
@@ -82,7 +87,7 @@ test "a seal is no good for another notice that has the same id" {
     (first, second) = (notice_bytes("n dipcdbdblglpphpj"), notice_bytes("n jemhdlnddcopcmgj"))
     expect phone(dawood).carry(phone(amina).seal(first), second) == refused(9)
     expect carry(dawood, first) == posted(first)
-    expect carry(dawood, second) == refused(4)
+    expect carry(dawood, second) == refused(4) and offer([first, second]) == wanted([0x40])
     expect phone(bilal).inbox() == [first]
   })
 }
@@ -96,7 +101,7 @@ test "a seal is void once its author leaves the roster or has a new key" {
     var remaining: List<Phone> = [phone(bilal), phone(dawood)]
     if has_new_key { remaining.push(Phone { ..phone(amina), key: key_of(99) }) }
     restart_with(remaining)
-    expect carry(dawood, rice) == refused(9)
+    expect carry(dawood, rice) == refused(9) and offer([rice]) == wanted([0x80])
     expect phone(bilal).inbox() == [rice]
   })
 }
@@ -195,5 +200,79 @@ test "whatever fails, a carry that was answered is kept" {
     if reply == posted(rice) { expect phone(bilal).inbox() == [rice] }
     expect carry(chand, rice) == posted(rice)
     expect phone(bilal).inbox() == [rice]
+  })
+}
+
+// ## Offering
+
+test "a notice is wanted unless it's on record and its seal is right" {
+  with_server(() => {
+    rice = numbered("rice", 10)
+    post_all([rice[0]] + rice[2..5])
+    for notice in rice[5..9] { expect carry(chand, notice) == posted(notice) }
+    expect phone(bilal).list([rice[6]]) == noted
+
+    var pairs = rice.map(notice => phone(amina).pair(notice))
+    pairs[2][23] ^= 1
+    expect phone(dawood).offer(pairs) == wanted([0x60, 0x40])
+
+    // An addressee's offer confirms nothing.
+    expect phone(bilal).offer(pairs) == wanted([0x60, 0x40])
+    expect stored_rows("receipts").size == 1 and stored_rows("waiting").size == 7
+  })
+}
+
+test "an offer has one or more whole pairs, and the longest is answered at the smallest limit" {
+  with_server(() => {
+    pairs = numbered("rice", 59).map(notice => phone(amina).pair(notice))
+    expect phone(dawood, limit: 64).offer(pairs) == wanted(concat([[0xff; 7], [0xe0]]))
+    expect phone(dawood).offer(pairs[..8]) == wanted([0xff])
+    for body_size in [0, 8, 23, 25, 47] {
+      expect phone(dawood).offer([List.filled(body_size, u8(0))]) == refused(1)
+    }
+  })
+}
+
+test "each pair in an offer has its own bit" (first: Bool, rest: List<Bool>) {
+  with_server(() => {
+    (known, unknown) = (notice_bytes("rice"), notice_bytes("boats"))
+    post_all([known])
+    are_new: List<Bool> = [first] + rest.first_items(58)
+    reply = offer(are_new.map(is_new => if is_new { unknown } else { known }))
+
+    expected = are_new.map(is_new => if is_new { "1" } else { "0" }).join("")
+    expect reply[1..].map(byte => byte.to_radix(2, 8)).join("")
+      == expected.pad_end(are_new.size.round_up(8), '0')
+  })
+}
+
+test "an expired notice isn't wanted until its record is cleared away" {
+  with_server(() => {
+    rice = notice_bytes("rice")
+    post_all([rice])
+    move_clock(48h)
+    wait(1m)
+    expect offer([rice]) == wanted([0]) and carry(dawood, rice) == posted(rice)
+
+    move_clock(24h * 7)
+    expect stored_rows("postings").size == 1 and offer([rice]) == wanted([0])
+    wait(1m)
+    expect offer([rice]) == wanted([0x80]) and carry(dawood, rice) == refused(6)
+  })
+}
+
+test "no reply to a carrier changes as a notice is confirmed, even on a full disk" {
+  with_server(() => {
+    rice = notice_bytes("rice", to: [bilal, chand])
+    post_all([rice])
+    for volunteer in [dawood, bilal, chand] {
+      expect phone(volunteer).list([rice]) == noted
+      for is_full in [true, false] {
+        // Nothing need be written.
+        set_disk_fault(if is_full { :full } else { :ok }, optional: true)
+        expect carry(dawood, rice) == posted(rice) and offer([rice]) == wanted([0])
+        expect phone(dawood).receipts(rice) == refused(8)
+      }
+    }
   })
 }

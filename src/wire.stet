@@ -4,7 +4,7 @@ import ./mailbox { Report }
 import ./notice { Malformed, Notice, NoticeId, Volunteer }
 import ./pieces { Piece, Resume }
 import ./refusal { Refusal }
-import ./seals { Seal }
+import ./seals { Offered, Seal }
 import ./sketch { Cell, Cells, Sketch }
 import ./summary { Retry, Span, Summary }
 import ./tokens { Token }
@@ -18,6 +18,9 @@ pub type Room = Int where min_room <= it <= max_room
 pub const report_header_size = 3
 pub const receipt_size = 6
 
+// No datagram has room for more.
+type Offer = List<Offered> where 1 <= it.size <= 59
+
 pub type Request =
   | post(Notice)
   | fetch(Resume, held: List<NoticeId>)
@@ -25,6 +28,7 @@ pub type Request =
   | receipts(id: NoticeId, first: Volunteer)
   | summary(Summary)
   | carry(Seal, Notice)
+  | offer(Offer)
 
 pub type Reply =
   | refused(Refusal)
@@ -34,6 +38,7 @@ pub type Reply =
   | report(Report)
   | retry(Retry)
   | token(Token)
+  | wanted(List<Bool>)
 
 // Whether `bytes` are these ids and nothing else.
 spec fn spells_ids(bytes: [u8], ids: [NoticeId]) -> Bool {
@@ -85,6 +90,7 @@ fn read_request(edit fields: cursor.Cursor) -> Request {
     4 => :receipts(fields.be64(), fields.be16())
     5 => :summary(read_summary(edit fields))
     6 => :carry(fields.bytes(seals.size), notice.parse(fields.bytes(fields.remaining())))
+    7 => :offer(read_offer(edit fields))
     else => fail Malformed {}
   }
 }
@@ -95,6 +101,15 @@ fn read_ids(edit fields: cursor.Cursor) -> List<NoticeId> {
   var ids = List<NoticeId>()
   while not fields.is_at_end() { ids.push(fields.be64()) }
   ids
+}
+
+fn read_offer(edit fields: cursor.Cursor) -> Offer {
+  var offer = List<Offered>()
+  while not fields.is_at_end() {
+    offer.push(Offered { id: fields.be64(), seal: fields.bytes(seals.size) })
+  }
+
+  Offer.of(offer) else fail Malformed {}
 }
 
 fn read_summary(edit fields: cursor.Cursor) -> Summary {
@@ -129,6 +144,7 @@ pub spec fn Reply.size(self) -> Int {
     :posted(_) | :token(_) => 9
     :notices(sent) => 1 + pieces.total_size(sent)
     :report(report) => report_header_size + receipt_size * report.receipts.size
+    :wanted(bits) => 1 + (bits.size + 7) / 8
   }
 }
 
@@ -142,6 +158,7 @@ spec fn Reply.kind(self) -> u8 {
     :retry(:larger(_, _)) => 5
     :retry(:lists) => 6
     :token(_) => 7
+    :wanted(_) => 8
   }
 }
 
@@ -192,9 +209,23 @@ pub fn Reply.encode(self) -> List<u8> {
       out.push(7)
       out.extend(token)
     }
+    :wanted(bits) => {
+      out.push(8)
+      out.extend(pack_bits(bits))
+    }
   }
 
   out
+}
+
+// The first is the first byte's highest bit.
+fn pack_bits(bits: [Bool]) -> List<u8> {
+  var bytes = List.filled(bits.size.ceil_div(8), u8(0))
+  for i, is_set in bits {
+    if is_set { bytes[i / 8] |= u8(0x80) >> (i % 8) }
+  }
+
+  bytes
 }
 
 fn put_piece(edit out: List<u8>, piece: Piece) {

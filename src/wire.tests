@@ -1,6 +1,6 @@
 test "no request makes the parser panic" (kind: u8, body: List<u8>) {
-  request = parse(concat([[kind % 8], body]))
-  if kind % 8 is 0 | 7 { expect request is none }
+  request = parse(concat([[kind % 9], body]))
+  if kind % 9 is 0 | 8 { expect request is none }
 }
 
 test "a summary of arbitrary cells doesn't decode" (noise: List<u8>, addressed: Set<u64>) {
