@@ -1,7 +1,7 @@
 # Notes
 
 ## Open questions about the spec
-None.
+- **Should a carrier be told to try later when a notice on record can't be put back?** They aren't. It only arises if a fast clock removed a live notice, and the disk or memory is then full or failing. Its author's `post` is told to try later just if someone hasn't confirmed it, so that reply to a carrier would break rules 8 and 13. They get `posted`, just as their offer gets a 0, and the server logs the failure. The notice stays away until it's brought again.
 
 ## Rules that must always hold
 1. A summary that fails to decode never acknowledges anything.

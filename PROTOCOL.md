@@ -75,6 +75,8 @@ Anyone on the roster may `carry` a notice for its author, whether or not they're
 
 Otherwise it has the reply and the effect that its author's `post` would have. It counts toward the author's 10,000, and is one notice, whoever brings it and however often. But it spends the carrier's allowance of requests. Carrying confirms nothing, and gives no right to see receipts.
 
+There's one exception. If a fast clock removed a notice that's still on record, and putting it back can't be saved, only its author is told to try later. Another carrier gets `posted`, since a refusal would show that someone hasn't confirmed it.
+
 ## Offering
 An `offer` asks which notices still need carrying, and changes nothing. Up to 59 pairs fit in a datagram. `wanted` has a bit for each, in order from the first byte's highest bit, padded with zeros to a whole byte.
 

@@ -10,7 +10,7 @@ import ./notice { Notice, NoticeId, Volunteer }
 import ./pieces { Piece, Resume }
 import ./refusal { Refusal }
 import ./roster { Roster }
-import ./seals
+import ./seals { Seal }
 import ./summary { Span, Summary }
 import ./wire { Reply, Room }
 
@@ -133,10 +133,7 @@ fn carry_out(
       if notice.author != caller { fail Refusal.not_author }
       post(roster, notice)
     }
-    :carry(seal, notice) => {
-      if not seals.is_right(seal, roster, notice.author, notice.digest) { fail Refusal.bad_seal }
-      post(roster, notice)
-    }
+    :carry(seal, notice) => carry(roster, caller, seal, notice)
     :offer(offer) => {
       mailbox = database.state()
       :wanted(offer.map(offered => mailbox.wants(offered, roster)))
@@ -168,6 +165,17 @@ fn post(roster: Roster, notice: Notice) -> Reply {
 
   changes.save((mailbox, tx) => mailbox.post(notice, tx.now))
   :posted(notice.id())
+}
+
+fn carry(roster: Roster, caller: Volunteer, seal: Seal, notice: Notice) -> Reply {
+  if not seals.is_right(seal, roster, notice.author, notice.digest) { fail Refusal.bad_seal }
+  post(roster, notice) catch error.Error(failure) {
+    if caller == notice.author or not database.state().has_posted(notice) { fail failure }
+
+    // A notice on record only needs saving again if it's unconfirmed, which a refusal would show.
+    Log.line("can't save a notice again: {failure}")
+    :posted(notice.id())
+  }
 }
 
 fn reconcile(caller: Volunteer, summary: Summary, room: Room, arrival: Arrival) -> Reply {

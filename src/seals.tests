@@ -276,3 +276,18 @@ test "no reply to a carrier changes as a notice is confirmed, even on a full dis
     }
   })
 }
+
+test "failing to put back a notice doesn't show a carrier that it's unconfirmed" {
+  with_server(() => {
+    (confirmed, unconfirmed) = (notice_bytes("rice"), notice_bytes("boats"))
+    post_all([confirmed, unconfirmed])
+    expect phone(bilal).list([confirmed]) == noted
+    move_clock(48h)
+    wait(1m)
+    move_clock(-48h)
+
+    set_disk_fault(:full)
+    for notice in [confirmed, unconfirmed] { expect carry(dawood, notice) == posted(notice) }
+    expect carry(amina, unconfirmed) == refused(2) and phone(amina).post(unconfirmed) == refused(2)
+  })
+}
