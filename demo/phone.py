@@ -19,6 +19,7 @@ REFUSED, POSTED, NOTICES, NOTED, REPORT, LARGER, LISTS, TOKEN = range(8)
 TRY_LATER = b"\2"
 URGENCIES = ["emergency", "urgent", "routine"]
 REQUEST_OVERHEAD = 34
+MAX_ADDRESSEES, MAX_TEXT_SIZE = 200, 1000
 
 
 def write_notice(author, urgency, expires, addressees, text):
@@ -34,6 +35,10 @@ def read_notice(notice):
 
 def id_of(notice):
     return hashlib.sha256(notice).digest()[:8]
+
+
+def seal_of(notice, key):
+    return hmac.digest(key, b"seal" + hashlib.sha256(notice).digest(), "sha256")[:16]
 
 
 def sketch_of(ids, width):
@@ -163,7 +168,8 @@ def is_whole(notice, name):
     if re.fullmatch("[0-9a-f]{16}", name.lower()) and name.lower() != id_of(notice).hex():
         return False
     are_rising = list(addressees) == sorted(set(addressees))
-    return urgency < len(URGENCIES) and are_rising and 1 <= len(addressees) <= 200 and 1 <= len(text) <= 1000
+    fits = 1 <= len(addressees) <= MAX_ADDRESSEES and 1 <= len(text) <= MAX_TEXT_SIZE
+    return urgency < len(URGENCIES) and are_rising and fits
 
 
 def load(folder):
@@ -197,17 +203,48 @@ def flush_folder(folder, files):
         flush(path)
 
 
-def save(folder, notice):
-    """Stores a notice under its id, so that a power cut leaves all of it there or none."""
-    path = folder / f"{id_of(notice).hex()}.notice"
+def store(path, contents):
+    """Writes a file so that a power cut leaves all of it there or none."""
     draft = path.with_suffix(f".{os.getpid()}.draft")
     try:
-        draft.write_bytes(notice)
+        draft.write_bytes(contents)
         flush(draft)
         draft.replace(path)
     finally:
         draft.unlink(missing_ok=True)
-    flush(folder)
+    flush(path.parent)
+
+
+def save(folder, notice):
+    store(folder / f"{id_of(notice).hex()}.notice", notice)
+
+
+def compose(options):
+    urgency, expires = URGENCIES.index(options.urgency), int(time.time() + options.hours * 3600)
+    return write_notice(options.volunteer, urgency, expires, options.addressees, options.text.encode())
+
+
+def write_sealed(options, key):
+    try:
+        if len(set(options.addressees)) > MAX_ADDRESSEES:
+            raise ValueError(f"it has over {MAX_ADDRESSEES} addressees")
+        if not all(0 <= each < 2**16 for each in [options.volunteer, *options.addressees]):
+            raise ValueError("a volunteer's number is from 0 to 65535")
+        if not 1 <= len(options.text.encode()) <= MAX_TEXT_SIZE:
+            raise ValueError(f"its text must be 1 to {MAX_TEXT_SIZE} bytes")
+        if not 0 <= time.time() + options.hours * 3600 < 2**32:
+            raise ValueError("its expiry is out of range")
+    except ValueError as error:
+        sys.exit(f"phone: the notice would be malformed: {error}")
+
+    notice = compose(options)
+    options.folder.mkdir(parents=True, exist_ok=True)
+    flush_folder(options.folder, [])
+
+    # The seal goes first, since a notice that was left without one would never be carried.
+    store(options.folder / f"{id_of(notice).hex()}.seal", seal_of(notice, key))
+    save(options.folder, notice)
+    print("written", id_of(notice).hex())
 
 
 def parse_arguments():
@@ -217,11 +254,12 @@ def parse_arguments():
     parser.add_argument("volunteer", type=int)
     parser.add_argument("folder", type=pathlib.Path)
     commands = parser.add_subparsers(dest="command", required=True)
-    post = commands.add_parser("post", help="write a notice and post it")
-    post.add_argument("--hours", type=float, default=48, help="how long until it expires")
-    post.add_argument("urgency", choices=URGENCIES)
-    post.add_argument("text")
-    post.add_argument("addressees", type=int, nargs="+")
+    for name, purpose in [("post", "post it"), ("write", "seal it, for any phone to carry")]:
+        command = commands.add_parser(name, help=f"write a notice and {purpose}")
+        command.add_argument("--hours", type=float, default=48, help="how long until it expires")
+        command.add_argument("urgency", choices=URGENCIES)
+        command.add_argument("text")
+        command.add_argument("addressees", type=int, nargs="+")
     commands.add_parser("sync", help="confirm what's held, and get what's missing")
     commands.add_parser("receipts", help="show who has confirmed this volunteer's notices")
     return parser.parse_args()
@@ -233,15 +271,17 @@ def printable(text):
 
 def main():
     options = parse_arguments()
-    host, _, port = options.server.rpartition(":")
     key = bytes.fromhex(os.environ.get("PHONE_KEY") or sys.exit("set PHONE_KEY"))
+    if options.command == "write":  # With no network, even making a Phone can fail.
+        return write_sealed(options, key)
+
+    host, _, port = options.server.rpartition(":")
     phone = Phone((host.strip("[]"), int(port)), options.volunteer, key, options.limit)
     options.folder.mkdir(parents=True, exist_ok=True)
     held = load(options.folder)
 
     if options.command == "post":
-        urgency, expires = URGENCIES.index(options.urgency), int(time.time() + options.hours * 3600)
-        notice = write_notice(options.volunteer, urgency, expires, options.addressees, options.text.encode())
+        notice = compose(options)
         print("posted", phone.post(notice).hex())
         save(options.folder, notice)
     elif options.command == "sync":

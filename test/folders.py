@@ -17,7 +17,7 @@ from unittest import mock
 sys.dont_write_bytecode = True
 sys.path.insert(0, str(pathlib.Path(__file__).resolve().parent.parent / "demo"))
 import phone
-from phone import FETCH, LIST, SUMMARY, Phone, id_of, sketch_of, write_notice
+from phone import FETCH, LIST, SUMMARY, Phone, id_of, seal_of, sketch_of, write_notice
 
 PORT = int(os.environ["PORT"])
 COMMAND = [os.environ["PROGRAM"], "--listen", f"127.0.0.1:{PORT}", "--data", "data", "--roster", "roster"]
@@ -87,11 +87,14 @@ class Disk:
     def contents(self, path):
         return {each.name: each.stat().st_ino for each in path.iterdir()} if path.is_dir() else path.read_bytes()
 
-    def safe_ids(self, folder):
+    def safe_files(self, folder):
         entries = self.synced.get(os.stat(".").st_ino, {})
         for name in folder.parts:
             entries = self.synced.get(entries.get(name), {})
-        return {id_of(self.synced.get(inode, b"")) for name, inode in entries.items() if name.endswith(".notice")}
+        return {name: self.synced.get(inode, b"") for name, inode in entries.items()}
+
+    def safe_ids(self, folder):
+        return {id_of(contents) for name, contents in self.safe_files(folder).items() if name.endswith(".notice")}
 
 
 def watched_sync(volunteer, folder, disk):
@@ -178,6 +181,50 @@ def every_command_skips_just_the_files_that_are_not_whole():
     assert all(confirmers(notice) == [5] for notice in cut + [zeroed, renamed])
 
 
+def writing_needs_no_network_and_outlasts_a_power_cut():
+    example = bytes.fromhex("00010000000001010002426f617473")
+    assert seal_of(example, b"\1" * 32).hex() == "e1a2502b9525ed1fa8f2e5bb2b04157b"
+
+    for failing_sync in itertools.count(1):
+        disk, folder = Disk(failing_sync), pathlib.Path(f"village-{failing_sync}/notices")
+        with (
+            mock.patch("os.fsync", disk.fsync),
+            mock.patch("phone.socket", None),
+            contextlib.suppress(OSError),
+        ):
+            output, warnings = run(1, folder, "write", "--hours", "1", "urgent", "Boats", "3", "2")
+            break
+        assert all(path.with_suffix(".seal").name in disk.safe_files(folder) for path in folder.glob("*.notice"))
+
+    [path] = folder.glob("*.notice")
+    notice = path.read_bytes()
+    id = id_of(notice).hex()
+    assert (output, warnings) == ([f"written {id}"], []) and disk.sync_count < failing_sync
+    assert disk.safe_files(folder) == {f"{id}.notice": notice, f"{id}.seal": seal_of(notice, KEYS[1])}
+    author, urgency, expires, addressees, text = phone.read_notice(notice)
+    assert (author, urgency, addressees, text) == (1, 1, (2, 3), b"Boats") and 3000 < expires - time.time() <= 3600
+
+
+def a_malformed_notice_is_not_written():
+    def write(*arguments):
+        command = [sys.executable, phone.__file__, "1", "unwritten", "write", *arguments]
+        return subprocess.run(command, env=os.environ | {"PHONE_KEY": KEYS[1].hex()}, capture_output=True, text=True)
+
+    for word, arguments in [
+        ("text", ["routine", "", "2"]),
+        ("text", ["routine", "é" * 500 + "x", "2"]),
+        ("encode", ["routine", b"\xff", "2"]),
+        *[("addressees", ["routine", "rice", *map(str, range(count))]) for count in [201, 256]],
+        *[("number", ["routine", "rice", addressee]) for addressee in ["-1", "65536"]],
+        *[("expiry", [f"--hours={hours}", "routine", "rice", "2"]) for hours in ["1e9", "-1e9", "inf", "nan"]],
+    ]:
+        result = write(*arguments)
+        [why] = result.stderr.splitlines()
+        assert (result.returncode, result.stdout) == (1, "") and word in why, why
+        assert not os.path.exists("unwritten")
+    assert write("routine", "é" * 500, "0", *map(str, range(200))).returncode == 0
+
+
 def main():
     pathlib.Path("roster").write_text("".join(f"{each} {key.hex()}\n" for each, key in KEYS.items()))
     server = subprocess.Popen(COMMAND, stdout=subprocess.PIPE)
@@ -187,6 +234,8 @@ def main():
         a_notice_that_cannot_be_synced_is_not_confirmed()
         whatever_fails_only_notices_that_would_survive_a_power_cut_are_named()
         every_command_skips_just_the_files_that_are_not_whole()
+        writing_needs_no_network_and_outlasts_a_power_cut()
+        a_malformed_notice_is_not_written()
     finally:
         server.kill()
 
