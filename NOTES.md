@@ -33,4 +33,7 @@ PROTOCOL.md gives the sizes, quotas and replies.
 - Repeating a post that's on record gets `posted`, even if the notice has since expired or an addressee has left the roster.
 - If confirmations can't be saved, the whole request is refused, and no notices are sent with it. Part of a long summary may have been recorded by then.
 - When memory is full, posts are told to try later, but phones can still fetch and confirm. No memory is set aside for each author, so a few can fill it, and receipts keep it full until a week after their notices expire.
-- The demo phone takes a `.notice` file as whole if it's well formed and, where its name is an id, has that id. It skips one that it can't read. If it can't sync one to disk, the command stops with an error.
+- The demo phone takes a `.notice` file as whole if it's well formed and, where its name is an id, has that id. It skips one that it can't read. If it can't sync one to disk that's addressed to it or that it's writing, the command stops with an error.
+- The demo phone looks for a seal under the notice's id, and under its file's name. Only `write` makes one.
+- The demo phone's offers fit its `--limit`, as its lists do, so they have 19 pairs at 512 and 59 at 1,472. If one fails, it says so once and offers no more in that `sync`.
+- After a `carry` gets no answer, that `sync` only carries notices that fit its `--limit`, or none if that one did. It names the rest on standard error.

@@ -2,10 +2,12 @@
 """A volunteer's phone, as PROTOCOL.md describes it. Its key comes from PHONE_KEY, in hex.
 
 It keeps each notice as a file in its folder, so copying a file passes a notice to another phone.
+With the seal's file too, that phone can carry it to the server.
 """
 import argparse
 import hashlib
 import hmac
+import math
 import os
 import pathlib
 import re
@@ -14,8 +16,8 @@ import struct
 import sys
 import time
 
-POST, FETCH, LIST, RECEIPTS, SUMMARY = range(1, 6)
-REFUSED, POSTED, NOTICES, NOTED, REPORT, LARGER, LISTS, TOKEN = range(8)
+POST, FETCH, LIST, RECEIPTS, SUMMARY, CARRY, OFFER = range(1, 8)
+REFUSED, POSTED, NOTICES, NOTED, REPORT, LARGER, LISTS, TOKEN, WANTED = range(9)
 TRY_LATER = b"\2"
 URGENCIES = ["emergency", "urgent", "routine"]
 REQUEST_OVERHEAD = 34
@@ -49,6 +51,11 @@ def sketch_of(ids, width):
             cell = cells[row * width + position % width]
             cell[:] = (cell[0] + 1) % 256, cell[1] ^ int.from_bytes(id, "big"), cell[2] ^ check
     return seed + b"".join(struct.pack(">BQH", *cell) for cell in cells)
+
+
+class Refused(OSError):
+    def __init__(self, reason):
+        super().__init__(f"refused, for reason {reason[0]} in PROTOCOL.md")
 
 
 class Phone:
@@ -89,14 +96,25 @@ class Phone:
                 self.token = reply
             elif reply_kind != REFUSED:
                 return reply_kind, reply
-            elif reply == TRY_LATER:
+            elif reply == TRY_LATER and kind != CARRY:  # A carry waits for the next sync.
                 time.sleep(self.timeout)
             else:
-                raise OSError(f"refused, for reason {reply[0]} in PROTOCOL.md")
+                raise Refused(reply)
         raise OSError("the server isn't answering")
 
     def post(self, notice):
         return self.ask(POST, notice)[1]
+
+    def carry(self, notice, seal):
+        return self.ask(CARRY, seal + notice)[1]
+
+    def offer(self, sealed):
+        """Takes pairs of a notice and its seal, and yields those that the server wants."""
+        per_offer = self.room // 24
+        for at in range(0, len(sealed), per_offer):
+            batch = sealed[at : at + per_offer]
+            _, bits = self.ask(OFFER, b"".join(id_of(notice) + seal for notice, seal in batch))
+            yield from (pair for i, pair in enumerate(batch) if bits[i // 8] & (0x80 >> i % 8))
 
     def receipts(self, id):
         """Returns when each volunteer confirmed, and how many haven't."""
@@ -183,8 +201,61 @@ def load(folder):
         if is_whole(notice, path.stem):
             held[path] = notice
         else:
-            print(f"phone: skipping {printable(bytes(path))}, which can't be read as a whole notice", file=sys.stderr)
+            warn(f"skipping {printable(bytes(path))}, which can't be read as a whole notice")
     return held
+
+
+def read_seal(path):
+    """Returns None if there's no such file, and no bytes if it can't be a seal."""
+    try:
+        return path.read_bytes() if path.stat().st_size == 16 else b""
+    except OSError:
+        return b"" if os.path.lexists(path) else None
+
+
+def load_sealed(held):
+    """Returns each unexpired notice that has a seal, with that seal, by urgency and then by expiry."""
+    notices = {
+        seal_path: notice
+        for path, notice in held.items()
+        for seal_path in [path.with_name(f"{id_of(notice).hex()}.seal"), path.with_suffix(".seal")]
+    }
+    sealed = set()
+    for seal_path, notice in notices.items():
+        _, urgency, expires, _, _ = read_notice(notice)
+        if expires <= time.time() or (seal := read_seal(seal_path)) is None:
+            continue
+        if len(seal) == 16:
+            sealed.add((urgency, expires, notice, seal))
+        else:
+            warn(f"can't carry {id_of(notice).hex()}: its seal can't be read as 16 bytes")
+    return [(notice, seal) for _, _, notice, seal in sorted(sealed)]
+
+
+def carry_all(phone, sealed):
+    """Carries the notices that the server wants. No failure is passed on, since the phone's own come next."""
+    wanted = []
+    try:
+        for pair in phone.offer(sealed):
+            wanted.append(pair)
+    except OSError as error:
+        warn(f"can't offer notices: {error}")
+
+    longest = math.inf
+    for notice, seal in wanted:
+        name, size = id_of(notice).hex(), len(seal + notice)
+        if size > longest:
+            warn(f"can't carry {name}: an earlier one got no answer")
+            continue
+        try:
+            phone.carry(notice, seal)
+        except OSError as error:
+            warn(f"can't carry {name}: {error}")
+            if not isinstance(error, Refused):
+                # Each silence costs twenty tries, but the link may only be losing long datagrams.
+                longest = phone.room if size > phone.room else 0
+        else:
+            print("carried", name)
 
 
 def flush(path):
@@ -260,13 +331,17 @@ def parse_arguments():
         command.add_argument("urgency", choices=URGENCIES)
         command.add_argument("text")
         command.add_argument("addressees", type=int, nargs="+")
-    commands.add_parser("sync", help="confirm what's held, and get what's missing")
+    commands.add_parser("sync", help="carry what's sealed, confirm what's held, and get what's missing")
     commands.add_parser("receipts", help="show who has confirmed this volunteer's notices")
     return parser.parse_args()
 
 
 def printable(text):
     return "".join(c if c.isprintable() else " " for c in text.decode(errors="replace"))
+
+
+def warn(message):
+    print(f"phone: {message}", file=sys.stderr)
 
 
 def main():
@@ -285,7 +360,9 @@ def main():
         print("posted", phone.post(notice).hex())
         save(options.folder, notice)
     elif options.command == "sync":
-        flush_folder(options.folder, held)
+        carry_all(phone, load_sealed(held))
+        own = [path for path, notice in held.items() if options.volunteer in read_notice(notice)[3]]
+        flush_folder(options.folder, own)
         for notice in phone.sync(held.values()):
             save(options.folder, notice)
             author, urgency, _, _, text = read_notice(notice)

@@ -17,13 +17,26 @@ from unittest import mock
 sys.dont_write_bytecode = True
 sys.path.insert(0, str(pathlib.Path(__file__).resolve().parent.parent / "demo"))
 import phone
-from phone import FETCH, LIST, SUMMARY, Phone, id_of, seal_of, sketch_of, write_notice
+from phone import CARRY, FETCH, LIST, OFFER, REFUSED, SUMMARY, TRY_LATER
+from phone import Phone, id_of, seal_of, sketch_of, write_notice
 
 PORT = int(os.environ["PORT"])
 COMMAND = [os.environ["PROGRAM"], "--listen", f"127.0.0.1:{PORT}", "--data", "data", "--roster", "roster"]
 KEYS = {volunteer: os.urandom(32) for volunteer in range(1, 10)}
 TOMORROW = int(time.time()) + 86400
+EXPIRIES = itertools.count(TOMORROW)
 AUTHOR = Phone(("127.0.0.1", PORT), 1, KEYS[1])
+
+
+@contextlib.contextmanager
+def fresh_server():
+    with subprocess.Popen(COMMAND, stdout=subprocess.PIPE) as server:
+        try:
+            assert server.stdout.readline() == b"ready\n"
+            yield
+        finally:
+            server.kill()
+    shutil.rmtree("data")
 
 
 def run(volunteer, folder, *command):
@@ -225,19 +238,150 @@ def a_malformed_notice_is_not_written():
     assert write("routine", "é" * 500, "0", *map(str, range(200))).returncode == 0
 
 
+def write(folder, *arguments):
+    """Has phone 1 write a notice, and returns its id in hex."""
+    [line], [] = run(1, folder, "write", *arguments)
+    return line.removeprefix("written ")
+
+
+def put_sealed(folder, text, urgency=2, expires=TOMORROW):
+    """Copies in a notice that 1 wrote for 2, and its seal. Returns its id in hex."""
+    notice = write_notice(1, urgency, expires, [2], text)
+    put_file(folder, notice, notice).with_suffix(".seal").write_bytes(seal_of(notice, KEYS[1]))
+    return id_of(notice).hex()
+
+
+def recorded_sync(volunteer, folder, *options):
+    """Returns a sync's output, the number of pairs in each of its offers, and how many carries it sent."""
+    with mock.patch.object(Phone, "ask", autospec=True, side_effect=Phone.ask) as ask:
+        output, [] = run(volunteer, folder, *options, "sync")
+    sent = [call.args[1:] for call in ask.call_args_list]
+    return output, [len(body) / 24 for kind, body in sent if kind == OFFER], sum(kind == CARRY for kind, _ in sent)
+
+
+def carried(ids):
+    return [f"carried {id}" for id in ids]
+
+
+def notices_are_carried_out_of_a_village():
+    rice = write("phone-1", "routine", "Rice at the school", "2", "3")
+    boats = write("phone-1", "emergency", "Boats needed at Johi", "3")
+    assert len(os.listdir("phone-1")) == 4
+    for folder in ["phone-2", "phone-4"]:
+        shutil.copytree("phone-1", folder)
+
+    with fresh_server():
+        assert recorded_sync(2, "phone-2") == (carried([boats, rice]), [2], 2)
+        assert recorded_sync(4, "phone-4") == ([], [2], 0)
+        output, [] = run(1, "phone-1", "receipts")
+        assert sorted(output) == [
+            "Boats needed at Johi: confirmed by [], and 1 to go",
+            "Rice at the school: confirmed by [2], and 1 to go",
+        ]
+        output, [] = run(3, "phone-3", "sync")
+        assert output == ["emergency from 1: Boats needed at Johi", "routine from 1: Rice at the school"]
+
+
+def each_live_sealed_notice_is_offered_once_and_carried_in_order():
+    ids = [put_sealed("boat", b"rice", i // 40, TOMORROW + i % 40) for i in range(120)]
+    for id in ids[::3]:
+        AUTHOR.post(pathlib.Path(f"boat/{id}.notice").read_bytes())
+    put_sealed("boat", b"expired", expires=1)
+    os.remove(f"boat/{put_sealed('boat', b'unsealed')}.seal")
+    for suffix in ["notice", "seal"]:
+        shutil.copy(f"boat/{ids[1]}.{suffix}", f"boat/copy.{suffix}")
+        os.rename(f"boat/{ids[2]}.{suffix}", f"boat/renamed.{suffix}")
+    os.rename(f"boat/{ids[4]}.notice", "boat/from Chand.notice")
+
+    new = [id for id in ids if id not in ids[::3]]
+    assert recorded_sync(4, "boat") == (carried(new), [19] * 6 + [6], 80)
+    assert recorded_sync(4, "boat", "--limit", "1472") == ([], [59, 59, 2], 0)
+
+
+def check_own_notice_arrives(folder, failed, sound):
+    """Checks that phone 4's sync names some notices, carries the others, and then gets its own."""
+    road = write_notice(5, 1, next(EXPIRIES), [4], b"Road closed")
+    Phone(("127.0.0.1", PORT), 5, KEYS[5]).post(road)
+    files = set(os.listdir(folder))
+    output, warnings = run(4, folder, "sync")
+    assert output == carried(sound) + ["urgent from 5: Road closed"], output
+    assert len(warnings) == len(failed) and all(any(word in line for line in warnings) for word in failed), warnings
+    assert files < set(os.listdir(folder))
+
+
+def bad_seals_and_refusals_do_not_stop_a_sync():
+    failed = [write("mixed", "emergency", text, to) for text, to in [("empty", "2"), ("flipped", "2"), ("lost", "99")]]
+    sound = write("mixed", "routine", "sound", "2")
+    empty, flipped, _ = [pathlib.Path(f"mixed/{id}.seal") for id in failed]
+    empty.write_bytes(b"")
+    seal = flipped.read_bytes()
+    flipped.write_bytes(bytes([seal[0] ^ 1]) + seal[1:])
+    check_own_notice_arrives("mixed", failed, [sound])
+
+    for damage in [os.mkdir, os.mkfifo, lambda path: path.symlink_to("gone"), lambda path: path.write_bytes(bytes(17))]:
+        failed.append(put_sealed("mixed", os.urandom(8)))
+        path = pathlib.Path(f"mixed/{failed[-1]}.seal")
+        path.unlink()
+        damage(path)
+    check_own_notice_arrives("mixed", failed, [])
+
+
+def a_bad_link_or_a_busy_server_leaves_carrying_to_the_next_sync():
+    try_once = Phone.try_once
+    for folder, is_hit, reply, try_count, failed_count in [
+        ("busy", lambda kind, body: kind == CARRY and len(body) > 500, (REFUSED, TRY_LATER), 3, 3),
+        ("narrow", lambda kind, body: len(body) > 500, None, 20, 3),
+        ("silent", lambda kind, body: kind == CARRY, None, 40, 6),
+        ("no-offers", lambda kind, body: kind == OFFER, None, 20, 6),
+        ("old-server", lambda kind, body: kind in (CARRY, OFFER), (REFUSED, b"\1"), 1, 6),
+    ]:
+        hits = []
+
+        def faulty_try(self, kind, body):
+            if not is_hit(kind, body):
+                return try_once(self, kind, body)
+            hits.append(kind)
+            if reply is None:
+                raise TimeoutError
+            return reply
+
+        sizes = [1000, 900, 800, 30, 20, 10]
+        ids = [put_sealed(folder, os.urandom(size), expires=next(EXPIRIES)) for size in sizes]
+        failed, sound = ids[:failed_count], ids[failed_count:]
+        with mock.patch.object(Phone, "try_once", faulty_try):
+            check_own_notice_arrives(folder, ["can't offer"] if is_hit(OFFER, b"") else failed, sound)
+        assert len(hits) == try_count, folder
+        check_own_notice_arrives(folder, [], failed)
+
+
+def a_carried_file_that_cannot_be_synced_does_not_stop_a_sync():
+    id, fsync = put_sealed("worn", b"worn"), os.fsync
+
+    def failing_fsync(descriptor):
+        if os.path.samestat(os.fstat(descriptor), os.stat(f"worn/{id}.notice")):
+            raise OSError("the sync failed")
+        fsync(descriptor)
+
+    with mock.patch("os.fsync", failing_fsync):
+        check_own_notice_arrives("worn", [], [id])
+
+
 def main():
     pathlib.Path("roster").write_text("".join(f"{each} {key.hex()}\n" for each, key in KEYS.items()))
-    server = subprocess.Popen(COMMAND, stdout=subprocess.PIPE)
-    try:
-        assert server.stdout.readline() == b"ready\n"
+    with fresh_server():
         an_empty_file_is_skipped_and_replaced()
         a_notice_that_cannot_be_synced_is_not_confirmed()
         whatever_fails_only_notices_that_would_survive_a_power_cut_are_named()
         every_command_skips_just_the_files_that_are_not_whole()
         writing_needs_no_network_and_outlasts_a_power_cut()
         a_malformed_notice_is_not_written()
-    finally:
-        server.kill()
+
+    notices_are_carried_out_of_a_village()
+    with fresh_server():
+        bad_seals_and_refusals_do_not_stop_a_sync()
+        each_live_sealed_notice_is_offered_once_and_carried_in_order()
+        a_bad_link_or_a_busy_server_leaves_carrying_to_the_next_sync()
+        a_carried_file_that_cannot_be_synced_does_not_stop_a_sync()
 
 
 main()
