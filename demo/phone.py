@@ -18,7 +18,7 @@ import time
 
 POST, FETCH, LIST, RECEIPTS, SUMMARY, CARRY, OFFER = range(1, 8)
 REFUSED, POSTED, NOTICES, NOTED, REPORT, LARGER, LISTS, TOKEN, WANTED = range(9)
-TRY_LATER = b"\2"
+TRY_LATER, UNKNOWN_NOTICE = b"\2", b"\x08"
 URGENCIES = ["emergency", "urgent", "routine"]
 REQUEST_OVERHEAD = 34
 MAX_ADDRESSEES, MAX_TEXT_SIZE = 200, 1000
@@ -56,6 +56,7 @@ def sketch_of(ids, width):
 class Refused(OSError):
     def __init__(self, reason):
         super().__init__(f"refused, for reason {reason[0]} in PROTOCOL.md")
+        self.reason = reason
 
 
 class Phone:
@@ -205,6 +206,10 @@ def load(folder):
     return held
 
 
+def seal_paths(path, notice):
+    return [path.with_name(f"{id_of(notice).hex()}.seal"), path.with_suffix(".seal")]
+
+
 def read_seal(path):
     """Returns None if there's no such file, and no bytes if it can't be a seal."""
     try:
@@ -215,11 +220,7 @@ def read_seal(path):
 
 def load_sealed(held):
     """Returns each unexpired notice that has a seal, with that seal, by urgency and then by expiry."""
-    notices = {
-        seal_path: notice
-        for path, notice in held.items()
-        for seal_path in [path.with_name(f"{id_of(notice).hex()}.seal"), path.with_suffix(".seal")]
-    }
+    notices = {seal_path: notice for path, notice in held.items() for seal_path in seal_paths(path, notice)}
     sealed = set()
     for seal_path, notice in notices.items():
         _, urgency, expires, _, _ = read_notice(notice)
@@ -256,6 +257,18 @@ def carry_all(phone, sealed):
                 longest = phone.room if size > phone.room else 0
         else:
             print("carried", name)
+
+
+def show_receipts(phone, path, notice):
+    text = printable(read_notice(notice)[4])
+    try:
+        times, unconfirmed = phone.receipts(id_of(notice))
+    except Refused as refusal:
+        if refusal.reason != UNKNOWN_NOTICE or not any(map(os.path.lexists, seal_paths(path, notice))):
+            raise
+        warn(f"{id_of(notice).hex()} hasn't reached the server yet: {text}")
+    else:
+        print(f"{text}: confirmed by {sorted(times)}, and {unconfirmed} to go")
 
 
 def flush(path):
@@ -368,11 +381,10 @@ def main():
             author, urgency, _, _, text = read_notice(notice)
             print(f"{URGENCIES[urgency]} from {author}: {printable(text)}")
     else:
-        for notice in held.values():
-            author, _, expires, _, text = read_notice(notice)
+        for path, notice in held.items():
+            author, _, expires, _, _ = read_notice(notice)
             if author == options.volunteer and time.time() < expires + 7 * 86400:
-                times, unconfirmed = phone.receipts(id_of(notice))
-                print(f"{printable(text)}: confirmed by {sorted(times)}, and {unconfirmed} to go")
+                show_receipts(phone, path, notice)
 
 
 if __name__ == "__main__":

@@ -366,6 +366,14 @@ def a_carried_file_that_cannot_be_synced_does_not_stop_a_sync():
         check_own_notice_arrives("worn", [], [id])
 
 
+def a_notice_that_is_still_on_its_way_hides_no_receipts():
+    arrived = write("author", "routine", "arrived", "2")
+    assert run(1, "author", "sync") == (carried([arrived]), [])
+    on_its_way = write("author", "routine", "on its way", "2")
+    output, [warning] = run(1, "author", "receipts")
+    assert output == ["arrived: confirmed by [], and 1 to go"] and on_its_way in warning
+
+
 def main():
     pathlib.Path("roster").write_text("".join(f"{each} {key.hex()}\n" for each, key in KEYS.items()))
     with fresh_server():
@@ -382,6 +390,7 @@ def main():
         each_live_sealed_notice_is_offered_once_and_carried_in_order()
         a_bad_link_or_a_busy_server_leaves_carrying_to_the_next_sync()
         a_carried_file_that_cannot_be_synced_does_not_stop_a_sync()
+        a_notice_that_is_still_on_its_way_hides_no_receipts()
 
 
 main()
