@@ -15,8 +15,8 @@ import time
 
 sys.dont_write_bytecode = True
 sys.path.insert(0, str(pathlib.Path(__file__).resolve().parent.parent / "demo"))
-from phone import FETCH, LIST, NOTED, POST, REFUSED, REQUEST_OVERHEAD, SUMMARY, TOKEN, TRY_LATER
-from phone import Phone, id_of, read_notice, write_notice
+from phone import CARRY, FETCH, LIST, NOTED, POST, REFUSED, REQUEST_OVERHEAD, SUMMARY, TOKEN, TRY_LATER
+from phone import Phone, id_of, read_notice, seal_of, write_notice
 
 PORT = int(os.environ["PORT"])
 COMMAND = [os.environ["PROGRAM"], "--listen", f"127.0.0.1:{PORT}", "--data", "data", "--roster", "roster"]
@@ -105,6 +105,27 @@ def a_large_inbox_costs_little_to_summarize():
         assert spent <= most_bytes
 
 
+def carried_notices_count_toward_their_authors_quota():
+    def sealed(author, number):
+        notice = write_notice(author, 2, TOMORROW, [2], b"rice %d" % number)
+        return notice, seal_of(notice, KEYS[author])
+
+    def carry_share(start):
+        carrier = WatchedPhone(101 + start)
+        for notice, seal in on_record[start::32]:
+            assert carrier.carry(notice, seal) == id_of(notice)
+
+    on_record, extra, carriers_own = [sealed(1, number) for number in range(10_000)], sealed(1, -1), sealed(4, 0)
+    in_parallel(carry_share, range(32))
+
+    carrier = WatchedPhone(4)
+    carrier.timeout = 30
+    assert list(carrier.offer(on_record + [extra])) == [extra]
+    assert carrier.try_once(CARRY, extra[1] + extra[0]) == (REFUSED, b"\7")
+    assert carrier.carry(*on_record[0]) == id_of(on_record[0][0])
+    assert WatchedPhone(1).carry(*carriers_own) == id_of(carriers_own[0])
+
+
 def datagrams_of_the_wrong_size_are_ignored():
     phone = WatchedPhone(6)
     phone.timeout = 0.2
@@ -188,6 +209,12 @@ def main():
         assert len(WatchedPhone(1).receipts(id_of(largest))[0]) == 200
 
         assert subprocess.run(COMMAND, timeout=30).returncode == 3, "the data is in use"
+        server.terminate()
+        assert server.wait(30) == 0
+
+        shutil.rmtree("data")
+        server = start_server()
+        carried_notices_count_toward_their_authors_quota()
         server.terminate()
         assert server.wait(30) == 0
 
