@@ -83,6 +83,7 @@ pub fn answer(
     volunteer == caller and every id in ids { says_held(request, id) }
   }
 
+  claim if request.first() is some(6 | 7) { changes.save_confirmations never called }
   claim if result is :noted | :notices(_) { has_settled_all(caller, request) }
   claim if result is :notices(sent) { are_next_pieces(sent, caller, wire.resume_in(request)) }
 

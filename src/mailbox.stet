@@ -202,6 +202,11 @@ pub fn Mailbox.post(edit self, notice: Notice, now: Moment) fails Refusal {
     }
   }
 
+  // No notice but this very one is stored.
+  claim every other: NoticeId {
+    @notices.row(other) == (old @notices).row(other) or @notices.row(other) == notice
+  }
+
   // A new notice is accepted if its expiry and its author's quota allow.
   claim if not (old @postings).has(notice.id()) {
     succeeds
@@ -261,6 +266,10 @@ pub fn Mailbox.has_posted(self, notice: Notice) -> Bool {
 // A notice whose seal is wrong is wanted like an unknown one, so a guess doesn't show that it's
 // here.
 pub fn Mailbox.wants(self, offered: Offered, roster: Roster) -> Bool {
+  claim result
+    != (@postings.row(offered.id) is some(kept)
+      and seals.is_made_by(offered.seal, roster, kept.author, kept.digest))
+
   posting = @postings.get(offered.id) else return true
   not seals.is_right(offered.seal, roster, posting.author, posting.digest)
 }

@@ -24,6 +24,10 @@ claim never uses saved_state.Database.change except [changes.save, changes.save_
 claim never uses changes.save_confirmations except [handle_datagram]
 claim never uses Mailbox.confirm except [changes.save_confirmations]
 
+// So can a notice.
+claim never uses Mailbox.post except [handle_datagram]
+claim never uses Mailbox.enqueue except [Mailbox.post]
+
 // A change that returns has been saved.
 claim never uses saved_state.Tx.rollback
 claim never uses saved_state.Tx.dry_run
@@ -56,6 +60,23 @@ fn handle_datagram(socket: net.Socket, gate: Gate, datagram: Datagram) {
   claim before changes.save_confirmations(volunteer, ids) {
     envelope.is_signed_by(datagram.bytes, gate.roster, volunteer)
       and every id in ids { answers.says_held(envelope.request_in(datagram.bytes), id) }
+  }
+
+  // No notice is posted unless its author's key signed its post or sealed it, byte for byte.
+  claim before Mailbox.post(_, notice, _) {
+    datagram.bytes.be16(1) is some(caller)
+      and envelope.is_signed_by(datagram.bytes, gate.roster, caller)
+      and answers.is_from_author(notice, gate.roster, caller, envelope.request_in(datagram.bytes))
+  }
+
+  // Carrying or offering never confirms a notice or reads its receipts, and an offer changes
+  // nothing.
+  claim if envelope.request_in(datagram.bytes).first() is some(6 | 7) {
+    changes.save_confirmations never called and Mailbox.report never called
+  }
+
+  claim if envelope.request_in(datagram.bytes).first() == 7 {
+    saved_state.Database.change never called
   }
 
   // A reply of `notices` or `noted` means that every held notice that was waiting is confirmed.
