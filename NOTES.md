@@ -1,7 +1,7 @@
 # Notes
 
 ## Open questions about the spec
-- **Should a carrier be told to try later when a notice on record can't be put back?** They aren't. It only arises if a fast clock removed a live notice, and the disk or memory is then full or failing. Its author's `post` is told to try later just if someone hasn't confirmed it, so that reply to a carrier would break rules 8 and 13. They get `posted`, just as their offer gets a 0, and the server logs the failure. The notice stays away until it's brought again.
+None.
 
 ## Rules that must always hold
 1. A summary that fails to decode never acknowledges anything.
@@ -29,6 +29,7 @@ PROTOCOL.md gives the sizes, quotas and replies.
 - A confirmation that arrives after the notice expired, or before it was posted, isn't recorded. In the second case, the phone's next summary confirms it.
 - A notice can't be edited or withdrawn. Its author posts another.
 - Expiry goes by the server's clock. If that ran fast and is corrected, a notice that it removed only comes back when it's posted or carried again. It's still on record, so an offer doesn't ask for it.
+- If putting such a notice back can't be saved, its author is told to try later. Any other carrier gets `posted`, since a refusal would show that someone hasn't confirmed it. The server logs the failure, and the notice stays away until it's brought again.
 - A volunteer who's taken off the roster still counts as an addressee, so their notices remain until they expire.
 - Repeating a post that's on record gets `posted`, even if the notice has since expired or an addressee has left the roster.
 - If confirmations can't be saved, the whole request is refused, and no notices are sent with it. Part of a long summary may have been recorded by then.
