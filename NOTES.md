@@ -1,7 +1,7 @@
 # Notes
 
 ## Open questions about the spec
-None.
+- **Which emergencies should a failed first summary bring, when they don't all fit the caller's limit?** Sending them all, each whole, would break rule 4. So the reply stops before the first that doesn't fit whole, and the rest come once the summaries are settled. As in a `fetch`, a short one never goes ahead of its turn. So an emergency of over 472 bytes at the head of the queue leaves none in a `larger` at a limit of 512. Skipping it would bring the others sooner, but out of turn, and each failed summary could then search the whole queue.
 
 ## Rules that must always hold
 1. A summary that fails to decode never acknowledges anything.
@@ -18,11 +18,14 @@ None.
 12. No notice goes out in my name unless my own key signed its post or sealed it, exactly as it's sent.
 13. Carrying or offering a notice never confirms it, and tells the carrier nothing of who has.
 14. Nothing that the demo phone carries keeps it from its own notices.
+15. An emergency that's sent early keeps waiting for me until my phone confirms it or it expires.
+16. The demo phone never prints as new a notice that it already holds.
 
 ## Other rules
 PROTOCOL.md gives the sizes, quotas and replies.
 - Holding a notice confirms it. A summary that decodes confirms the notices in it, wherever the phone got them. Sending a notice confirms nothing.
 - The phone numbers its three attempts at a summary, so a datagram that the network repeats doesn't count twice.
+- A first summary that fails brings the caller's emergencies, whatever its span. So each failing part of a split one brings them again, even those that the phone holds but hasn't confirmed.
 - Only its author may `post` a notice, but anyone on the roster may `carry` it with its author's seal. That counts as the author's post, except that it spends the carrier's allowance of requests.
 - An offer only shows that a notice is on record to someone who has its seal.
 - A confirmation is final. A phone that loses a notice after confirming it isn't sent it again.
@@ -35,6 +38,7 @@ PROTOCOL.md gives the sizes, quotas and replies.
 - If confirmations can't be saved, the whole request is refused, and no notices are sent with it. Part of a long summary may have been recorded by then.
 - When memory is full, posts are told to try later, but phones can still fetch and confirm. No memory is set aside for each author, so a few can fill it, and receipts keep it full until a week after their notices expire.
 - The demo phone takes a `.notice` file as whole if it's well formed and, where its name is an id, has that id. It skips one that it can't read. If it can't sync one to disk that's addressed to it or that it's writing, the command stops with an error.
+- If the demo phone is sent a notice that it already holds, byte for byte, it confirms it without storing or printing it again. That includes one that has expired by its own clock.
 - The demo phone looks for a seal under the notice's id, and under its file's name. Only `write` makes one.
 - The demo phone's offers fit its `--limit`, as its lists do, so they have 19 pairs at 512 and 59 at 1,472. If one fails, it says so once and offers no more in that `sync`.
 - After a `carry` gets no answer, that `sync` only carries notices that fit its `--limit`, or none if that one did. It names the rest on standard error.
