@@ -53,6 +53,13 @@ def sketch_of(ids, width):
     return seed + b"".join(struct.pack(">BQH", *cell) for cell in cells)
 
 
+def hold(notice, held):
+    """Yields a notice if it's new, and counts it as held once the caller has stored it."""
+    if notice not in held:
+        yield notice
+        held.add(notice)
+
+
 class Refused(OSError):
     def __init__(self, reason):
         super().__init__(f"refused, for reason {reason[0]} in PROTOCOL.md")
@@ -161,6 +168,7 @@ class Phone:
         A confirmation is final. So the caller must have safely stored those that it holds, and must
         store each new one before it takes the next.
         """
+        held = set(held)
         pieces = self.reconcile([id_of(notice) for notice in held if self.is_for_me(notice)])
         partial_id, partial = bytes(8), b""
         while pieces != b"":
@@ -172,7 +180,7 @@ class Phone:
                 if len(notice) < notice_size:
                     partial_id, partial = id, notice
                 elif id_of(notice) == id:
-                    yield notice
+                    yield from hold(notice, held)
                     arrived.append(id)
             _, pieces = self.ask(FETCH, struct.pack(">8sH", partial_id, len(partial)) + b"".join(arrived))
 

@@ -82,6 +82,14 @@ def a_notice_that_cannot_be_synced_is_not_confirmed():
     assert confirmers(rice) == []
 
 
+def a_held_notice_is_not_printed_when_the_phones_clock_is_fast():
+    boats = post(7, b"Boats needed at Johi")
+    put_file("fast", boats, boats)
+    with mock.patch("time.time", return_value=TOMORROW):
+        assert run(7, "fast", "sync") == ([], [])
+    assert confirmers(boats) == [7]
+
+
 class Disk:
     """Knows what a power cut would be sure to leave: each file and folder as it was when last synced."""
 
@@ -379,6 +387,7 @@ def main():
     with fresh_server():
         an_empty_file_is_skipped_and_replaced()
         a_notice_that_cannot_be_synced_is_not_confirmed()
+        a_held_notice_is_not_printed_when_the_phones_clock_is_fast()
         whatever_fails_only_notices_that_would_survive_a_power_cut_are_named()
         every_command_skips_just_the_files_that_are_not_whole()
         writing_needs_no_network_and_outlasts_a_power_cut()
