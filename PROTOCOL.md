@@ -53,8 +53,8 @@ Its **seal** is the first 16 bytes of an HMAC-SHA-256, under its author's key, o
 | 2 `notices` | `id:8 notice_size:2 offset:2 size:2 bytes`, for each piece | See Fetching. |
 | 3 `noted` | | The confirmations are on disk. |
 | 4 `report` | `unconfirmed:1 more:1`, and `volunteer:2 time:4` for each receipt | See Receipts. |
-| 5 `larger` | `attempt:1 cells:4` | The summary didn't decode. Send a larger one. |
-| 6 `lists` | | The summary didn't decode. List the ids instead. |
+| 5 `larger` | `attempt:1 cells:4`, and any early emergencies | The summary didn't decode. Send a larger one. |
+| 6 `lists` | any early emergencies | The summary didn't decode. List the ids instead. |
 | 7 `token` | `token:8` | Send the request again with this token. |
 | 8 `wanted` | a bit for each notice that was offered | See Offering. |
 
@@ -105,6 +105,11 @@ A summary stands for a list. It covers the notices that the phone holds, that ar
 Once every span is settled, `fetch` until nothing is waiting.
 
 A volunteer's summaries may cover 100,000 notices a second, after a burst of a million. Each counts all that the server has on record for that volunteer in its span, up to that million.
+
+## Early emergencies
+When a summary whose `attempt` is 1 doesn't decode, its `larger` or `lists` ends with the emergencies that wait for the caller, whatever the summary's span. Each is whole, as a piece in the form that `notices` uses, with offset 0. They come in the order of a `fetch`, and stop before the first that wouldn't fit the caller's `limit`, so more may be waiting even if there are none. Urgent and routine notices are never added, and nothing is for a later attempt.
+
+Sending them confirms nothing. Each keeps waiting until the phone confirms it or it expires, so the phone may be sent one that it already holds, here or in a later reply. It stores the new ones before its next request, and from then on counts them as held in its summaries and lists. One whose span was already settled comes again in a `fetch`, and is confirmed in the next.
 
 ## Sketches
 A sketch is an invertible Bloom lookup table of a set of ids.

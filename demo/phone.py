@@ -144,7 +144,7 @@ class Phone:
             header = struct.pack(">BBBI16s", attempt, first, last, len(ids), fingerprint)
             kind, reply = self.ask(SUMMARY, header + sketch_of(ids, width))
             if kind == LARGER:
-                return self.reconcile(ids, first, last, *struct.unpack(">BI", reply))
+                return self.reconcile(ids, first, last, *struct.unpack_from(">BI", reply))
             if kind != LISTS:
                 return reply if kind == NOTICES else None
         elif parts <= last - first + 1:

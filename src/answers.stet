@@ -191,19 +191,27 @@ fn reconcile(caller: Volunteer, summary: Summary, room: Room, arrival: Arrival) 
   claim never uses saved_state.Database.change except [confirm]
 
   // Repeated failures fall back to lists.
-  claim if succeeds and result is :retry(:larger(_, cells)) {
+  claim if succeeds and result is :retry(:larger(_, cells), _) {
     summary.attempt < 3 and cells >= 2 * summary.sketch.cells.size
   }
 
   charge_for_summary(caller, summary.span, arrival)
   addressed = database.state().addressed_to(caller, summary.span, Clock.now())
-  held = summary.decode(addressed) else return :retry(summary.retry(addressed.size))
+  held = summary.decode(addressed) else return ask_again(caller, summary, addressed.size, room)
 
   // This is what the phone holds, so it's right even if the mailbox has changed since it was read.
   confirm(caller, held)
 
   // After just one span, the queue may still have notices that the phone holds.
   if summary.span.is_everything() { next_notices(caller, pieces.from_start, room) } else { :noted }
+}
+
+// Settling a summary can take longer than the phone has signal, so emergencies don't wait for that.
+fn ask_again(caller: Volunteer, failed: Summary, addressed_count: Size, room: Room) -> Reply {
+  retry = failed.retry(addressed_count)
+  if failed.attempt != 1 { return :retry(retry, []) }
+  left = u16(room - wire.retry_header_size(retry))
+  :retry(retry, database.state().emergency_pieces(caller, left, Clock.now()))
 }
 
 fn charge_for_summary(caller: Volunteer, span: Span, arrival: Arrival) {

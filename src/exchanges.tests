@@ -4,7 +4,8 @@ import random
 import server/scenarios { checkpoint, move_clock, power_loss, start, stored_rows, wait }
 import ./notice { NoticeId }
 import ./phones {
-  Phone, ids_of, noted, phone, pieces_in, post_all, summary_bytes, use_lists, with_server,
+  Phone, ids_of, noted, phone, pieces_in, post_all, summary_bytes, use_lists, whole_piece,
+  with_server,
 }
 import ./samples { bilal, chand, id_of, notice_bytes }
 
@@ -63,6 +64,19 @@ fn World.missing(self) -> List<Modeled> {
   @notices
     .filter(each => each.is_posted and not each.is_confirmed and @now() < each.expires)
     .sorted_by(each => (each.urgency, each.expires, each.id))
+}
+
+// What a failed summary's reply has after its first `header_size` bytes.
+fn World.early_pieces(self, attempt: u8, header_size: Int) -> List<u8> {
+  if attempt > 1 { return [] }
+  var bytes = List<u8>()
+  for emergency in @missing().filter(each => each.urgency == 0) {
+    piece = whole_piece(emergency.bytes)
+    if 20 + header_size + bytes.size + piece.size > @phone.limit { break }
+    bytes.extend(piece)
+  }
+
+  bytes
 }
 
 fn World.happen(edit self, event: Event) {
@@ -136,11 +150,13 @@ fn World.settle(edit self, first: u8, last: u8, attempt: u8, cells: Int) {
     .map(each => each.bytes)
   reply = @ask(summary_bytes(held, cells, attempt, first, last), held)
   @summary_replies.push((attempt, reply[0]))
-  if reply == use_lists {
+  if reply[0] == 6 {
+    expect reply == use_lists + @early_pieces(attempt, header_size: 1)
     for batch in held.chunks(10) { expect @ask(concat([[3], ids_of(batch)]), batch) == noted }
   } else if reply[0] == 5 {
     more_cells = reply.be32(2) else panic("`larger` has a count of cells")
     expect attempt < 3 and reply[1] == attempt + 1 and more_cells >= 2 * cells
+    expect reply[6..] == @early_pieces(attempt, header_size: 6)
     @settle(first, last, attempt + 1, more_cells)
   } else {
     expect reply[0] == if first == 0 and last == 255 { 2 } else { 3 }

@@ -161,6 +161,10 @@ fn check_against(mailbox: Mailbox, model: [Modeled], now: Moment) {
     missing = theirs.filter(each => not each.confirmed_by.has(volunteer)).map(each => each.notice)
     expect mailbox.queue(volunteer, now, 999)
       == missing.sorted_by(each => (Int(each.urgency), each.expires, each.id()))
+
+    emergencies = missing.filter(each => each.urgency is :emergency)
+    expect mailbox.emergency_pieces(volunteer, 9_999, now).map(piece => piece.bytes)
+      == emergencies.sorted_by(each => (each.expires, each.id())).map(each => each.bytes)
   }
 
   for each in model {

@@ -105,6 +105,11 @@ pub fn pieces_in(reply: [u8]) -> List<Piece> {
   found
 }
 
+pub fn whole_piece(notice: [u8]) -> List<u8> {
+  size = u16(notice.size).be_bytes()
+  concat([id_of(notice).be_bytes(), size, [0, 0], size, notice])
+}
+
 pub fn ids_of(notices: [List<u8>]) -> List<u8> {
   var ids = List<u8>()
   for notice in notices { ids.put_be64(id_of(notice)) }

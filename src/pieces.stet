@@ -64,3 +64,10 @@ pub fn pack(queue: [Notice], resume: Resume, room: Size) -> List<Piece> {
 
   pieces
 }
+
+// Like `pack`, but stops before the first notice that doesn't fit whole.
+pub fn pack_whole(queue: [Notice], room: Size) -> List<Piece> {
+  var pieces = pack(queue, from_start, room)
+  if pieces.last() is some(last) and last.bytes.size < last.notice_size { _ = pieces.pop() }
+  pieces
+}

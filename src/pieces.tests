@@ -20,3 +20,14 @@ test "only the named notice is resumed, and not from beyond its end" {
   expect extents(pack(queue, Resume { id, offset: 15 }, 500)) == [(0, 20), (15, 85)]
   expect extents(pack(queue, Resume { id, offset: 100 }, 500)) == [(0, 20), (0, 100)]
 }
+
+test "whole notices stop before the first that doesn't fit" {
+  queue = [sized(20), sized(100), sized(11)]
+  expect pack_whole(queue, each(0, 14, 15, 33)).is_empty()
+  for room in 34..148 { expect extents(pack_whole(queue, room)) == [(0, 20)] }
+  for room in 148..173 {
+    expect extents(pack_whole(queue, room)) == [(0, 20), (0, 100)]
+  }
+
+  expect extents(pack_whole(queue, 173)) == [(0, 20), (0, 100), (0, 11)]
+}

@@ -61,6 +61,12 @@ pub fn Mailbox.next_pieces(
   pieces.pack(@queue(volunteer, now, room / pieces.header_size), resume, room)
 }
 
+// Returns the first emergencies that wait for a volunteer, as many as fit whole in `room` bytes.
+pub fn Mailbox.emergency_pieces(self, volunteer: Volunteer, room: u16, now: Moment) -> List<Piece> {
+  waits = first_in_lane(@waiting, lane_of(volunteer, :emergency), now, room / pieces.header_size)
+  pieces.pack_whole(@notices_of(waits), room)
+}
+
 // Whether `queue` is the most urgent `count` of the notices that a volunteer is missing, in order.
 // It doesn't say which are left out of several that are equally urgent.
 spec fn Mailbox.has_queue(
@@ -97,8 +103,11 @@ spec fn place_of(notice: Notice) -> (u8, Moment) { (notice.urgency.rank, notice.
 fn Mailbox.queue(self, volunteer: Volunteer, now: Moment, count: u16) -> List<Notice> {
   claim if @is_valid() { @has_queue(result, volunteer, now, count) }
 
-  first_waits(@waiting, volunteer, now, count)
-    .map(((id, _)) => @notices.get(id) else panic("a notice is kept while anyone waits for it"))
+  @notices_of(first_waits(@waiting, volunteer, now, count))
+}
+
+fn Mailbox.notices_of(self, waits: [Delivery]) -> List<Notice> {
+  waits.map(((id, _)) => @notices.get(id) else panic("a notice is kept while anyone waits for it"))
 }
 
 fn first_waits(waits: Waits, volunteer: Volunteer, now: Moment, count: u16) -> List<Delivery> {

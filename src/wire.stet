@@ -18,6 +18,11 @@ pub type Room = Int where min_room <= it <= max_room
 pub const report_header_size = 3
 pub const receipt_size = 6
 
+// What comes before the emergencies, including the reply's kind.
+pub fn retry_header_size(retry: Retry) -> Int {
+  if retry is :lists { 1 } else { 6 }
+}
+
 // No datagram has room for more.
 type Offer = List<Offered> where 1 <= it.size <= 59
 
@@ -36,7 +41,7 @@ pub type Reply =
   | notices(List<Piece>)
   | noted
   | report(Report)
-  | retry(Retry)
+  | retry(Retry, emergencies: List<Piece>)
   | token(Token)
   | wanted(List<Bool>)
 
@@ -138,11 +143,11 @@ fn read_sketch(edit fields: cursor.Cursor) -> Sketch {
 
 pub spec fn Reply.size(self) -> Int {
   match self {
-    :noted | :retry(:lists) => 1
+    :noted => 1
     :refused(_) => 2
-    :retry(:larger(_, _)) => 6
+    :retry(:larger(_, _), sent) => 6 + pieces.total_size(sent)
     :posted(_) | :token(_) => 9
-    :notices(sent) => 1 + pieces.total_size(sent)
+    :notices(sent) | :retry(:lists, sent) => 1 + pieces.total_size(sent)
     :report(report) => report_header_size + receipt_size * report.receipts.size
     :wanted(bits) => 1 + (bits.size + 7) / 8
   }
@@ -155,8 +160,8 @@ spec fn Reply.kind(self) -> u8 {
     :notices(_) => 2
     :noted => 3
     :report(_) => 4
-    :retry(:larger(_, _)) => 5
-    :retry(:lists) => 6
+    :retry(:larger(_, _), _) => 5
+    :retry(:lists, _) => 6
     :token(_) => 7
     :wanted(_) => 8
   }
@@ -190,7 +195,7 @@ pub fn Reply.encode(self) -> List<u8> {
     }
     :notices(sent) => {
       out.push(2)
-      for piece in sent { put_piece(edit out, piece) }
+      put_pieces(edit out, sent)
     }
     :noted => out.push(3)
     :report(report) => {
@@ -200,11 +205,15 @@ pub fn Reply.encode(self) -> List<u8> {
         out.put_be32(u32(confirmed.seconds()))
       }
     }
-    :retry(:larger(attempt, cells)) => {
+    :retry(:larger(attempt, cells), emergencies) => {
       out.extend([5, attempt])
       out.put_be32(cells)
+      put_pieces(edit out, emergencies)
     }
-    :retry(:lists) => out.push(6)
+    :retry(:lists, emergencies) => {
+      out.push(6)
+      put_pieces(edit out, emergencies)
+    }
     :token(token) => {
       out.push(7)
       out.extend(token)
@@ -226,6 +235,10 @@ fn pack_bits(bits: [Bool]) -> List<u8> {
   }
 
   bytes
+}
+
+fn put_pieces(edit out: List<u8>, sent: [Piece]) {
+  for piece in sent { put_piece(edit out, piece) }
 }
 
 fn put_piece(edit out: List<u8>, piece: Piece) {
