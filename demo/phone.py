@@ -53,6 +53,17 @@ def sketch_of(ids, width):
     return seed + b"".join(struct.pack(">BQH", *cell) for cell in cells)
 
 
+def in_span(ids, first, last):
+    return sorted(id for id in ids if first <= id[0] <= last)
+
+
+def read_pieces(pieces):
+    while pieces:
+        id, notice_size, offset, size = struct.unpack_from(">8sHHH", pieces)
+        yield id, notice_size, offset, pieces[14 : 14 + size]
+        pieces = pieces[14 + size :]
+
+
 def hold(notice, held):
     """Yields a notice if it's new, and counts it as held once the caller has stored it."""
     if notice not in held:
@@ -134,28 +145,35 @@ class Phone:
                 return times, report[0]
             first = max(times) + 1
 
-    def reconcile(self, ids, first=0, last=255, attempt=1, cells=16):
-        """Tells the server which of a span's notices are held. Returns its notices, if it sent any."""
-        ids = sorted(id for id in ids if first <= id[0] <= last)
+    def reconcile(self, ids, held, first=0, last=255, attempt=1, cells=16):
+        """Tells the server which of a span's ids are held. Returns its notices, if it sent any.
+
+        On the way, it yields each new emergency that's sent early, and then adds it to `ids` and `held`.
+        """
         width = -(-cells // 4)
         parts = -(-width // ((self.room - 27) // 44))
         if parts == 1:
-            fingerprint = hashlib.sha256(b"".join(ids)).digest()[:16]
-            header = struct.pack(">BBBI16s", attempt, first, last, len(ids), fingerprint)
-            kind, reply = self.ask(SUMMARY, header + sketch_of(ids, width))
-            if kind == LARGER:
-                return self.reconcile(ids, first, last, *struct.unpack_from(">BI", reply))
-            if kind != LISTS:
+            covered = in_span(ids, first, last)
+            fingerprint = hashlib.sha256(b"".join(covered)).digest()[:16]
+            header = struct.pack(">BBBI16s", attempt, first, last, len(covered), fingerprint)
+            kind, reply = self.ask(SUMMARY, header + sketch_of(covered, width))
+            if kind not in (LARGER, LISTS):
                 return reply if kind == NOTICES else None
+            for id, _, _, notice in read_pieces(reply[5:] if kind == LARGER else reply):
+                if id_of(notice) == id:
+                    yield from hold(notice, held)
+                    ids.add(id)
+            if kind == LARGER:
+                return (yield from self.reconcile(ids, held, first, last, *struct.unpack_from(">BI", reply)))
         elif parts <= last - first + 1:
             starts = [first + (last - first + 1) * part // parts for part in range(parts + 1)]
             for start, end in zip(starts, starts[1:]):
-                self.reconcile(ids, start, end - 1, attempt, -(-cells // parts))
+                yield from self.reconcile(ids, held, start, end - 1, attempt, -(-cells // parts))
             return None
 
-        per_list = self.room // 8
-        for at in range(0, len(ids), per_list):
-            self.ask(LIST, b"".join(ids[at : at + per_list]))
+        listed, per_list = in_span(ids, first, last), self.room // 8
+        for at in range(0, len(listed), per_list):
+            self.ask(LIST, b"".join(listed[at : at + per_list]))
         return None
 
     def is_for_me(self, notice):
@@ -169,14 +187,12 @@ class Phone:
         store each new one before it takes the next.
         """
         held = set(held)
-        pieces = self.reconcile([id_of(notice) for notice in held if self.is_for_me(notice)])
+        pieces = yield from self.reconcile({id_of(notice) for notice in held if self.is_for_me(notice)}, held)
         partial_id, partial = bytes(8), b""
         while pieces != b"":
             arrived = []
-            while pieces:
-                id, notice_size, offset, size = struct.unpack_from(">8sHHH", pieces)
-                notice = partial[:offset] + pieces[14 : 14 + size]
-                pieces = pieces[14 + size :]
+            for id, notice_size, offset, contents in read_pieces(pieces):
+                notice = partial[:offset] + contents
                 if len(notice) < notice_size:
                     partial_id, partial = id, notice
                 elif id_of(notice) == id:
@@ -387,7 +403,7 @@ def main():
         for notice in phone.sync(held.values()):
             save(options.folder, notice)
             author, urgency, _, _, text = read_notice(notice)
-            print(f"{URGENCIES[urgency]} from {author}: {printable(text)}")
+            print(f"{URGENCIES[urgency]} from {author}: {printable(text)}", flush=True)
     else:
         for path, notice in held.items():
             author, _, expires, _, _ = read_notice(notice)

@@ -8,7 +8,9 @@ import io
 import itertools
 import os
 import pathlib
+import select
 import shutil
+import socket
 import subprocess
 import sys
 import time
@@ -17,7 +19,7 @@ from unittest import mock
 sys.dont_write_bytecode = True
 sys.path.insert(0, str(pathlib.Path(__file__).resolve().parent.parent / "demo"))
 import phone
-from phone import CARRY, FETCH, LIST, OFFER, REFUSED, SUMMARY, TRY_LATER
+from phone import CARRY, FETCH, LARGER, LIST, LISTS, NOTED, OFFER, REFUSED, SUMMARY, TRY_LATER
 from phone import Phone, id_of, seal_of, sketch_of, write_notice
 
 PORT = int(os.environ["PORT"])
@@ -29,13 +31,19 @@ AUTHOR = Phone(("127.0.0.1", PORT), 1, KEYS[1])
 
 
 @contextlib.contextmanager
-def fresh_server():
+def running_server():
     with subprocess.Popen(COMMAND, stdout=subprocess.PIPE) as server:
         try:
             assert server.stdout.readline() == b"ready\n"
-            yield
+            yield server
         finally:
             server.kill()
+
+
+@contextlib.contextmanager
+def fresh_server():
+    with running_server():
+        yield
     shutil.rmtree("data")
 
 
@@ -382,6 +390,110 @@ def a_notice_that_is_still_on_its_way_hides_no_receipts():
     assert output == ["arrived: confirmed by [], and 1 to go"] and on_its_way in warning
 
 
+BOATS_LINE = "emergency from 1: Boats needed at Johi"
+
+
+def post_full_inbox(folder):
+    """Posts 102 notices for 2, who holds 40. Returns them, boats first, and the lines for the other missing ones."""
+    expires = int(time.time()) + 7200
+    rice = sorted((write_notice(1, 2, expires, [2], b"rice %d" % i) for i in range(100)), key=id_of)
+    boats = write_notice(1, 0, expires, [2], b"Boats needed at Johi")
+    road = write_notice(1, 1, expires, [2], b"Road closed")
+    for notice in [*rice, road, boats]:
+        AUTHOR.post(notice)
+    for notice in rice[:40]:
+        put_file(folder, notice, notice)
+    lines = ["urgent from 1: Road closed"] + [f"routine from 1: {notice[10:].decode()}" for notice in rice[40:]]
+    return [boats, road, *rice], lines
+
+
+def an_emergency_is_stored_before_the_request_that_follows_a_failed_summary():
+    ask, steps = Phone.ask, []
+
+    def watched_ask(self, kind, body):
+        is_stored = os.path.exists(f"early/{id_of(boats).hex()}.notice")
+        reply = ask(self, kind, body)
+        steps.append((is_stored, kind, reply[0]))
+        return reply
+
+    with fresh_server():
+        [boats, *_], lines = post_full_inbox("early")
+        with mock.patch.object(Phone, "ask", watched_ask):
+            assert run(2, "early", "sync") == ([BOATS_LINE] + lines, [])
+        assert steps[:2] == [(False, SUMMARY, LISTS), (True, LIST, NOTED)]
+        times, unconfirmed = AUTHOR.receipts(id_of(boats))
+        assert (list(times), unconfirmed) == ([2], 0)
+
+
+def an_early_emergency_that_is_already_held_is_not_printed():
+    with fresh_server():
+        notices, lines = post_full_inbox("copied")
+        put_file("copied", notices[0], notices[0])
+        assert run(2, "copied", "sync") == (lines, [])
+        assert [confirmers(notice) for notice in notices] == [[2]] * 102
+
+
+def an_early_emergency_is_shown_and_kept_when_the_server_stops():
+    with running_server() as server, socket.socket(type=socket.SOCK_DGRAM) as relay:
+        [boats, *_], lines = post_full_inbox("cut-off")
+        relay.bind(("127.0.0.1", 0))
+        relay.settimeout(30)
+        command = [sys.executable, phone.__file__, "--server", "%s:%d" % relay.getsockname(), "2", "cut-off", "sync"]
+        settings = {"PHONE_KEY": KEYS[2].hex(), "PYTHONUNBUFFERED": ""}
+        sync = subprocess.Popen(command, env=os.environ | settings, stdout=subprocess.PIPE, text=True)
+        while True:
+            datagram, sender = relay.recvfrom(2048)
+            if sender[1] != PORT:
+                phone_address = sender
+                relay.sendto(datagram, ("127.0.0.1", PORT))
+                continue
+            relay.sendto(datagram, phone_address)
+            if datagram[4] == LISTS:
+                break
+        server.kill()
+
+        # Even through a pipe, the line is out before the next request.
+        while relay.recv(2048)[17] != LIST:
+            pass
+        was_printed = bool(select.select([sync.stdout], [], [], 0)[0])
+
+    assert sync.communicate(timeout=60)[0].splitlines() == [BOATS_LINE] and sync.returncode == 1 and was_printed
+    assert pathlib.Path(f"cut-off/{id_of(boats).hex()}.notice").read_bytes() == boats
+    with running_server():
+        assert confirmers(boats) == []
+        assert run(2, "cut-off", "sync") == (lines, [])
+        assert confirmers(boats) == [2]
+    shutil.rmtree("data")
+
+
+def each_emergency_is_printed_once_however_the_summaries_are_split():
+    ask, early = Phone.ask, set()
+
+    def watched_ask(self, kind, body):
+        reply_kind, reply = ask(self, kind, body)
+        if reply_kind in (LARGER, LISTS) and len(reply) > 5:
+            early.add(reply_kind)
+        return reply_kind, reply
+
+    def some(count, urgency, quarter):
+        notices = (write_notice(1, urgency, TOMORROW, [2], b"%d" % i) for i in itertools.count())
+        return list(itertools.islice((each for each in notices if id_of(each)[0] // 64 == quarter), count))
+
+    # The first emergency is all that's missing of the first quarter, which can be settled before it's sent.
+    emergencies = [some(1, 0, quarter)[0] for quarter in range(4)]
+    held, missing = some(100, 2, 1), sorted(some(120, 2, 1)[100:] + some(10, 2, 3), key=id_of)
+    lines = [f"{phone.URGENCIES[notice[2]]} from 1: {notice[10:].decode()}" for notice in emergencies + missing]
+    for limit in ["64", "128", "200", "512"]:
+        with fresh_server(), mock.patch.object(Phone, "ask", watched_ask):
+            for notice in emergencies + held + missing:
+                AUTHOR.post(notice)
+            for notice in held:
+                put_file(f"split-{limit}", notice, notice)
+            assert run(2, f"split-{limit}", "--limit", limit, "sync") == (lines, []), limit
+            assert all(confirmers(notice) == [2] for notice in emergencies + held + missing)
+    assert early == {LARGER, LISTS}
+
+
 def main():
     pathlib.Path("roster").write_text("".join(f"{each} {key.hex()}\n" for each, key in KEYS.items()))
     with fresh_server():
@@ -400,6 +512,11 @@ def main():
         a_bad_link_or_a_busy_server_leaves_carrying_to_the_next_sync()
         a_carried_file_that_cannot_be_synced_does_not_stop_a_sync()
         a_notice_that_is_still_on_its_way_hides_no_receipts()
+
+    an_emergency_is_stored_before_the_request_that_follows_a_failed_summary()
+    an_early_emergency_that_is_already_held_is_not_printed()
+    an_early_emergency_is_shown_and_kept_when_the_server_stops()
+    each_emergency_is_printed_once_however_the_summaries_are_split()
 
 
 main()

@@ -175,17 +175,15 @@ def phones_can_confirm_when_memory_is_full():
     sync_without(WatchedPhone(10), notices, 1)
 
     # Each way to confirm works for any number of notices, up to the most that it can name.
-    ways = [
-        (179, lambda phone, ids: phone.ask(LIST, b"".join(ids))),
-        (178, lambda phone, ids: phone.ask(FETCH, bytes(10) + b"".join(ids))),
-        (len(notices), Phone.reconcile),
-    ]
     phones = map(WatchedPhone, range(11, 40))
-    for most, confirm in ways:
+    for most, kind in [(179, LIST), (178, FETCH), (len(notices), SUMMARY)]:
         for count in [most >> halvings for halvings in range(8)]:
-            phone = next(phones)
-            confirm(phone, [id_of(notice) for notice in notices[:count]])
-            assert list(phone.sync([])) == notices[count:], count
+            phone, ids, early = next(phones), [id_of(notice) for notice in notices[:count]], []
+            if kind == SUMMARY:
+                early = list(phone.reconcile(set(ids), set(notices[:count])))
+            else:
+                phone.ask(kind, (bytes(10) if kind == FETCH else b"") + b"".join(ids))
+            assert early + list(phone.sync([])) == notices[count:], count
 
 
 def main():
