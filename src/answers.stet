@@ -53,6 +53,16 @@ spec fn are_next_pieces(sent: [Piece], caller: Volunteer, resume: Resume) -> Boo
     }
 }
 
+// The same for the emergencies in a reply that has `spare` bytes of room left after them.
+spec fn are_early_pieces(sent: [Piece], caller: Volunteer, spare: Int) -> Bool {
+  last saved_state.Database<Mailbox>.state returned saved
+    and any Clock.now() returned now {
+      if saved.is_valid() {
+        saved.should_send_early(sent, caller, pieces.total_size(sent) + spare, now)
+      }
+    }
+}
+
 // Whether a request is a notice's `post` by its author, or its `carry` with its author's seal.
 pub spec fn is_from_author(
   notice: Notice,
@@ -87,12 +97,24 @@ pub fn answer(
   claim if result is :noted | :notices(_) { has_settled_all(caller, request) }
   claim if result is :notices(sent) { are_next_pieces(sent, caller, wire.resume_in(request)) }
 
+  // A failed summary brings emergencies just if it's a first attempt, and they keep waiting.
+  claim if result is :retry(_, sent) {
+    if request.get(1) == 1 {
+      are_early_pieces(sent, caller, room - result.size())
+    } else {
+      sent.is_empty()
+    }
+  }
+
+  claim if result is :retry(_, _) { saved_state.Database.change never called }
+
   // The mailbox is only read as the caller.
   claim before Mailbox.report(_, viewer, _, _, _, _) { viewer == caller }
   claim before Mailbox.addressed_to(_, viewer, _, _) { viewer == caller }
   claim before Mailbox.count_deliveries(_, viewer, _) { viewer == caller }
   claim before Mailbox.awaits(_, viewer, _, _) { viewer == caller }
   claim before Mailbox.next_pieces(_, viewer, _, _, _) { viewer == caller }
+  claim before Mailbox.emergency_pieces(_, viewer, _, _) { viewer == caller }
 
   // A notice is only looked up or posted on its author's word.
   claim before Mailbox.has_posted(_, notice) { is_from_author(notice, roster, caller, request) }

@@ -65,8 +65,20 @@ pub fn pack(queue: [Notice], resume: Resume, room: Size) -> List<Piece> {
   pieces
 }
 
+pub spec fn Piece.is_all_of(self, notice: Notice) -> Bool {
+  @is_next_of(notice, from_start) and @bytes == notice.bytes
+}
+
 // Like `pack`, but stops before the first notice that doesn't fit whole.
 pub fn pack_whole(queue: [Notice], room: Size) -> List<Piece> {
+  claim total_size(result) <= room
+  claim result.size <= queue.size
+    and every i, piece in result { piece.id == queue[i].id() and piece.is_all_of(queue[i]) }
+
+  claim if queue.get(result.size) is some(next) {
+    total_size(result) + header_size + next.bytes.size > room
+  }
+
   var pieces = pack(queue, from_start, room)
   if pieces.last() is some(last) and last.bytes.size < last.notice_size { _ = pieces.pop() }
   pieces

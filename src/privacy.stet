@@ -34,6 +34,21 @@ pub proof fn pieces_reveal_nothing(
   }
 }
 
+// This needs other people's waits to agree for the same reason.
+pub proof fn emergencies_reveal_nothing(
+  a: Mailbox,
+  b: Mailbox,
+  viewer: Volunteer,
+  room: u16,
+  now: Moment,
+) {
+  require look_alike(a, b, viewer), identical(a.waiting, b.waiting)
+  claim if a.emergency_pieces(viewer, room, now) returns sent
+      and b.emergency_pieces(viewer, room, now) returns other {
+    sent == other
+  }
+}
+
 pub proof fn summaries_reveal_nothing(
   a: Mailbox,
   b: Mailbox,

@@ -61,8 +61,60 @@ pub fn Mailbox.next_pieces(
   pieces.pack(@queue(volunteer, now, room / pieces.header_size), resume, room)
 }
 
+spec fn Mailbox.is_missing_emergency(
+  self,
+  volunteer: Volunteer,
+  id: NoticeId,
+  now: Moment,
+) -> Bool {
+  @is_missing(volunteer, id, now) and @notices.row(id)?.urgency is some(:emergency)
+}
+
+// Whether each piece is the whole of an emergency that this volunteer is missing, they go by
+// expiry, and none is left out unless the rest of `room` is too small for some missing emergency.
+pub spec fn Mailbox.should_send_early(
+  self,
+  sent: [Piece],
+  volunteer: Volunteer,
+  room: Int,
+  now: Moment,
+) -> Bool {
+  are_theirs = every piece in sent {
+    @is_missing_emergency(volunteer, piece.id, now)
+      and @notices.row(piece.id) is some(notice)
+      and piece.is_all_of(notice)
+  }
+
+  are_in_order = every j in 0..sent.size {
+    every i in 0..j {
+      @notices.row(sent[i].id) is some(a)
+        and @notices.row(sent[j].id) is some(b)
+        and a.expires <= b.expires
+    }
+  }
+
+  are_all_sent = every id: NoticeId {
+    if @is_missing_emergency(volunteer, id, now) {
+      any piece in sent { piece.id == id }
+    }
+  }
+
+  is_out_of_room = any id: NoticeId {
+    @is_missing_emergency(volunteer, id, now)
+      and @notices.row(id) is some(notice)
+      and pieces.total_size(sent) + 14 + notice.bytes.size > room
+  }
+
+  are_theirs and are_in_order and (are_all_sent or is_out_of_room)
+}
+
 // Returns the first emergencies that wait for a volunteer, as many as fit whole in `room` bytes.
 pub fn Mailbox.emergency_pieces(self, volunteer: Volunteer, room: u16, now: Moment) -> List<Piece> {
+  claim pieces.total_size(result) <= room
+  claim if @is_valid() and room > pieces.header_size {
+    @should_send_early(result, volunteer, room, now)
+  }
+
   waits = first_in_lane(@waiting, lane_of(volunteer, :emergency), now, room / pieces.header_size)
   pieces.pack_whole(@notices_of(waits), room)
 }

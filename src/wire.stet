@@ -78,6 +78,7 @@ pub fn parse(bytes: [u8]) -> Request? {
   claim if result is some(:summary(parsed)) {
     bytes.size >= 24
       and bytes[0] == 5
+      and parsed.attempt == bytes[1]
       and parsed.held_count == big_endian(bytes[4..8])
       and parsed.fingerprint == bytes[8..24]
   }
@@ -175,11 +176,17 @@ spec fn piece_bytes(piece: Piece) -> [u8] {
     + piece.bytes
 }
 
-// This covers the kind of every reply, and the body of `notices`.
+spec fn spells_pieces(bytes: [u8], start: Int, sent: [Piece]) -> Bool {
+  0 <= start <= bytes.size and bytes[start..] == sent.flat_map(piece => piece_bytes(piece))
+}
+
+// This covers the kind of every reply, and any pieces that it has.
 pub spec fn Reply.is_spelled_by(self, bytes: [u8]) -> Bool {
-  bytes.size > 0
-    and bytes[0] == @kind()
-    and if self is :notices(sent) { bytes[1..] == sent.flat_map(piece => piece_bytes(piece)) }
+  bytes.size > 0 and bytes[0] == @kind() and match self {
+    :notices(sent) | :retry(:lists, sent) => spells_pieces(bytes, 1, sent)
+    :retry(:larger(_, _), sent) => spells_pieces(bytes, 6, sent)
+    else => true
+  }
 }
 
 pub fn Reply.encode(self) -> List<u8> {
@@ -238,6 +245,9 @@ fn pack_bits(bits: [Bool]) -> List<u8> {
 }
 
 fn put_pieces(edit out: List<u8>, sent: [Piece]) {
+  claim out == old out + sent.flat_map(piece => piece_bytes(piece))
+  claim out.size == old out.size + pieces.total_size(sent)
+
   for piece in sent { put_piece(edit out, piece) }
 }
 
