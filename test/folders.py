@@ -47,13 +47,27 @@ def fresh_server():
     shutil.rmtree("data")
 
 
-def run(volunteer, folder, *command):
-    """Returns the lines of a command's standard output, and of its standard error."""
+def run_to(output, errors, volunteer, folder, *command):
     os.environ["PHONE_KEY"] = KEYS[volunteer].hex()
     sys.argv = ["phone", "--server", f"127.0.0.1:{PORT}", str(volunteer), str(folder), *command]
-    with contextlib.redirect_stdout(io.StringIO()) as output, contextlib.redirect_stderr(io.StringIO()) as errors:
+    with contextlib.redirect_stdout(output), contextlib.redirect_stderr(errors):
         phone.main()
+
+
+def run(volunteer, folder, *command):
+    """Returns the lines of a command's standard output, and of its standard error."""
+    output, errors = io.StringIO(), io.StringIO()
+    run_to(output, errors, volunteer, folder, *command)
     return output.getvalue().splitlines(), errors.getvalue().splitlines()
+
+
+def run_apart(volunteer, folder, *command, encoding="utf-8", **options):
+    """Runs a command in a process of its own. Returns its exit code, and the lines of its two outputs."""
+    arguments = [sys.executable, phone.__file__, "--server", f"127.0.0.1:{PORT}", str(volunteer), folder, *command]
+    settings = {"PHONE_KEY": KEYS[volunteer].hex(), "PYTHONIOENCODING": encoding, "PYTHONUNBUFFERED": ""}
+    options = {"stdout": subprocess.PIPE, "stderr": subprocess.PIPE} | options
+    result = subprocess.run(arguments, env=os.environ | settings, encoding=encoding, timeout=30, **options)
+    return result.returncode, (result.stdout or "").splitlines(), result.stderr.splitlines()
 
 
 def post(addressee, text):
@@ -90,12 +104,15 @@ def a_notice_that_cannot_be_synced_is_not_confirmed():
     assert confirmers(rice) == []
 
 
-def a_held_notice_is_not_printed_when_the_phones_clock_is_fast():
-    boats = post(7, b"Boats needed at Johi")
-    put_file("fast", boats, boats)
+def a_held_notice_is_not_printed_as_new_when_the_phones_clock_is_fast():
+    boats, rice = post(7, b"Boats needed at Johi"), write_notice(1, 2, TOMORROW, [7], b"Rice")
+    AUTHOR.post(rice)
+    for notice in [boats, rice]:
+        put_file("fast", notice, notice)
     with mock.patch("time.time", return_value=TOMORROW):
-        assert run(7, "fast", "sync") == ([], [])
-    assert confirmers(boats) == [7]
+        assert run(7, "fast", "sync") == (["held emergency from 1: Boats needed at Johi"], [])
+    assert confirmers(boats) == confirmers(rice) == [7]
+    assert run(7, "fast", "sync") == ([], [])
 
 
 class Disk:
@@ -425,11 +442,11 @@ def an_emergency_is_stored_before_the_request_that_follows_a_failed_summary():
         assert (list(times), unconfirmed) == ([2], 0)
 
 
-def an_early_emergency_that_is_already_held_is_not_printed():
+def an_early_emergency_that_is_already_held_is_not_printed_as_new():
     with fresh_server():
         notices, lines = post_full_inbox("copied")
         put_file("copied", notices[0], notices[0])
-        assert run(2, "copied", "sync") == (lines, [])
+        assert run(2, "copied", "sync") == ([f"held {BOATS_LINE}"] + lines, [])
         assert [confirmers(notice) for notice in notices] == [[2]] * 102
 
 
@@ -494,12 +511,68 @@ def each_emergency_is_printed_once_however_the_summaries_are_split():
     assert early == {LARGER, LISTS}
 
 
+def characters_that_the_output_lacks_are_printed_as_question_marks():
+    with fresh_server():
+        run(1, "sindhi-1", "post", "emergency", "ٻيڙيون گهرجن", "2")
+        run(1, "sindhi-1", "post", "urgent", "Road closed", "2")
+        lines = ["emergency from 1: ?????? ?????", "urgent from 1: Road closed"]
+        assert run_apart(2, "sindhi-2", "sync", encoding="cp1252") == (0, lines, [])
+        assert run_apart(2, "sindhi-2", "sync", encoding="cp1252") == (0, [], [])
+
+        id = write("sindhi-1", "routine", "چانور é", "2")
+        code, output, warnings = run_apart(1, "sindhi-1", "receipts", encoding="cp1252")
+        assert code == 0 and "?????? ?????: confirmed by [2], and 0 to go" in output
+        assert warnings == [f"phone: {id} hasn't reached the server yet: ????? é"]
+
+
+def each_addressee_is_shown_an_emergency_that_was_copied_in():
+    bund, rice = write("bund-1", "emergency", "Bund breached", "2", "3"), write("bund-1", "routine", "Rice", "2", "3")
+    line = "held emergency from 1: Bund breached"
+    shutil.copytree("bund-1", "bund-2")
+    with fresh_server():
+        assert run(2, "bund-2", "sync") == ([line] + carried([bund, rice]), [])
+        assert run(2, "bund-2", "sync") == ([], [])
+        for folder in ["bund-3", "bund-4"]:
+            shutil.copytree("bund-2", folder)
+        assert run(3, "bund-3", "sync") == ([line], [])
+        assert run(4, "bund-4", "sync") == ([], [])
+        assert [list(AUTHOR.receipts(bytes.fromhex(id))[0]) for id in [bund, rice]] == [[2, 3]] * 2
+
+
+def held_emergencies_are_shown_by_expiry_even_with_no_network():
+    for number in range(10):
+        notice = write_notice(1, 0, TOMORROW + number, [2], b"%d" % number)
+        path = put_file("offline", notice, notice)
+    shutil.copy(path, "offline/copy.notice")
+    for urgency, expires, addressee in [(0, 1, 2), (0, TOMORROW, 3), (1, TOMORROW, 2), (2, TOMORROW, 2)]:
+        put_file("offline", *[write_notice(1, urgency, expires, [addressee], b"unprinted")] * 2)
+
+    for lines in [[f"held emergency from 1: {number}" for number in range(10)], []]:
+        output = io.StringIO()
+        with mock.patch("socket.getaddrinfo", side_effect=OSError), contextlib.suppress(OSError):
+            run_to(output, sys.stderr, 2, "offline", "sync")
+        assert output.getvalue().splitlines() == lines
+
+
+def an_emergency_is_not_confirmed_until_the_output_works():
+    unread_end, broken_pipe = os.pipe()
+    os.close(unread_end)
+    for folder, options in [("broken", {"stdout": broken_pipe}), ("closed", {"preexec_fn": lambda: os.close(1)})]:
+        with fresh_server():
+            leave = post(2, b"Leave now")
+            for _ in range(2):
+                assert run_apart(2, folder, "sync", **options)[0] != 0 and confirmers(leave) == []
+            assert run_apart(2, folder, "sync") == (0, ["held emergency from 1: Leave now"], [])
+            assert confirmers(leave) == [2]
+            assert run_apart(2, folder, "sync") == (0, [], [])
+
+
 def main():
     pathlib.Path("roster").write_text("".join(f"{each} {key.hex()}\n" for each, key in KEYS.items()))
     with fresh_server():
         an_empty_file_is_skipped_and_replaced()
         a_notice_that_cannot_be_synced_is_not_confirmed()
-        a_held_notice_is_not_printed_when_the_phones_clock_is_fast()
+        a_held_notice_is_not_printed_as_new_when_the_phones_clock_is_fast()
         whatever_fails_only_notices_that_would_survive_a_power_cut_are_named()
         every_command_skips_just_the_files_that_are_not_whole()
         writing_needs_no_network_and_outlasts_a_power_cut()
@@ -514,9 +587,14 @@ def main():
         a_notice_that_is_still_on_its_way_hides_no_receipts()
 
     an_emergency_is_stored_before_the_request_that_follows_a_failed_summary()
-    an_early_emergency_that_is_already_held_is_not_printed()
+    an_early_emergency_that_is_already_held_is_not_printed_as_new()
     an_early_emergency_is_shown_and_kept_when_the_server_stops()
     each_emergency_is_printed_once_however_the_summaries_are_split()
+
+    characters_that_the_output_lacks_are_printed_as_question_marks()
+    each_addressee_is_shown_an_emergency_that_was_copied_in()
+    held_emergencies_are_shown_by_expiry_even_with_no_network()
+    an_emergency_is_not_confirmed_until_the_output_works()
 
 
 main()
