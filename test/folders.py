@@ -8,6 +8,7 @@ import io
 import itertools
 import os
 import pathlib
+import random
 import select
 import shutil
 import socket
@@ -567,6 +568,79 @@ def an_emergency_is_not_confirmed_until_the_output_works():
             assert run_apart(2, folder, "sync") == (0, [], [])
 
 
+class Killed(BaseException):
+    pass
+
+
+class Trouble:
+    """Counts a sync's requests, writes and disk syncs, and raises an exception at one of them."""
+
+    def __init__(self, steps_left, exception):
+        self.steps_left, self.exception = steps_left, exception
+
+    def before(self, action):
+        def step(*arguments):
+            self.steps_left -= 1
+            if self.steps_left == 0:
+                raise self.exception
+            return action(*arguments)
+
+        return step
+
+
+def troubled_sync(volunteer, folder, draw):
+    """Returns the lines that got past the output's buffer, and whether the sync had no trouble."""
+    trouble, screen = Trouble(draw.randrange(1, 30), draw.choice([OSError, Killed])), io.BytesIO()
+    screen.write = trouble.before(screen.write)
+    encoding, now = draw.choice(["utf-8", "cp1252", "ascii", None]), time.time()
+    output = encoding and io.TextIOWrapper(screen, encoding)
+    clock = draw.choice([[now], [now], [now + 2 * 86400], [now, now + 2 * 86400]])
+    with (
+        mock.patch("os.fsync", trouble.before(os.fsync)),
+        mock.patch.object(Phone, "ask", trouble.before(Phone.ask)),
+        mock.patch("time.time", lambda: draw.choice(clock)),
+        contextlib.suppress(OSError, Killed, UnicodeError),
+    ):
+        run_to(output, io.StringIO(), volunteer, folder, "--limit", draw.choice(["64", "512"]), "sync")
+        if output:
+            output.flush()
+    is_clean, trouble.steps_left = trouble.steps_left > 0, -1
+    return screen.getvalue().decode(errors="replace").splitlines(), is_clean
+
+
+def whatever_happens_an_emergency_is_shown_before_it_is_confirmed(seed):
+    draw, emergencies, shown, settled = random.Random(seed), [], {2: set(), 3: set()}, {2: set(), 3: set()}
+    folders = {volunteer: pathlib.Path(f"drawn-{seed}-{volunteer}") for volunteer in shown}
+    for folder in folders.values():
+        folder.mkdir()
+
+    def check(volunteer, lines, is_clean):
+        numbers = [int(line.split()[-1]) for line in lines if "emergency from 1: " in line]
+        assert len(numbers) == len(set(numbers)) and not settled[volunteer] & set(numbers), f"{seed}: shown again"
+        shown[volunteer].update(numbers)
+        settled[volunteer].update(numbers if is_clean else [])
+        for number, notice in enumerate(emergencies):
+            assert number in shown[volunteer] or volunteer not in confirmers(notice), f"{seed}: confirmed unseen"
+
+    for _ in range(12):
+        volunteer, other = draw.sample([2, 3], 2)
+        for _ in range(draw.choice([0, 0, 20])):  # These make a first summary fail.
+            AUTHOR.post(write_notice(1, 2, next(EXPIRIES), [volunteer], b"rice"))
+        text = f"{draw.choice(['Boats', 'ٻيڙيون'])} {len(emergencies)}".encode()
+        notice = write_notice(1, 0, next(EXPIRIES), [2, 3], text)
+        emergencies.append(notice)
+        AUTHOR.post(notice)
+        if draw.random() < 0.3:
+            put_file(folders[volunteer], notice, notice)
+        if draw.random() < 0.3:
+            shutil.copytree(folders[other], folders[volunteer], dirs_exist_ok=True)
+        check(volunteer, *troubled_sync(volunteer, folders[volunteer], draw))
+
+    for volunteer, folder in folders.items():
+        check(volunteer, run(volunteer, folder, "sync")[0], True)
+    assert all(confirmers(notice) == [2, 3] for notice in emergencies)
+
+
 def main():
     pathlib.Path("roster").write_text("".join(f"{each} {key.hex()}\n" for each, key in KEYS.items()))
     with fresh_server():
@@ -595,6 +669,9 @@ def main():
     each_addressee_is_shown_an_emergency_that_was_copied_in()
     held_emergencies_are_shown_by_expiry_even_with_no_network()
     an_emergency_is_not_confirmed_until_the_output_works()
+    for seed in range(20):
+        with fresh_server():
+            whatever_happens_an_emergency_is_shown_before_it_is_confirmed(seed)
 
 
 main()
