@@ -20,6 +20,7 @@
 14. Nothing that the demo phone carries keeps it from its own notices.
 15. An emergency that's sent early keeps waiting for me until my phone confirms it or it expires.
 16. The demo phone never prints as new a notice that it already holds.
+17. The demo phone never confirms an emergency that it hasn't shown me.
 
 ## Other rules
 PROTOCOL.md gives the sizes, quotas and replies.
@@ -38,7 +39,9 @@ PROTOCOL.md gives the sizes, quotas and replies.
 - If confirmations can't be saved, the whole request is refused, and no notices are sent with it. Part of a long summary may have been recorded by then.
 - When memory is full, posts are told to try later, but phones can still fetch and confirm. No memory is set aside for each author, so a few can fill it, and receipts keep it full until a week after their notices expire.
 - The demo phone takes a `.notice` file as whole if it's well formed and, where its name is an id, has that id. It skips one that it can't read. If it can't sync one to disk that's addressed to it or that it's writing, the command stops with an error.
-- If the demo phone is sent a notice that it already holds, byte for byte, it confirms it without storing or printing it again. That includes one that has expired by its own clock.
+- If the demo phone is sent a notice that it already holds, byte for byte, it confirms it without storing or printing it again. That includes one that has expired by its own clock, except that an emergency which was never shown is first printed as held.
+- An emergency counts as shown once its line has been written out and the folder has its `.shown` file, whose name depends on the volunteer's key. Without that file, it's shown again as held, as after a change of key, or if an earlier version of the phone printed it. If the file can't be made, the phone says so and goes on.
+- An emergency that a volunteer addresses to themselves is shown to them as held, like any other.
 - The demo phone looks for a seal under the notice's id, and under its file's name. Only `write` makes one.
 - The demo phone's offers fit its `--limit`, as its lists do, so they have 19 pairs at 512 and 59 at 1,472. If one fails, it says so once and offers no more in that `sync`.
 - After a `carry` gets no answer, that `sync` only carries notices that fit its `--limit`, or none if that one did. It names the rest on standard error.

@@ -7,6 +7,7 @@ With the seal's file too, that phone can carry it to the server.
 import argparse
 import hashlib
 import hmac
+import io
 import math
 import os
 import pathlib
@@ -20,6 +21,7 @@ POST, FETCH, LIST, RECEIPTS, SUMMARY, CARRY, OFFER = range(1, 8)
 REFUSED, POSTED, NOTICES, NOTED, REPORT, LARGER, LISTS, TOKEN, WANTED = range(9)
 TRY_LATER, UNKNOWN_NOTICE = b"\2", b"\x08"
 URGENCIES = ["emergency", "urgent", "routine"]
+EMERGENCY = 0
 REQUEST_OVERHEAD = 34
 MAX_ADDRESSEES, MAX_TEXT_SIZE = 200, 1000
 
@@ -184,7 +186,7 @@ class Phone:
         """Confirms the held notices, and yields each missing one.
 
         A confirmation is final. So the caller must have safely stored those that it holds, and must
-        store each new one before it takes the next.
+        store each new one before it takes the next. It must also have shown any that's an emergency.
         """
         held = set(held)
         pieces = yield from self.reconcile({id_of(notice) for notice in held if self.is_for_me(notice)}, held)
@@ -327,6 +329,60 @@ def save(folder, notice):
     store(folder / f"{id_of(notice).hex()}.notice", notice)
 
 
+class Screen:
+    """Shows notices to a volunteer, and keeps an empty file for each emergency that they've been shown."""
+
+    def __init__(self, folder, volunteer, key):
+        self.folder, self.volunteer, self.key = folder, volunteer, key
+
+    def mark_of(self, notice):
+        """Its name takes the volunteer's key, so nothing in someone else's folder can pass for it."""
+        tag = hmac.digest(self.key, b"shown" + struct.pack(">H", self.volunteer) + notice, "sha256")[:16]
+        return self.folder / f"{id_of(notice).hex()}.{tag.hex()}.shown"
+
+    def owes(self, notice):
+        _, urgency, _, addressees, _ = read_notice(notice)
+        return urgency == EMERGENCY and self.volunteer in addressees and not os.path.exists(self.mark_of(notice))
+
+    def show(self, notice, is_held):
+        author, urgency, _, _, text = read_notice(notice)
+        print(f"{'held ' if is_held else ''}{URGENCIES[urgency]} from {author}: {printable(text)}", flush=True)
+        if not self.owes(notice):
+            return
+        if sys.stdout is None:  # `print` does nothing then, and doesn't fail.
+            raise OSError("can't show an emergency, since the output is closed")
+        try:
+            self.mark_of(notice).touch()
+            flush(self.folder)
+        except OSError as error:
+            warn(f"{id_of(notice).hex()} may be shown again: {error}")
+
+
+def connect(options, key):
+    host, _, port = options.server.rpartition(":")
+    return Phone((host.strip("[]"), int(port)), options.volunteer, key, options.limit)
+
+
+def sync_folder(options, key, held):
+    screen, stored = Screen(options.folder, options.volunteer, key), set(held.values())
+    unshown = set(filter(screen.owes, stored))
+    for expires, notice in sorted((read_notice(notice)[2], notice) for notice in unshown):
+        if time.time() < expires:
+            screen.show(notice, is_held=True)
+            unshown.discard(notice)
+
+    phone = connect(options, key)
+    carry_all(phone, load_sealed(held))
+    own = [path for path, notice in held.items() if options.volunteer in read_notice(notice)[3]]
+    flush_folder(options.folder, own)
+
+    # An emergency that has only expired by this phone's clock is left out, so the server sends it.
+    for notice in phone.sync(stored - unshown):
+        if notice not in stored:
+            save(options.folder, notice)
+        screen.show(notice, is_held=notice in stored)
+
+
 def compose(options):
     urgency, expires = URGENCIES.index(options.urgency), int(time.time() + options.hours * 3600)
     return write_notice(options.volunteer, urgency, expires, options.addressees, options.text.encode())
@@ -368,7 +424,7 @@ def parse_arguments():
         command.add_argument("urgency", choices=URGENCIES)
         command.add_argument("text")
         command.add_argument("addressees", type=int, nargs="+")
-    commands.add_parser("sync", help="carry what's sealed, confirm what's held, and get what's missing")
+    commands.add_parser("sync", help="show held emergencies, carry what's sealed, confirm what's held, and get the rest")
     commands.add_parser("receipts", help="show who has confirmed this volunteer's notices")
     return parser.parse_args()
 
@@ -382,28 +438,25 @@ def warn(message):
 
 
 def main():
+    for stream in [sys.stdout, sys.stderr]:
+        if isinstance(stream, io.TextIOWrapper):
+            stream.reconfigure(errors="replace")  # It prints ? for a character that it lacks.
+
     options = parse_arguments()
     key = bytes.fromhex(os.environ.get("PHONE_KEY") or sys.exit("set PHONE_KEY"))
     if options.command == "write":  # With no network, even making a Phone can fail.
         return write_sealed(options, key)
 
-    host, _, port = options.server.rpartition(":")
-    phone = Phone((host.strip("[]"), int(port)), options.volunteer, key, options.limit)
     options.folder.mkdir(parents=True, exist_ok=True)
     held = load(options.folder)
+    if options.command == "sync":
+        return sync_folder(options, key, held)
 
+    phone = connect(options, key)
     if options.command == "post":
         notice = compose(options)
         print("posted", phone.post(notice).hex())
         save(options.folder, notice)
-    elif options.command == "sync":
-        carry_all(phone, load_sealed(held))
-        own = [path for path, notice in held.items() if options.volunteer in read_notice(notice)[3]]
-        flush_folder(options.folder, own)
-        for notice in phone.sync(held.values()):
-            save(options.folder, notice)
-            author, urgency, _, _, text = read_notice(notice)
-            print(f"{URGENCIES[urgency]} from {author}: {printable(text)}", flush=True)
     else:
         for path, notice in held.items():
             author, _, expires, _, _ = read_notice(notice)

@@ -219,11 +219,12 @@ def every_command_skips_just_the_files_that_are_not_whole():
     put_file("damaged", largest, largest)
     pathlib.Path("damaged/from Chand.notice").write_bytes(renamed)
 
-    for command, line_count in [(["post", "routine", "rice", "6"], 1), (["receipts"], 1), (["sync"], 17)]:
+    for command, line_count in [(["post", "routine", "rice", "6"], 1), (["receipts"], 1), (["sync"], 19)]:
         output, warnings = run(5, "damaged", *command)
         assert len(output) == line_count and len(warnings) == len(bad), command
         assert all(any(path.name in warning for warning in warnings) for path in bad)
 
+    assert [line.startswith("held") for line in output] == [True] * 2 + [False] * 17
     assert [path.read_bytes() for path in bad[:17]] == cut + [zeroed]
     assert all(confirmers(notice) == [5] for notice in cut + [zeroed, renamed])
 
