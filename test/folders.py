@@ -1,8 +1,5 @@
 #!/usr/bin/env python3
-"""Runs the demo phone's commands against the built server, and checks what it keeps in its folder.
-
-The test runner sets PROGRAM and PORT, and starts this in an empty folder.
-"""
+"""Runs the demo phone's commands against the built server, and checks what it keeps in its folder."""
 import contextlib
 import io
 import itertools
@@ -18,57 +15,14 @@ import time
 from unittest import mock
 
 sys.dont_write_bytecode = True
-sys.path.insert(0, str(pathlib.Path(__file__).resolve().parent.parent / "demo"))
+from helpers import KEYS, PORT, fresh_server, run, run_apart, run_to, running_server, write_roster
 import phone
 from phone import CARRY, FETCH, LARGER, LIST, LISTS, NOTED, OFFER, REFUSED, SUMMARY, TRY_LATER
 from phone import Phone, id_of, seal_of, sketch_of, write_notice
 
-PORT = int(os.environ["PORT"])
-COMMAND = [os.environ["PROGRAM"], "--listen", f"127.0.0.1:{PORT}", "--data", "data", "--roster", "roster"]
-KEYS = {volunteer: os.urandom(32) for volunteer in range(1, 10)}
 TOMORROW = int(time.time()) + 86400
 EXPIRIES = itertools.count(TOMORROW)
 AUTHOR = Phone(("127.0.0.1", PORT), 1, KEYS[1])
-
-
-@contextlib.contextmanager
-def running_server():
-    with subprocess.Popen(COMMAND, stdout=subprocess.PIPE) as server:
-        try:
-            assert server.stdout.readline() == b"ready\n"
-            yield server
-        finally:
-            server.kill()
-
-
-@contextlib.contextmanager
-def fresh_server():
-    with running_server():
-        yield
-    shutil.rmtree("data")
-
-
-def run_to(output, errors, volunteer, folder, *command):
-    os.environ["PHONE_KEY"] = KEYS[volunteer].hex()
-    sys.argv = ["phone", "--server", f"127.0.0.1:{PORT}", str(volunteer), str(folder), *command]
-    with contextlib.redirect_stdout(output), contextlib.redirect_stderr(errors):
-        phone.main()
-
-
-def run(volunteer, folder, *command):
-    """Returns the lines of a command's standard output, and of its standard error."""
-    output, errors = io.StringIO(), io.StringIO()
-    run_to(output, errors, volunteer, folder, *command)
-    return output.getvalue().splitlines(), errors.getvalue().splitlines()
-
-
-def run_apart(volunteer, folder, *command, encoding="utf-8", **options):
-    """Runs a command in a process of its own. Returns its exit code, and the lines of its two outputs."""
-    arguments = [sys.executable, phone.__file__, "--server", f"127.0.0.1:{PORT}", str(volunteer), folder, *command]
-    settings = {"PHONE_KEY": KEYS[volunteer].hex(), "PYTHONIOENCODING": encoding, "PYTHONUNBUFFERED": ""}
-    options = {"stdout": subprocess.PIPE, "stderr": subprocess.PIPE} | options
-    result = subprocess.run(arguments, env=os.environ | settings, encoding=encoding, timeout=30, **options)
-    return result.returncode, (result.stdout or "").splitlines(), result.stderr.splitlines()
 
 
 def post(addressee, text):
@@ -643,7 +597,7 @@ def whatever_happens_an_emergency_is_shown_before_it_is_confirmed(seed):
 
 
 def main():
-    pathlib.Path("roster").write_text("".join(f"{each} {key.hex()}\n" for each, key in KEYS.items()))
+    write_roster(range(1, 10))
     with fresh_server():
         an_empty_file_is_skipped_and_replaced()
         a_notice_that_cannot_be_synced_is_not_confirmed()

@@ -1,0 +1,62 @@
+"""Starts the built server, and runs the demo phone's commands against it, for the scripts.
+
+The test runner sets PROGRAM and PORT, and starts each script in an empty folder.
+"""
+import contextlib
+import io
+import os
+import pathlib
+import shutil
+import subprocess
+import sys
+
+sys.path.insert(0, str(pathlib.Path(__file__).resolve().parent.parent / "demo"))
+import phone
+
+PORT = int(os.environ["PORT"])
+COMMAND = [os.environ["PROGRAM"], "--listen", f"127.0.0.1:{PORT}", "--data", "data", "--roster", "roster"]
+KEYS = [os.urandom(32) for _ in range(2**16)]
+
+
+def write_roster(volunteers):
+    pathlib.Path("roster").write_text("".join(f"{each} {KEYS[each].hex()}\n" for each in volunteers))
+
+
+@contextlib.contextmanager
+def running_server(**settings):
+    with subprocess.Popen(COMMAND, stdout=subprocess.PIPE, env=os.environ | settings) as server:
+        try:
+            assert server.stdout.readline() == b"ready\n"
+            yield server
+        finally:
+            server.kill()
+
+
+@contextlib.contextmanager
+def fresh_server(**settings):
+    with running_server(**settings):
+        yield
+    shutil.rmtree("data")
+
+
+def run_to(output, errors, volunteer, folder, *command):
+    os.environ["PHONE_KEY"] = KEYS[volunteer].hex()
+    sys.argv = ["phone", "--server", f"127.0.0.1:{PORT}", str(volunteer), str(folder), *command]
+    with contextlib.redirect_stdout(output), contextlib.redirect_stderr(errors):
+        phone.main()
+
+
+def run(volunteer, folder, *command):
+    """Returns the lines of a command's standard output, and of its standard error."""
+    output, errors = io.StringIO(), io.StringIO()
+    run_to(output, errors, volunteer, folder, *command)
+    return output.getvalue().splitlines(), errors.getvalue().splitlines()
+
+
+def run_apart(volunteer, folder, *command, encoding="utf-8", **options):
+    """Runs a command in a process of its own. Returns its exit code, and the lines of its two outputs."""
+    arguments = [sys.executable, phone.__file__, "--server", f"127.0.0.1:{PORT}", str(volunteer), folder, *command]
+    settings = {"PHONE_KEY": KEYS[volunteer].hex(), "PYTHONIOENCODING": encoding, "PYTHONUNBUFFERED": ""}
+    options = {"stdout": subprocess.PIPE, "stderr": subprocess.PIPE} | options
+    result = subprocess.run(arguments, env=os.environ | settings, encoding=encoding, timeout=30, **options)
+    return result.returncode, (result.stdout or "").splitlines(), result.stderr.splitlines()
