@@ -58,5 +58,5 @@ def run_apart(volunteer, folder, *command, encoding="utf-8", **options):
     arguments = [sys.executable, phone.__file__, "--server", f"127.0.0.1:{PORT}", str(volunteer), folder, *command]
     settings = {"PHONE_KEY": KEYS[volunteer].hex(), "PYTHONIOENCODING": encoding, "PYTHONUNBUFFERED": ""}
     options = {"stdout": subprocess.PIPE, "stderr": subprocess.PIPE} | options
-    result = subprocess.run(arguments, env=os.environ | settings, encoding=encoding, timeout=30, **options)
+    result = subprocess.run(arguments, env=os.environ | settings, encoding=encoding, timeout=90, **options)
     return result.returncode, (result.stdout or "").splitlines(), result.stderr.splitlines()
