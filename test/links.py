@@ -3,14 +3,17 @@
 import concurrent.futures
 import contextlib
 import heapq
+import math
 import random
 import socket
 import sys
 import threading
 import time
+from unittest import mock
 
 sys.dont_write_bytecode = True
 from helpers import PORT, fresh_server, run, run_apart, write_roster
+from phone import Phone
 
 SERVER = ("127.0.0.1", PORT)
 
@@ -76,8 +79,90 @@ def every_command_works_on_a_slow_link_and_gives_up_on_a_dead_one():
         assert code == 0 and line.startswith("posted ")
 
 
+class SimulatedLink:
+    """Stands in for the phone's socket and clock. It delays and repeats replies, and slips in junk."""
+
+    def __init__(self, draw, round_trip, answered_count=math.inf):
+        self.draw, self.round_trip, self.answers_left = draw, round_trip, answered_count
+        self.now, self.longest_wait, self.request_count = 0, 0, 0
+        self.on_the_way = [(at, draw.randbytes(30)) for at in range(0, draw.choice([0, 1000]))]
+
+    def connect(self, _address):
+        pass
+
+    def settimeout(self, timeout):
+        assert timeout > 0
+        self.timeout = timeout
+
+    def send(self, datagram):
+        self.answers_left -= 1
+        if self.answers_left >= 0:
+            self.wire.sendto(datagram, SERVER)
+            reply = self.wire.recv(2048)
+            for _ in range(self.draw.choice([1, 1, 2])):
+                heapq.heappush(self.on_the_way, (self.now + self.round_trip * self.draw.uniform(0.9, 1), reply))
+
+    def recv(self, _size):
+        if not self.on_the_way or self.on_the_way[0][0] > self.now + self.timeout:
+            self.now += self.timeout
+            raise TimeoutError
+        arrival, datagram = heapq.heappop(self.on_the_way)
+        self.now = max(self.now, arrival)
+        return datagram
+
+    def run(self, *arguments):
+        def sleep(seconds):
+            self.now += seconds
+
+        def timed_ask(*request):
+            began, self.request_count = self.now, self.request_count + 1
+            try:
+                return ask(*request)
+            finally:
+                self.longest_wait = max(self.longest_wait, self.now - began)
+
+        ask = Phone.ask
+        with (
+            socket.socket(type=socket.SOCK_DGRAM) as self.wire,
+            mock.patch("socket.socket", return_value=self),
+            mock.patch("time.monotonic", lambda: self.now),
+            mock.patch("time.sleep", sleep),
+            mock.patch.object(Phone, "ask", timed_ask),
+        ):
+            self.wire.settimeout(30)
+            return run(*arguments)
+
+
+def a_request_takes_one_round_trip_of_up_to_ten_seconds(seed):
+    draw = random.Random(seed)
+    round_trip = draw.choice([0.01, 2, 10, draw.uniform(0, 10)])
+
+    def run_over_link(volunteer, *command):
+        link, limit = SimulatedLink(draw, round_trip), draw.choice(["64", "512"])
+        output, [] = link.run(volunteer, f"drawn-{seed}-{volunteer}", "--limit", limit, *command)
+        assert link.now <= (link.request_count + 1) * round_trip, f"{seed}: it's slow"  # One brings a token.
+        return output
+
+    texts = [f"{number:02} " + "x" * draw.choice([1, 200]) for number in range(draw.choice([1, 20]))]
+    for hours, text in enumerate(texts, 1):
+        run_over_link(1, "post", f"--hours={hours}", "emergency", text, "2")
+    [written], [] = run(1, f"drawn-{seed}-1", "write", "routine", "Rice", "2")
+    assert run_over_link(1, "sync") == [written.replace("written", "carried")]
+    assert run_over_link(2, "sync") == [f"emergency from 1: {text}" for text in texts] + ["routine from 1: Rice"]
+    assert sorted(run_over_link(1, "receipts")) == [f"{each}: confirmed by [2], and 0 to go" for each in texts + ["Rice"]]
+
+    # The link may die at any point.
+    link = SimulatedLink(draw, round_trip, answered_count=draw.randrange(20))
+    with contextlib.suppress(OSError):
+        link.run(1, f"drawn-{seed}-1", draw.choice(["sync", "receipts"]))
+    assert link.longest_wait < 60, f"{seed}: it waits too long"
+
+
 def main():
     write_roster(range(1, 10))
+    for seed in range(30):
+        with fresh_server():
+            a_request_takes_one_round_trip_of_up_to_ten_seconds(seed)
     with fresh_server():
         every_command_works_on_a_slow_link_and_gives_up_on_a_dead_one()
 
