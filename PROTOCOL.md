@@ -8,7 +8,7 @@ Numbers are unsigned and big-endian, and `name:4` is a field of four bytes. A ti
     reply     nonce:4  kind:1  body  tag:16
 
 - `version` is 1.
-- `nonce` is a new random number for each request, which the reply repeats. A phone skips a reply that has another, since that answers an earlier request.
+- `nonce` is a new random number for each request, which the reply repeats. A phone takes a reply to any of its tries at the request that it's waiting on, since a round trip may outlast several. It skips the others, which answer earlier requests.
 - `limit` is the most bytes that the whole reply may have, and is at least 64. No reply is ever over 1,472.
 - `token` is the last one that the server sent, or zeros. Any request may get a `token` reply, and then nothing was done. Send the request again with that token. It works for one IP address, for an hour or two.
 - `tag` is the first 16 bytes of an HMAC-SHA-256 under the volunteer's key. A request's is of the text `request` and then the bytes before the tag. A reply's is of the text `reply`, the request's tag, and then the bytes before its own.

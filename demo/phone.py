@@ -86,6 +86,7 @@ class Phone:
         self.socket = socket.socket(family, kind)
         self.socket.connect(address)
         self.token = bytes(8)
+        self.unanswered = {}  # the tags of the current request's tries, by their nonces
         self.room = min(max(limit, 128), 1472) - REQUEST_OVERHEAD  # for a request's body
 
     def tag(self, message):
@@ -95,19 +96,26 @@ class Phone:
         self.socket.send(datagram)
 
     def receive(self):
-        self.socket.settimeout(self.timeout)
         return self.socket.recv(2048)
 
     def try_once(self, kind, body):
-        header = struct.pack(">BH4sH8sB", 1, self.volunteer, os.urandom(4), self.limit, self.token, kind)
-        tag = self.tag(b"request" + header + body)
-        self.send(header + body + tag)
-        while True:  # This skips late replies to earlier requests.
+        """Returns the first reply to this try or an earlier one, since a round trip can outlast several."""
+        nonce = os.urandom(4)
+        header = struct.pack(">BH4sH8sB", 1, self.volunteer, nonce, self.limit, self.token, kind)
+        self.unanswered[nonce] = self.tag(b"request" + header + body)
+        self.send(header + body + self.unanswered[nonce])
+        deadline = time.monotonic() + self.timeout
+        while (left := deadline - time.monotonic()) > 0:
+            self.socket.settimeout(left)
             reply = self.receive()
-            if hmac.compare_digest(reply[-16:], self.tag(b"reply" + tag + reply[:-16])):
+            tag = self.unanswered.get(reply[:4])
+            if tag and hmac.compare_digest(reply[-16:], self.tag(b"reply" + tag + reply[:-16])):
+                del self.unanswered[reply[:4]]
                 return reply[4], reply[5:-16]
+        raise TimeoutError
 
     def ask(self, kind, body):
+        self.unanswered.clear()
         for _ in range(20):
             try:
                 reply_kind, reply = self.try_once(kind, body)
@@ -115,6 +123,7 @@ class Phone:
                 continue
             if reply_kind == TOKEN:
                 self.token = reply
+                self.unanswered.clear()  # They'd only bring it again.
             elif reply_kind != REFUSED:
                 return reply_kind, reply
             elif reply == TRY_LATER and kind != CARRY:  # A carry waits for the next sync.
