@@ -15,12 +15,11 @@ import time
 from unittest import mock
 
 sys.dont_write_bytecode = True
-from helpers import KEYS, PORT, fresh_server, run, run_apart, run_to, running_server, write_roster
+from helpers import KEYS, PORT, TOMORROW, fresh_server, run, run_apart, run_to, running_server, write_roster
 import phone
 from phone import CARRY, FETCH, LARGER, LIST, LISTS, NOTED, OFFER, REFUSED, SUMMARY, TRY_LATER
 from phone import Phone, id_of, seal_of, sketch_of, write_notice
 
-TOMORROW = int(time.time()) + 86400
 EXPIRIES = itertools.count(TOMORROW)
 AUTHOR = Phone(("127.0.0.1", PORT), 1, KEYS[1])
 

@@ -9,6 +9,7 @@ import pathlib
 import shutil
 import subprocess
 import sys
+import time
 
 sys.path.insert(0, str(pathlib.Path(__file__).resolve().parent.parent / "demo"))
 import phone
@@ -16,6 +17,7 @@ import phone
 PORT = int(os.environ["PORT"])
 COMMAND = [os.environ["PROGRAM"], "--listen", f"127.0.0.1:{PORT}", "--data", "data", "--roster", "roster"]
 KEYS = [os.urandom(32) for _ in range(2**16)]
+TOMORROW = int(time.time()) + 86400
 
 
 def write_roster(volunteers):
@@ -37,6 +39,10 @@ def fresh_server(**settings):
     with running_server(**settings):
         yield
     shutil.rmtree("data")
+
+
+def phone_of(volunteer, limit=1472, timeout=2):
+    return phone.Phone(("127.0.0.1", PORT), volunteer, KEYS[volunteer], limit, timeout)
 
 
 def run_to(output, errors, volunteer, folder, *command):
