@@ -10,6 +10,7 @@ import room
 
 def main():
     room.posts_are_taken_after_many_fetches("96M", 2_000)
+    room.requests_that_save_nothing_leave_as_much_room_for_notices("96M", 65_536)
 
 
 main()

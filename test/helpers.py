@@ -4,6 +4,7 @@ The test runner sets PROGRAM and PORT, and starts each script in an empty folder
 """
 import contextlib
 import io
+import itertools
 import os
 import pathlib
 import shutil
@@ -43,6 +44,25 @@ def fresh_server(**settings):
 
 def phone_of(volunteer, limit=1472, timeout=2):
     return phone.Phone(("127.0.0.1", PORT), volunteer, KEYS[volunteer], limit, timeout)
+
+
+def fill_memory(text_size, most=100_000):
+    """Posts for 101 to 300 until notices stay refused, or there are `most`. Returns those that were posted."""
+    authors, notices, refusals = [phone_of(author, timeout=30) for author in range(51, 61)], [], 0
+    for author in authors:
+        author.ask(phone.LIST, b"")  # This gets a token.
+    for author in itertools.cycle(authors):  # They take turns, to stay under the rate limit.
+        notice = phone.write_notice(author.volunteer, 2, TOMORROW, range(101, 301), os.urandom(text_size))
+        reply = author.try_once(phone.POST, notice)
+        if reply == (phone.POSTED, phone.id_of(notice)):
+            notices.append(notice)
+            refusals = 0
+        else:
+            assert reply == (phone.REFUSED, phone.TRY_LATER)
+            refusals += 1
+            time.sleep(0.1)  # After the first refusal, there's often room a second later.
+        if refusals == 20 or len(notices) == most:
+            return notices
 
 
 def run_to(output, errors, volunteer, folder, *command):

@@ -1,12 +1,14 @@
 #!/usr/bin/env python3
 """Checks that requests which save nothing don't take the memory that the built server's posts need."""
 import os
+import random
 import struct
 import sys
 
 sys.dont_write_bytecode = True
-from helpers import KEYS, TOMORROW, fresh_server, phone_of, write_roster
-from phone import FETCH, LIST, NOTICES, POST, POSTED, id_of, write_notice
+from helpers import KEYS, TOMORROW, fill_memory, fresh_server, phone_of, write_roster
+from phone import CARRY, FETCH, LIST, NOTICES, OFFER, POST, POSTED, RECEIPTS, SUMMARY
+from phone import id_of, sketch_of, write_notice
 
 
 def send_many(volunteers, count, kind, body):
@@ -36,8 +38,41 @@ def posts_are_taken_after_many_fetches(memory, volunteer_count):
         assert author.try_once(POST, boats) == (POSTED, id_of(boats))
 
 
+def requests_that_save_nothing_leave_as_much_room_for_notices(memory, volunteer_count):
+    write_roster(range(volunteer_count))
+    with fresh_server(STET_MEMORY=memory):
+        capacity = len(fill_memory(1000))
+
+    expired = write_notice(1, 0, 0, [2], b"expired")
+    requests = [
+        (FETCH, bytes(10)),
+        (LIST, bytes(8)),
+        (RECEIPTS, bytes(10)),
+        (SUMMARY, struct.pack(">BBBI16s", 1, 0, 255, 0, b"") + sketch_of([], 1)),
+        (OFFER, bytes(24)),
+        (CARRY, bytes(16) + expired),
+        (POST, expired),
+        (99, b""),
+    ]
+
+    # They may come from a few volunteers or from all, and when the mailbox is empty or nearly full.
+    draw = random.Random(1)
+    for count in [32, 300, 2_100]:
+        with fresh_server(STET_MEMORY=memory):
+            posted_count = 0
+            for share in [0, draw.uniform(0.3, 0.8), 0.95]:
+                if wanted := int(share * capacity) - posted_count:
+                    posted_count += len(fill_memory(1000, wanted))
+                senders = draw.sample(range(301, volunteer_count), 12 * volunteer_count // count)
+                for at, request in enumerate(requests):
+                    send_many(senders[at :: len(requests)], count, *request)
+            posted_count += len(fill_memory(1000))
+            assert posted_count >= 0.98 * capacity, (count, posted_count, capacity)
+
+
 def main():
     posts_are_taken_after_many_fetches("16M", 300)
+    requests_that_save_nothing_leave_as_much_room_for_notices("32M", 12_000)
 
 
 if __name__ == "__main__":
