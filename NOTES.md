@@ -21,6 +21,7 @@
 15. An emergency that's sent early keeps waiting for me until my phone confirms it or it expires.
 16. The demo phone never prints as new a notice that it already holds.
 17. The demo phone never confirms an emergency that it hasn't shown me.
+18. Requests that save nothing never leave the server without room for a post.
 
 ## Other rules
 PROTOCOL.md gives the sizes, quotas and replies.

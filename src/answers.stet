@@ -6,6 +6,7 @@ import server/saved_state
 import ./changes
 import ./copies { Arrival }
 import ./mailbox { database, Mailbox }
+import ./memory
 import ./notice { Notice, NoticeId, Volunteer }
 import ./pieces { Piece, Resume }
 import ./refusal { Refusal }
@@ -186,7 +187,13 @@ fn post(roster: Roster, notice: Notice) -> Reply {
     fail Refusal.unknown_addressee
   }
 
-  changes.save((mailbox, tx) => mailbox.post(notice, tx.now))
+  has_room = memory.has_room_for_post(copies.Requests.size())
+  changes.save((mailbox, tx) => {
+    is_new = not mailbox.has_posted(notice)
+    mailbox.post(notice, tx.now)
+    if is_new and not has_room { fail Refusal.try_later }  // A notice's own faults come first.
+  })
+
   :posted(notice.id())
 }
 

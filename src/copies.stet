@@ -2,8 +2,8 @@
 // eavesdropper, and nothing shows which. So copies are answered, but only at about a phone's pace.
 must only panic explicitly
 
-import serving
 import ./envelope { RequestId }
+import ./memory
 import ./notice { Volunteer }
 
 const max_remembered = 2_000  // for each volunteer
@@ -17,9 +17,12 @@ const answer_interval = 1s
 const answers_at_once = 3
 const max_answers = 50
 
-// Posts may fill 75% of memory, and the store keeps only a few percent more for confirmations. If
-// the histories took all of that, no phone could confirm.
-const max_memory_percent = 76
+// Smaller histories would give back only part of their memory when they're freed.
+const first_capacity = 64
+
+// The most bytes that each takes, with the spare room in its collection.
+const seen_size = 48
+const history_size = 1_792
 
 pub type Arrival = new | copy_of_recent | copy_of_older
 
@@ -43,7 +46,7 @@ fn Seen.try_answer(edit self, now: MonotonicTime) -> Bool {
 type History { seen: Deque<Seen> = Deque() }
   claim @seen.size <= 2_000
 
-fn History.admit(edit self, id: RequestId, now: MonotonicTime, has_room: Bool) -> Arrival? {
+fn History.admit(edit self, id: RequestId, now: MonotonicTime) -> Arrival? {
   // Only a request that isn't known counts as new, and it always does.
   claim (result == :new) == every at in 0..(old @seen).size { (old @seen)[at].id != id }
 
@@ -56,7 +59,7 @@ fn History.admit(edit self, id: RequestId, now: MonotonicTime, has_room: Bool) -
   // A new one goes last, and at most the oldest is forgotten.
   claim if result == :new {
     forgotten = (old @seen).size + 1 - @seen.size
-    forgotten == (if (old @seen).size < (if has_room { 2_000 } else { 32 }) { 0 } else { 1 })
+    forgotten == (if (old @seen).size < 2_000 { 0 } else { 1 })
       and @seen[@seen.size - 1].id == id
       and every at in 0..@seen.size - 1 { @seen[at].id == (old @seen)[at + forgotten].id }
   }
@@ -67,34 +70,68 @@ fn History.admit(edit self, id: RequestId, now: MonotonicTime, has_room: Bool) -
     return if at >= @seen.size - recent_count { :copy_of_recent } else { :copy_of_older }
   }
 
-  capacity = if has_room { max_remembered } else { recent_count }
-  if @seen.size >= capacity { @seen.pop_front() }
-  @seen.push_back(Seen { id, answers: 1, rested_at: now + answer_interval })
+  @add(Seen { id, answers: 1, rested_at: now + answer_interval })
   :new
 }
 
-pub type Histories { by_volunteer: Map<Volunteer, History> }
+fn History.add(edit self, latest: Seen) {
+  if @seen.is_empty() { @seen.reserve(first_capacity) }
+  if @seen.size >= max_remembered { @seen.pop_front() }
+  @seen.push_back(latest)
+}
 
-pub shared port Requests = Histories { admit }
+pub type Histories { by_volunteer: Map<Volunteer, History>, seen_count: Int }
 
-pub fn Histories.new() -> Histories { Histories { by_volunteer: Map() } }
+pub shared port Requests = Histories { admit, fit_in, size }
+
+pub fn Histories.new() -> Histories { Histories { by_volunteer: Map(), seen_count: 0 } }
+
+// Returns the most bytes that they take.
+pub fn Histories.size(self) -> Int { seen_size * @seen_count + history_size * @by_volunteer.size }
 
 pub fn Histories.admit(
   edit self,
   caller: Volunteer,
   id: RequestId,
   now: MonotonicTime,
-  has_room: Bool,
 ) -> Arrival? {
   claim every other: Volunteer {
     other == caller or identical(@by_volunteer.get(other), (old @by_volunteer).get(other))
   }
 
-  @by_volunteer.get_or_insert(caller, History {}).admit(id, now, has_room)
+  edit history = @by_volunteer.get_or_insert(caller, History {})
+  was_full = history.seen.size == max_remembered
+  arrival = history.admit(id, now)
+  if arrival == :new and not was_full { @seen_count += 1 }
+  arrival
+}
+
+// If they take over `room` bytes, this keeps just the recent requests of the volunteers who called
+// last. It frees at least half of the room, so that it's seldom needed.
+pub fn Histories.fit_in(edit self, room: Size) {
+  claim if (old self).size() <= room { identical(self, old self) }
+
+  if @size() <= room { return }
+  callers = @by_volunteer
+    .filter_map((volunteer, history) => (try history.seen.last()?.rested_at, volunteer))
+    .sorted()
+  kept_count = room / 2 / (history_size + recent_count * seen_size)
+  var kept = List<(Volunteer, Seen)>()
+  for (_, volunteer) in callers.last_items(kept_count) {
+    history = @by_volunteer.get(volunteer) else panic("each caller has a history")
+    for at in max(history.seen.size - recent_count, 0)..history.seen.size {
+      kept.push((volunteer, history.seen[at]))
+    }
+  }
+
+  // All are freed first, or the few that were left could each hold on to a page.
+  self = Histories()
+  for (volunteer, seen) in kept { @by_volunteer.get_or_insert(volunteer, History {}).add(seen) }
+  @seen_count = kept.size
 }
 
 // Records that a request has arrived. Returns none for a copy that isn't to be answered.
 pub fn admit(caller: Volunteer, id: RequestId) -> Arrival? {
-  has_room = not serving.lasts_past(max_memory_percent, 0)
-  Requests.admit(caller, id, Clock.monotonic(), has_room)
+  if memory.room_for_recent_requests() is some(room) { Requests.fit_in(room) }
+  Requests.admit(caller, id, Clock.monotonic())
 }

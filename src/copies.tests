@@ -218,16 +218,40 @@ test "datagrams whose token has ended don't make the server forget later ones" {
 }
 
 test "each volunteer's latest 2,000 requests are known, or fewer when memory is short" {
-  (has_room, known) = each((true, 2_000), (false, 32))
+  (room, known) = each((Size(100_000), 2_000), (Size(90_000), 32))
   var histories = Histories()
   now = Clock.monotonic()
-  for id in u64(1)..=3_000 { expect histories.admit(amina, id, now, has_room) == :new }
-  expect histories.admit(bilal, 3_000, now, has_room) == :new
+  for id in u64(1)..=3_000 { expect histories.admit(amina, id, now) == :new }
+  expect histories.admit(bilal, 3_000, now) == :new
+  histories.fit_in(room)
 
   for age in 0..known {
     expected: Arrival = if age < 32 { :copy_of_recent } else { :copy_of_older }
-    expect histories.admit(amina, u64(3_000 - age), now, has_room) == expected
+    expect histories.admit(amina, u64(3_000 - age), now) == expected
   }
 
-  expect histories.admit(amina, u64(3_000 - known), now, has_room) == :new
+  expect histories.admit(amina, u64(3_000 - known), now) == :new
+}
+
+test "when too many volunteers have called, those who called last are still known" {
+  var histories = Histories()
+  start = Clock.monotonic()
+  for volunteer in u16(0)..100 {
+    for id in u64(0)..40 { _ = histories.admit(volunteer, id, start + 1s * volunteer) }
+  }
+
+  _ = histories.admit(0, 40, start + 100s)
+  histories.fit_in(68_000)
+  expect histories.size() <= 34_000
+  expect histories.by_volunteer.keys() == [91, 92, 93, 94, 95, 96, 97, 98, 99, 0]
+}
+
+test "the size of the record is counted rightly" (calls: List<(u8, u8)>, room: u16) {
+  var histories = Histories()
+  for (volunteer, id) in calls {
+    histories.fit_in(room)
+    expect histories.size() <= room
+    _ = histories.admit(volunteer, id, Clock.monotonic())
+    expect histories.seen_count == histories.by_volunteer.values().sum(each => each.seen.size)
+  }
 }

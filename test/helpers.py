@@ -46,8 +46,8 @@ def phone_of(volunteer, limit=1472, timeout=2):
     return phone.Phone(("127.0.0.1", PORT), volunteer, KEYS[volunteer], limit, timeout)
 
 
-def fill_memory(text_size, most=100_000):
-    """Posts for 101 to 300 until notices stay refused, or there are `most`. Returns those that were posted."""
+def fill_memory(text_size, most=100_000, patience=20):
+    """Posts for 101 to 300 until `patience` in a row are refused, or `most` are taken. Returns those."""
     authors, notices, refusals = [phone_of(author, timeout=30) for author in range(51, 61)], [], 0
     for author in authors:
         author.ask(phone.LIST, b"")  # This gets a token.
@@ -61,7 +61,7 @@ def fill_memory(text_size, most=100_000):
             assert reply == (phone.REFUSED, phone.TRY_LATER)
             refusals += 1
             time.sleep(0.1)  # After the first refusal, there's often room a second later.
-        if refusals == 20 or len(notices) == most:
+        if refusals == patience or len(notices) == most:
             return notices
 
 

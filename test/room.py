@@ -41,7 +41,7 @@ def posts_are_taken_after_many_fetches(memory, volunteer_count):
 def requests_that_save_nothing_leave_as_much_room_for_notices(memory, volunteer_count):
     write_roster(range(volunteer_count))
     with fresh_server(STET_MEMORY=memory):
-        capacity = len(fill_memory(1000))
+        capacity = len(fill_memory(1000, patience=1))
 
     expired = write_notice(1, 0, 0, [2], b"expired")
     requests = [
@@ -62,12 +62,14 @@ def requests_that_save_nothing_leave_as_much_room_for_notices(memory, volunteer_
             posted_count = 0
             for share in [0, draw.uniform(0.3, 0.8), 0.95]:
                 if wanted := int(share * capacity) - posted_count:
-                    posted_count += len(fill_memory(1000, wanted))
+                    posted_count += len(fill_memory(1000, wanted, patience=1))
                 senders = draw.sample(range(301, volunteer_count), 12 * volunteer_count // count)
                 for at, request in enumerate(requests):
                     send_many(senders[at :: len(requests)], count, *request)
-            posted_count += len(fill_memory(1000))
-            assert posted_count >= 0.98 * capacity, (count, posted_count, capacity)
+            posted_count += len(fill_memory(1000, patience=1))
+
+            # The runtime measures memory by its pages, which blurs it by up to 1 MB, or 65 of these notices.
+            assert posted_count >= capacity - 65, (count, posted_count, capacity)
 
 
 def main():
