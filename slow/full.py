@@ -15,6 +15,8 @@ def main():
             full.a_phone_with_a_large_inbox_can_sync("96M", count, is_restarted)
     full.many_phones_can_sync("96M", text_size=1000, missing_count=3)
     full.many_phones_can_sync("96M", text_size=20, missing_count=None)
+    for seed in range(4):
+        full.every_request_is_answered_until_a_full_mailbox_is_all_confirmed("96M", seed)
 
 
 main()

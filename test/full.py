@@ -1,12 +1,13 @@
 #!/usr/bin/env python3
 """Checks that phones can get and confirm every notice when the built server's memory is full."""
 import concurrent.futures
+import random
 import shutil
 import sys
 
 sys.dont_write_bytecode = True
 from helpers import TOMORROW, fill_memory, phone_of, running_server, write_roster
-from phone import FETCH, NOTICES, write_notice
+from phone import FETCH, LIST, NOTED, NOTICES, id_of, write_notice
 
 
 def in_parallel(work, items, count):
@@ -62,9 +63,44 @@ def many_phones_can_sync(memory, text_size, missing_count):
     with_full_memory(memory, lambda: fill_memory(text_size), check, is_restarted=False)
 
 
+def every_request_is_answered_until_a_full_mailbox_is_all_confirmed(memory, seed):
+    """Confirming takes most memory when every phone is equally far along, each in an order of its own."""
+    draw = random.Random(seed)
+    text_size, is_restarted = [(8, True), (1000, False), (1000, True), (8, False)][seed % 4]
+
+    def check(notices):
+        phones = [phone_of(volunteer, timeout=30) for volunteer in range(101, 301)]
+        orders = [draw.sample(list(map(id_of, notices)), len(notices)) for _ in phones]
+        for phone in phones:
+            phone.ask(LIST, b"")  # This gets a token.
+            phone.ask = phone.try_once  # From now on, silence or a refusal fails the test.
+
+        def take_turn(phone, order, way):
+            if way == "fetch":
+                kind, pieces = phone.ask(FETCH, bytes(10) + b"".join(order[done : done + count]))
+                assert kind == NOTICES and bool(pieces) == (done + count < len(order))
+            elif way == "list":
+                assert phone.ask(LIST, b"".join(order[done : done + count])) == (NOTED, b"")
+            else:
+                list(phone.reconcile(set(order[: done + count]), set(), *way))
+                take_turn(phone, order, "list")
+
+        done = 0
+        while done < len(notices):
+            count = draw.choice([1, 25, 50, 178])
+            spans = [(0, 255), (0, draw.randrange(256))]
+            ways = draw.choices(["fetch", "list", *spans], [20, 20, 1, 1], k=len(phones))
+            in_parallel(lambda turn: take_turn(*turn), zip(phones, orders, ways), 16)
+            done += count
+        assert all(phone.ask(FETCH, bytes(10)) == (NOTICES, b"") for phone in phones)
+
+    with_full_memory(memory, lambda: fill_memory(text_size, patience=5), check, is_restarted)
+
+
 def main():
     write_roster(range(1, 301))
     a_phone_with_a_large_inbox_can_sync("32M", 16_000, is_restarted=True)
+    every_request_is_answered_until_a_full_mailbox_is_all_confirmed("32M", seed=0)
 
 
 if __name__ == "__main__":
