@@ -100,7 +100,7 @@ A summary stands for a list. It covers the notices that the phone holds, that ar
 
 - **If it decodes,** those notices are confirmed. The reply is `notices` if the span was 0 to 255, and otherwise `noted`.
 - **If it doesn't,** nothing is confirmed. After `larger`, summarize the same span again, with the given `attempt`, a new seed, and that many `cells`. If they don't fit in a datagram, split the span, and share the cells among the parts. Each part is then answered by itself. A phone whose datagrams are too small even for that sends lists, which it may do at any time.
-- **After `lists`,** send the span's ids in as many `list` requests as they need. That's the reply when attempt 3 fails, or sooner if the ids would be no longer than the larger summary's cells, or if those couldn't be split into datagrams of 1,472 bytes.
+- **After `lists`,** send the span's ids in as many `list` requests as they need. That's the reply when attempt 3 fails, or sooner if the ids would be no longer than the larger summary's cells, or if those couldn't be split into datagrams of 1,472 bytes. It's also the reply to any attempt that the server hasn't the memory to decode, which counts as a summary that doesn't decode.
 
 Once every span is settled, `fetch` until nothing is waiting.
 

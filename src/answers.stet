@@ -12,12 +12,16 @@ import ./pieces { Piece, Resume }
 import ./refusal { Refusal }
 import ./roster { Roster }
 import ./seals { Seal }
-import ./summary { Span, Summary }
+import ./summary { Retry, Summary }
 import ./wire { Reply, Room }
 
-// A long list is confirmed in several changes. Once memory is full, the store only allows small
-// ones, which in practice have at most about 90 confirmations.
+// A long list is confirmed in several changes. Once memory is nearly full, the store only allows
+// small ones, which in practice have at most about 40 confirmations.
 const confirmations_per_change = 50
+const confirmations_per_small_change = 25
+
+// The most memory that decoding a summary takes, for each notice that it covers.
+const bytes_per_covered = 128
 
 // However short a summary is, decoding it takes about 0.5 us for each notice that it covers.
 const max_covered_at_once = 1_000_000
@@ -224,9 +228,16 @@ fn reconcile(caller: Volunteer, summary: Summary, room: Room, arrival: Arrival) 
     summary.attempt < 3 and cells >= 2 * summary.sketch.cells.size
   }
 
-  charge_for_summary(caller, summary.span, arrival)
+  // Lists take little memory, however many notices the phone holds.
+  covered = database.state().count_deliveries(caller, summary.span)
+  if not memory.can_spare(covered * bytes_per_covered) {
+    return ask_again(caller, summary, :lists, room)
+  }
+
+  charge_for_summary(caller, covered, arrival)
   addressed = database.state().addressed_to(caller, summary.span, Clock.now())
-  held = summary.decode(addressed) else return ask_again(caller, summary, addressed.size, room)
+  held = summary.decode(addressed)
+    else return ask_again(caller, summary, summary.retry(addressed.size), room)
 
   // This is what the phone holds, so it's right even if the mailbox has changed since it was read.
   confirm(caller, held)
@@ -236,16 +247,15 @@ fn reconcile(caller: Volunteer, summary: Summary, room: Room, arrival: Arrival) 
 }
 
 // Settling a summary can take longer than the phone has signal, so emergencies don't wait for that.
-fn ask_again(caller: Volunteer, failed: Summary, addressed_count: Size, room: Room) -> Reply {
-  retry = failed.retry(addressed_count)
+fn ask_again(caller: Volunteer, failed: Summary, retry: Retry, room: Room) -> Reply {
   if failed.attempt != 1 { return :retry(retry, []) }
   left = u16(room - wire.retry_header_size(retry))
   :retry(retry, database.state().emergency_pieces(caller, left, Clock.now()))
 }
 
-fn charge_for_summary(caller: Volunteer, span: Span, arrival: Arrival) {
+fn charge_for_summary(caller: Volunteer, covered: Int, arrival: Arrival) {
   // No inbox is so large that waiting doesn't help.
-  cost = min(database.state().count_deliveries(caller, span), max_covered_at_once)
+  cost = min(covered, max_covered_at_once)
   if not rate.spend(covered_per_volunteer, arrival.account(caller), cost) { fail Refusal.try_later }
 }
 
@@ -256,7 +266,13 @@ fn confirm(caller: Volunteer, held: [NoticeId]) {
   }
 
   ids = unconfirmed(caller, held)
-  for batch in ids.chunks(confirmations_per_change) {
+  batch_size = if memory.is_nearly_full() {
+    confirmations_per_small_change
+  } else {
+    confirmations_per_change
+  }
+
+  for batch in ids.chunks(batch_size) {
     invariant every id in ids {
       is_settled(caller, id) or _rest.remaining().any(later => later.has(id))
     }

@@ -46,7 +46,7 @@ fn Seen.try_answer(edit self, now: MonotonicTime) -> Bool {
 type History { seen: Deque<Seen> = Deque() }
   claim @seen.size <= 2_000
 
-fn History.admit(edit self, id: RequestId, now: MonotonicTime) -> Arrival? {
+fn History.admit(edit self, id: RequestId, now: MonotonicTime, can_grow: Bool) -> Arrival? {
   // Only a request that isn't known counts as new, and it always does.
   claim (result == :new) == every at in 0..(old @seen).size { (old @seen)[at].id != id }
 
@@ -59,7 +59,7 @@ fn History.admit(edit self, id: RequestId, now: MonotonicTime) -> Arrival? {
   // A new one goes last, and at most the oldest is forgotten.
   claim if result == :new {
     forgotten = (old @seen).size + 1 - @seen.size
-    forgotten == (if (old @seen).size < 2_000 { 0 } else { 1 })
+    forgotten == (if (old @seen).size < (if can_grow { 2_000 } else { 64 }) { 0 } else { 1 })
       and @seen[@seen.size - 1].id == id
       and every at in 0..@seen.size - 1 { @seen[at].id == (old @seen)[at + forgotten].id }
   }
@@ -70,39 +70,45 @@ fn History.admit(edit self, id: RequestId, now: MonotonicTime) -> Arrival? {
     return if at >= @seen.size - recent_count { :copy_of_recent } else { :copy_of_older }
   }
 
-  @add(Seen { id, answers: 1, rested_at: now + answer_interval })
+  @add(Seen { id, answers: 1, rested_at: now + answer_interval }, can_grow)
   :new
 }
 
-fn History.add(edit self, latest: Seen) {
+fn History.add(edit self, latest: Seen, can_grow: Bool = true) {
   if @seen.is_empty() { @seen.reserve(first_capacity) }
-  if @seen.size >= max_remembered { @seen.pop_front() }
+  capacity = if can_grow { max_remembered } else { first_capacity }
+  if @seen.size >= capacity { @seen.pop_front() }
   @seen.push_back(latest)
 }
 
-pub type Histories { by_volunteer: Map<Volunteer, History>, seen_count: Int }
+pub type Histories { by_volunteer: Map<Volunteer, History>, seen_count: Size }
 
 pub shared port Requests = Histories { admit, fit_in, size }
 
 pub fn Histories.new() -> Histories { Histories { by_volunteer: Map(), seen_count: 0 } }
 
 // Returns the most bytes that they take.
-pub fn Histories.size(self) -> Int { seen_size * @seen_count + history_size * @by_volunteer.size }
+pub fn Histories.size(self) -> Int {
+  caller_count = u32.of(@by_volunteer.size) else panic("a volunteer's number has 16 bits")
+  seen_size * @seen_count + history_size * Int(caller_count)
+}
 
 pub fn Histories.admit(
   edit self,
   caller: Volunteer,
   id: RequestId,
   now: MonotonicTime,
+  can_grow: Bool = true,
 ) -> Arrival? {
   claim every other: Volunteer {
     other == caller or identical(@by_volunteer.get(other), (old @by_volunteer).get(other))
   }
 
+  if not can_grow and not @by_volunteer.has(caller) { return :new }
   edit history = @by_volunteer.get_or_insert(caller, History {})
-  was_full = history.seen.size == max_remembered
-  arrival = history.admit(id, now)
-  if arrival == :new and not was_full { @seen_count += 1 }
+  count = history.seen.size
+  arrival = history.admit(id, now, can_grow)
+  if history.seen.size > count { @seen_count += 1 }
   arrival
 }
 
@@ -133,5 +139,5 @@ pub fn Histories.fit_in(edit self, room: Size) {
 // Records that a request has arrived. Returns none for a copy that isn't to be answered.
 pub fn admit(caller: Volunteer, id: RequestId) -> Arrival? {
   if memory.room_for_recent_requests() is some(room) { Requests.fit_in(room) }
-  Requests.admit(caller, id, Clock.monotonic())
+  Requests.admit(caller, id, Clock.monotonic(), memory.can_shared_values_grow())
 }

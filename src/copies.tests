@@ -246,12 +246,25 @@ test "when too many volunteers have called, those who called last are still know
   expect histories.by_volunteer.keys() == [91, 92, 93, 94, 95, 96, 97, 98, 99, 0]
 }
 
-test "the size of the record is counted rightly" (calls: List<(u8, u8)>, room: u16) {
+test "the size of the record is counted rightly" (calls: List<(u8, u8, Bool)>, room: u16) {
   var histories = Histories()
-  for (volunteer, id) in calls {
+  for (volunteer, id, can_grow) in calls {
     histories.fit_in(room)
     expect histories.size() <= room
-    _ = histories.admit(volunteer, id, Clock.monotonic())
+    _ = histories.admit(volunteer, id, Clock.monotonic(), can_grow)
     expect histories.seen_count == histories.by_volunteer.values().sum(each => each.seen.size)
   }
+}
+
+test "a record that can't grow still knows its volunteers' latest 64 requests" {
+  var histories = Histories()
+  now = Clock.monotonic()
+  _ = histories.admit(amina, 0, now)
+  for id in u64(1)..=100 { expect histories.admit(amina, id, now, false) == :new }
+  for id in u64(37)..=100 {
+    expect histories.admit(amina, id, now, false) is some(:copy_of_recent | :copy_of_older)
+  }
+
+  expect histories.admit(amina, 36, now, false) == :new
+  expect histories.admit(bilal, 0, now, false) == :new and histories.by_volunteer.size == 1
 }

@@ -32,6 +32,23 @@ test "a queue goes by urgency and then by expiry, and has only that volunteer's 
   expect mailbox.queue(amina, expiry, 9).is_empty()
 }
 
+test "a reply is as full as if the whole queue had been read" (
+  sizes: List<u8>,
+  room: u8,
+  offset: u8,
+) {
+  var mailbox = Mailbox {}
+  for i, size in sizes {
+    bytes = notice_bytes("x".repeat(Int(size) + 1), urgency: 0, expires: tomorrow + u32(i))
+    mailbox.post(notice.parse(bytes), today)
+  }
+
+  queue = mailbox.queue(bilal, today, u16(sizes.size))
+  resume = Resume { id: queue.first()?.id() else 0, offset }
+  expect mailbox.next_pieces(bilal, resume, room, today) == pieces.pack(queue, resume, room)
+  expect mailbox.emergency_pieces(bilal, room, today) == pieces.pack_whole(queue, room)
+}
+
 test "a notice is removed by its last addressee's confirmation, and nobody else's" {
   var mailbox = Mailbox {}
   rice = notice.parse(notice_bytes("rice", to: [bilal, chand]))

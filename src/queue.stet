@@ -58,7 +58,14 @@ pub fn Mailbox.next_pieces(
     @should_send(result, volunteer, resume, now)
   }
 
-  pieces.pack(@queue(volunteer, now, room / pieces.header_size), resume, room)
+  waits = first_waits(@waiting, volunteer, now, room / pieces.header_size)
+  pieces.pack(@queue(volunteer, now, @count_to_fill(waits, resume, room)), resume, room)
+}
+
+// Returns how many of these notices a reply could need. When memory is full, a request can't hold
+// them all.
+fn Mailbox.count_to_fill(self, waits: [Delivery], resume: Resume, room: u16) -> u16 {
+  u16(pieces.count_to_overflow(waits.map(wait => resume.room_for(@notice_of(wait))), room))
 }
 
 spec fn Mailbox.is_missing_emergency(
@@ -116,7 +123,8 @@ pub fn Mailbox.emergency_pieces(self, volunteer: Volunteer, room: u16, now: Mome
   }
 
   waits = first_in_lane(@waiting, lane_of(volunteer, :emergency), now, room / pieces.header_size)
-  pieces.pack_whole(@notices_of(waits), room)
+  count = @count_to_fill(waits, pieces.from_start, room)
+  pieces.pack_whole(@notices_of(waits[..count]), room)
 }
 
 // Whether `queue` is the most urgent `count` of the notices that a volunteer is missing, in order.
@@ -159,7 +167,11 @@ fn Mailbox.queue(self, volunteer: Volunteer, now: Moment, count: u16) -> List<No
 }
 
 fn Mailbox.notices_of(self, waits: [Delivery]) -> List<Notice> {
-  waits.map(((id, _)) => @notices.get(id) else panic("a notice is kept while anyone waits for it"))
+  waits.map(wait => @notice_of(wait))
+}
+
+fn Mailbox.notice_of(self, wait: Delivery) -> Notice {
+  @notices.get(wait.0) else panic("a notice is kept while anyone waits for it")
 }
 
 fn first_waits(waits: Waits, volunteer: Volunteer, now: Moment, count: u16) -> List<Delivery> {

@@ -1,13 +1,15 @@
 #!/usr/bin/env python3
 """Checks that phones can get and confirm every notice when the built server's memory is full."""
 import concurrent.futures
+import hashlib
 import random
 import shutil
+import struct
 import sys
 
 sys.dont_write_bytecode = True
 from helpers import TOMORROW, fill_memory, phone_of, running_server, write_roster
-from phone import FETCH, LIST, NOTED, NOTICES, id_of, write_notice
+from phone import FETCH, LIST, LISTS, NOTED, NOTICES, SUMMARY, id_of, in_span, sketch_of, write_notice
 
 
 def in_parallel(work, items, count):
@@ -45,13 +47,38 @@ def with_full_memory(memory, fill, check, is_restarted):
     shutil.rmtree("data")
 
 
-def a_phone_with_a_large_inbox_can_sync(memory, count, is_restarted):
+def a_phone_with_a_large_inbox_can_sync(memory, count, is_restarted, patience=20):
     def fill():
         notices = post_inbox(count)
-        fill_memory(1000)
+        fill_memory(1000, patience=patience)
         return notices
 
     with_full_memory(memory, fill, lambda notices: check_sync(100, notices, 5), is_restarted)
+
+
+def only_a_summary_that_is_too_large_falls_back_to_lists():
+    def fill():
+        notices = post_inbox(16_000)
+        phone_of(1).post(boats)
+        fill_memory(1000, patience=1)
+        return notices
+
+    def check(notices):
+        phone, replies = phone_of(100, timeout=30), []
+        phone.ask(LIST, b"")  # This gets a token.
+        for last in [254, 200, 150, 100, 50, 25, 0]:
+            held = in_span(map(id_of, notices), 0, last)
+            fingerprint = hashlib.sha256(b"".join(held)).digest()[:16]
+            header = struct.pack(">BBBI16s", 1, 0, last, len(held), fingerprint)
+            replies.append(phone.try_once(SUMMARY, header + sketch_of(held, 8)))
+            if last == 254:
+                assert phone_of(1).receipts(id_of(next(each for each in notices[::50] if id_of(each) in held)))[0] == {}
+
+        lists, noted = (LISTS, struct.pack(">8sHHH", id_of(boats), len(boats), 0, len(boats)) + boats), (NOTED, b"")
+        assert replies[0] == lists and replies[-2:] == [noted] * 2 and set(replies) == {lists, noted}
+
+    boats = write_notice(1, 0, TOMORROW, [100], b"Boats needed")
+    with_full_memory("32M", fill, check, is_restarted=False)
 
 
 def many_phones_can_sync(memory, text_size, missing_count):
@@ -93,13 +120,15 @@ def every_request_is_answered_until_a_full_mailbox_is_all_confirmed(memory, seed
             in_parallel(lambda turn: take_turn(*turn), zip(phones, orders, ways), 16)
             done += count
         assert all(phone.ask(FETCH, bytes(10)) == (NOTICES, b"") for phone in phones)
+        assert all(phone_of(newcomer).ask(FETCH, bytes(10)) == (NOTICES, b"") for newcomer in range(1, 101))
 
     with_full_memory(memory, lambda: fill_memory(text_size, patience=5), check, is_restarted)
 
 
 def main():
     write_roster(range(1, 301))
-    a_phone_with_a_large_inbox_can_sync("32M", 16_000, is_restarted=True)
+    a_phone_with_a_large_inbox_can_sync("32M", 16_000, is_restarted=True, patience=5)
+    only_a_summary_that_is_too_large_falls_back_to_lists()
     every_request_is_answered_until_a_full_mailbox_is_all_confirmed("32M", seed=0)
 
 
