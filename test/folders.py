@@ -226,6 +226,18 @@ def a_malformed_notice_is_not_written():
     assert write("routine", "é" * 500, "0", *map(str, range(200))).returncode == 0
 
 
+def post_says_at_once_what_is_wrong_with_a_notice():
+    for why, arguments in [
+        ("its text must be 1 to 1000 bytes", ["ٻ" * 720, "2"]),
+        ("a volunteer's number is from 0 to 65535", ["Boats", "70000"]),
+        ("it has over 200 addressees", ["Boats", *map(str, range(256))]),
+        ("its expiry is out of range", ["Boats", "2", "--hours", "nan"]),
+    ]:
+        result = run_apart(1, "unposted", "post", "urgent", *arguments)
+        assert result == (1, [], [f"phone: the notice would be malformed: {why}"]), result
+        assert not os.path.exists("unposted")
+
+
 def write(folder, *arguments):
     """Has phone 1 write a notice, and returns its id in hex."""
     [line], [] = run(1, folder, "write", *arguments)
@@ -606,6 +618,7 @@ def main():
         writing_needs_no_network_and_outlasts_a_power_cut()
         a_malformed_notice_is_not_written()
 
+    post_says_at_once_what_is_wrong_with_a_notice()
     notices_are_carried_out_of_a_village()
     with fresh_server():
         bad_seals_and_refusals_do_not_stop_a_sync()
