@@ -238,6 +238,28 @@ def post_says_at_once_what_is_wrong_with_a_notice():
         assert not os.path.exists("unposted")
 
 
+def post_refuses_just_what_write_does():
+    def outcome(command, arguments):
+        """Returns why it was refused, or else None. The server must take whatever is sent as well formed."""
+        shutil.rmtree("alike", ignore_errors=True)
+        with mock.patch.object(Phone, "send", autospec=True, side_effect=Phone.send) as send:
+            try:
+                run(1, "alike", command, *arguments)
+            except SystemExit as stop:
+                assert not send.called and not os.path.exists("alike"), arguments
+                return stop.code
+            except phone.Refused as refusal:
+                assert refusal.reason != b"\1", arguments
+
+    for hours, text, addressees in itertools.product(
+        ["1", "-1", "-1e9", "1e9", "inf", "nan"],
+        ["x", "é" * 500, "", "é" * 500 + "x", "\udcff"],
+        [[2], [2] * 300, [0, 65535], range(200), range(201), range(256), [-1], [65536]],
+    ):
+        arguments = [f"--hours={hours}", "routine", text, *map(str, addressees)]
+        assert outcome("post", arguments) == outcome("write", arguments), arguments
+
+
 def write(folder, *arguments):
     """Has phone 1 write a notice, and returns its id in hex."""
     [line], [] = run(1, folder, "write", *arguments)
@@ -617,6 +639,7 @@ def main():
         every_command_skips_just_the_files_that_are_not_whole()
         writing_needs_no_network_and_outlasts_a_power_cut()
         a_malformed_notice_is_not_written()
+        post_refuses_just_what_write_does()
 
     post_says_at_once_what_is_wrong_with_a_notice()
     notices_are_carried_out_of_a_village()
