@@ -44,6 +44,7 @@ PROTOCOL.md gives the sizes, quotas and replies.
 - If the demo phone is sent a notice that it already holds, byte for byte, it confirms it without storing or printing it again. That includes one that has expired by its own clock, except that an emergency which was never shown is first printed as held.
 - An emergency counts as shown once its line has been written out and the folder has its `.shown` file, whose name depends on the volunteer's key. Without that file, it's shown again as held, as after a change of key, or if an earlier version of the phone printed it. If the file can't be made, the phone says so and goes on.
 - An emergency that a volunteer addresses to themselves is shown to them as held, like any other.
+- The demo phone's `post` and `write` refuse a malformed notice in the same words, sending and storing nothing.
 - The demo phone looks for a seal under the notice's id, and under its file's name. Only `write` makes one.
 - The demo phone's offers fit its `--limit`, as its lists do, so they have 19 pairs at 512 and 59 at 1,472. If one fails, it says so once and offers no more in that `sync`.
 - After a `carry` gets no answer, that `sync` only carries notices that fit its `--limit`, or none if that one did. It names the rest on standard error.

@@ -393,11 +393,8 @@ def sync_folder(options, key, held):
 
 
 def compose(options):
-    urgency, expires = URGENCIES.index(options.urgency), int(time.time() + options.hours * 3600)
-    return write_notice(options.volunteer, urgency, expires, options.addressees, options.text.encode())
-
-
-def write_sealed(options, key):
+    """Returns the notice that a command describes, or exits if it would be malformed."""
+    expires = time.time() + options.hours * 3600
     try:
         if len(set(options.addressees)) > MAX_ADDRESSEES:
             raise ValueError(f"it has over {MAX_ADDRESSEES} addressees")
@@ -405,12 +402,16 @@ def write_sealed(options, key):
             raise ValueError("a volunteer's number is from 0 to 65535")
         if not 1 <= len(options.text.encode()) <= MAX_TEXT_SIZE:
             raise ValueError(f"its text must be 1 to {MAX_TEXT_SIZE} bytes")
-        if not 0 <= time.time() + options.hours * 3600 < 2**32:
+        if not 0 <= expires < 2**32:
             raise ValueError("its expiry is out of range")
     except ValueError as error:
         sys.exit(f"phone: the notice would be malformed: {error}")
 
-    notice = compose(options)
+    urgency = URGENCIES.index(options.urgency)
+    return write_notice(options.volunteer, urgency, int(expires), options.addressees, options.text.encode())
+
+
+def write_sealed(options, key, notice):
     options.folder.mkdir(parents=True, exist_ok=True)
     flush_folder(options.folder, [])
 
@@ -453,8 +454,9 @@ def main():
 
     options = parse_arguments()
     key = bytes.fromhex(os.environ.get("PHONE_KEY") or sys.exit("set PHONE_KEY"))
+    composed = compose(options) if options.command in ("post", "write") else None
     if options.command == "write":  # With no network, even making a Phone can fail.
-        return write_sealed(options, key)
+        return write_sealed(options, key, composed)
 
     options.folder.mkdir(parents=True, exist_ok=True)
     held = load(options.folder)
@@ -463,9 +465,8 @@ def main():
 
     phone = connect(options, key)
     if options.command == "post":
-        notice = compose(options)
-        print("posted", phone.post(notice).hex())
-        save(options.folder, notice)
+        print("posted", phone.post(composed).hex())
+        save(options.folder, composed)
     else:
         for path, notice in held.items():
             author, _, expires, _, _ = read_notice(notice)
