@@ -396,6 +396,19 @@ def a_notice_that_is_still_on_its_way_hides_no_receipts():
     assert output == ["arrived: confirmed by [], and 1 to go"] and on_its_way in warning
 
 
+def notices_that_the_server_does_not_know_hide_no_receipts():
+    for number in range(6):
+        run(4, "unknown", "post", "routine", f"notice {number}", "2")
+    whole = next(pathlib.Path("unknown").glob("*.notice"))
+    cut = whole.with_name(f"{whole.stem} (1).notice")
+    cut.write_bytes(whole.read_bytes()[:-2])
+    forged = put_file("unknown", *[write_notice(4, 2, TOMORROW, [2], b"forged")] * 2)
+
+    code, output, warnings = run_apart(4, "unknown", "receipts")
+    assert (code, sorted(output)) == (0, [f"notice {number}: confirmed by [], and 1 to go" for number in range(6)])
+    assert len(warnings) == 2 and all(any(path.name in line for line in warnings) for path in [cut, forged])
+
+
 BOATS_LINE = "emergency from 1: Boats needed at Johi"
 
 
@@ -649,6 +662,7 @@ def main():
         a_bad_link_or_a_busy_server_leaves_carrying_to_the_next_sync()
         a_carried_file_that_cannot_be_synced_does_not_stop_a_sync()
         a_notice_that_is_still_on_its_way_hides_no_receipts()
+        notices_that_the_server_does_not_know_hide_no_receipts()
 
     an_emergency_is_stored_before_the_request_that_follows_a_failed_summary()
     an_early_emergency_that_is_already_held_is_not_printed_as_new()
