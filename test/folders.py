@@ -409,6 +409,23 @@ def notices_that_the_server_does_not_know_hide_no_receipts():
     assert len(warnings) == 2 and all(any(path.name in line for line in warnings) for path in [cut, forged])
 
 
+def no_other_file_changes_an_authors_receipts():
+    folder, draw = pathlib.Path("littered"), random.Random(1)
+    for text in ["Boats", "Rice", "Tents"]:
+        run(4, folder, "post", "routine", text, "2", "3")
+    sound, lines = [path.read_bytes() for path in folder.iterdir()], sorted(run(4, folder, "receipts")[0])
+
+    for _ in range(200):
+        damaged = bytearray(draw.choice(sound))
+        at = draw.randrange(len(damaged))
+        damaged[at : at + draw.choice([1, 99])] = draw.choice([b"", bytes([damaged[at] ^ draw.randrange(1, 256)])])
+        path = folder / draw.choice([f"{id_of(damaged).hex()}.notice", "copy.notice", "ٻ\udcff\n.notice"])
+        path.write_bytes(damaged)
+        output, warnings = run(4, folder, "receipts")
+        assert sorted(output) == lines and len(warnings) <= 1, damaged
+        path.unlink()
+
+
 BOATS_LINE = "emergency from 1: Boats needed at Johi"
 
 
@@ -663,6 +680,7 @@ def main():
         a_carried_file_that_cannot_be_synced_does_not_stop_a_sync()
         a_notice_that_is_still_on_its_way_hides_no_receipts()
         notices_that_the_server_does_not_know_hide_no_receipts()
+        no_other_file_changes_an_authors_receipts()
 
     an_emergency_is_stored_before_the_request_that_follows_a_failed_summary()
     an_early_emergency_that_is_already_held_is_not_printed_as_new()
