@@ -48,4 +48,4 @@ PROTOCOL.md gives the sizes, quotas and replies.
 - The demo phone looks for a seal under the notice's id, and under its file's name. Only `write` makes one.
 - The demo phone's offers fit its `--limit`, as its lists do, so they have 19 pairs at 512 and 59 at 1,472. If one fails, it says so once and offers no more in that `sync`.
 - After a `carry` gets no answer, that `sync` only carries notices that fit its `--limit`, or none if that one did. It names the rest on standard error.
-- The demo phone's `receipts` names a sealed notice that hasn't reached the server on standard error, and goes on.
+- The demo phone's `receipts` names a sealed notice that hasn't reached the server on standard error, and goes on. It does the same, by its file's name, for one with no seal that the server doesn't know.

@@ -299,9 +299,12 @@ def show_receipts(phone, path, notice):
     try:
         times, unconfirmed = phone.receipts(id_of(notice))
     except Refused as refusal:
-        if refusal.reason != UNKNOWN_NOTICE or not any(map(os.path.lexists, seal_paths(path, notice))):
+        if refusal.reason != UNKNOWN_NOTICE:
             raise
-        warn(f"{id_of(notice).hex()} hasn't reached the server yet: {text}")
+        if any(map(os.path.lexists, seal_paths(path, notice))):
+            warn(f"{id_of(notice).hex()} hasn't reached the server yet: {text}")
+        else:
+            warn(f"skipping {printable(bytes(path))}, which the server has no record of")
     else:
         print(f"{text}: confirmed by {sorted(times)}, and {unconfirmed} to go")
 
