@@ -1,7 +1,7 @@
 # Notes
 
 ## Open questions about the spec
-- **Which emergencies should a failed first summary bring, when they don't all fit the caller's limit?** Sending them all, each whole, would break rule 4. So the reply stops before the first that doesn't fit whole, and the rest come once the summaries are settled. As in a `fetch`, a short one never goes ahead of its turn. So an emergency of over 472 bytes at the head of the queue leaves none in a `larger` at a limit of 512. Skipping it would bring the others sooner, but out of turn, and each failed summary could then search the whole queue.
+- **Is it right to take fewer notices, so that all of them can be confirmed?** Confirming a mailbox can take a third as much memory again. So for rule 19, new notices stop at about two thirds of memory, and not at the store's three quarters. At 96M, that's about 3,900 of the largest notices in place of 4,700. Raising `STET_MEMORY` by a fifth makes up for it.
 
 ## Rules that must always hold
 1. A summary that fails to decode never acknowledges anything.
@@ -29,12 +29,13 @@ PROTOCOL.md gives the sizes, quotas and replies.
 - Holding a notice confirms it. A summary that decodes confirms the notices in it, wherever the phone got them. Sending a notice confirms nothing.
 - The phone numbers its three attempts at a summary, so a datagram that the network repeats doesn't count twice.
 - A first summary that fails brings the caller's emergencies, whatever its span. So each failing part of a split one brings them again, even those that the phone holds but hasn't confirmed.
+- Early emergencies stop before the first that doesn't fit whole, and none goes ahead of its turn.
 - Only its author may `post` a notice, but anyone on the roster may `carry` it with its author's seal. That counts as the author's post, except that it spends the carrier's allowance of requests.
 - An offer only shows that a notice is on record to someone who has its seal.
 - A confirmation is final. A phone that loses a notice after confirming it isn't sent it again.
 - A confirmation that arrives after the notice expired, or before it was posted, isn't recorded. In the second case, the phone's next summary confirms it.
 - A notice can't be edited or withdrawn. Its author posts another.
-- Expiry goes by the server's clock. If that ran fast and is corrected, a notice that it removed only comes back when it's posted or carried again. It's still on record, so an offer doesn't ask for it.
+- Expiry goes by the server's clock. If that ran fast and is corrected, a notice that it removed only comes back when it's posted or carried again. It's still on record, so an offer doesn't ask for it, unless that clock got a week past its expiry. Then its record and its receipts are gone too, and it counts as a new notice.
 - If putting such a notice back can't be saved, its author is told to try later. Any other carrier gets `posted`, since a refusal would show that someone hasn't confirmed it. The server logs the failure, and the notice stays away until it's brought again.
 - A volunteer who's taken off the roster still counts as an addressee, so their notices remain until they expire.
 - Repeating a post that's on record gets `posted`, even if the notice has since expired or an addressee has left the roster.
