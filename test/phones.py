@@ -1,8 +1,5 @@
 #!/usr/bin/env python3
-"""Runs the built server against the demo's phone, which shares no code with it.
-
-The test runner sets PROGRAM and PORT, and starts this in an empty folder.
-"""
+"""Runs the built server against the demo's phone, which shares no code with it."""
 import collections
 import concurrent.futures
 import os
@@ -11,17 +8,11 @@ import random
 import shutil
 import subprocess
 import sys
-import time
 
 sys.dont_write_bytecode = True
-sys.path.insert(0, str(pathlib.Path(__file__).resolve().parent.parent / "demo"))
-from phone import CARRY, FETCH, LIST, NOTED, POST, REFUSED, REQUEST_OVERHEAD, SUMMARY, TOKEN, TRY_LATER
+from helpers import COMMAND, KEYS, PORT, TOMORROW, fill_memory, write_roster
+from phone import CARRY, FETCH, LIST, NOTED, REFUSED, REQUEST_OVERHEAD, SUMMARY, TOKEN
 from phone import Phone, id_of, read_notice, seal_of, write_notice
-
-PORT = int(os.environ["PORT"])
-COMMAND = [os.environ["PROGRAM"], "--listen", f"127.0.0.1:{PORT}", "--data", "data", "--roster", "roster"]
-KEYS = {volunteer: os.urandom(32) for volunteer in range(1, 301)}
-TOMORROW = int(time.time()) + 86400
 
 
 class WatchedPhone(Phone):
@@ -141,24 +132,6 @@ def datagrams_of_the_wrong_size_are_ignored():
     assert phone.try_once(LIST, bytes(1_472 - REQUEST_OVERHEAD))[0] == TOKEN
 
 
-def fill_memory():
-    """Posts until notices stay refused. After the first refusal, there's often room a second later."""
-    authors = [WatchedPhone(author) for author in range(50, 60)]
-    for author in authors:
-        author.timeout = 30
-        author.ask(LIST, b"")  # This gets a token.
-
-    refusals = 0
-    for author in authors * 1_000:  # They take turns, to stay under the rate limit.
-        notice = write_notice(author.volunteer, 2, TOMORROW, range(101, 301), os.urandom(1000))
-        refusals = refusals + 1 if author.try_once(POST, notice) == (REFUSED, TRY_LATER) else 0
-        if refusals == 20:
-            return
-        if refusals > 0:
-            time.sleep(0.1)
-    raise AssertionError("memory never filled")
-
-
 def send_more_requests_than_can_be_remembered():
     for phone in map(WatchedPhone, range(61, 301)):
         phone.timeout = 30
@@ -170,7 +143,7 @@ def send_more_requests_than_can_be_remembered():
 def phones_can_confirm_when_memory_is_full():
     notices = numbered(1_200, [1], range(10, 40))
     post_all(notices)
-    fill_memory()
+    fill_memory(1000)
     send_more_requests_than_can_be_remembered()
     sync_without(WatchedPhone(10), notices, 1)
 
@@ -187,7 +160,7 @@ def phones_can_confirm_when_memory_is_full():
 
 
 def main():
-    pathlib.Path("roster").write_text("".join(f"{each} {key.hex()}\n" for each, key in KEYS.items()))
+    write_roster(range(1, 301))
     server = start_server()
     try:
         datagrams_of_the_wrong_size_are_ignored()
