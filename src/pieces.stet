@@ -46,19 +46,6 @@ pub fn Resume.room_for(self, notice: Notice) -> Size {
   header_size + notice.bytes.size - @start_of(notice)
 }
 
-// Returns how many of the first `sizes` it takes to overflow `room`, or else how many there are.
-pub fn count_to_overflow(sizes: [Size], room: Size) -> Size {
-  claim result <= sizes.size and (result == sizes.size or sizes[..result].sum() > room)
-
-  var total = 0
-  for count, size in sizes {
-    if total > room { return count }
-    total += size
-  }
-
-  sizes.size
-}
-
 // Returns pieces of the first notices in `queue`, which with their headers take at most `room`
 // bytes. A short notice never fills a gap ahead of its turn.
 pub fn pack(queue: [Notice], resume: Resume, room: Size) -> List<Piece> {

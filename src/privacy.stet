@@ -32,6 +32,9 @@ pub proof fn pieces_reveal_nothing(
       and b.next_pieces(viewer, resume, room, now) returns other {
     sent == other
   }
+
+  waits = first_waits(a.waiting, viewer, now, room / pieces.header_size)
+  same_count_to_fill(a, b, waits, resume, room)
 }
 
 // This needs other people's waits to agree for the same reason.
@@ -46,6 +49,21 @@ pub proof fn emergencies_reveal_nothing(
   claim if a.emergency_pieces(viewer, room, now) returns sent
       and b.emergency_pieces(viewer, room, now) returns other {
     sent == other
+  }
+
+  waits = first_in_lane(a.waiting, lane_of(viewer, :emergency), now, room / pieces.header_size)
+  same_count_to_fill(a, b, waits, pieces.from_start, room)
+}
+
+proof fn same_count_to_fill(a: Mailbox, b: Mailbox, waits: [Delivery], resume: Resume, room: u16) {
+  require every wait in waits { a.notices.row(wait.0) == b.notices.row(wait.0) }
+  claim if a.count_to_fill(waits, resume, room) returns count
+      and b.count_to_fill(waits, resume, room) returns other {
+    count == other
+  }
+
+  prove every count in 0..=waits.size {
+    a.room_for(waits[..count], resume) == b.room_for(waits[..count], resume)
   }
 }
 

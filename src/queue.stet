@@ -65,7 +65,24 @@ pub fn Mailbox.next_pieces(
 // Returns how many of these notices a reply could need. When memory is full, a request can't hold
 // them all.
 fn Mailbox.count_to_fill(self, waits: [Delivery], resume: Resume, room: u16) -> u16 {
-  u16(pieces.count_to_overflow(waits.map(wait => resume.room_for(@notice_of(wait))), room))
+  claim result <= waits.size
+  claim result == waits.size or @room_for(waits[..result], resume) > room
+  claim every fewer in 0..result { @room_for(waits[..fewer], resume) <= room }
+
+  var total = 0
+  for count, wait in waits {
+    invariant total == @room_for(waits[..count], resume)
+    invariant every fewer in 0..count { @room_for(waits[..fewer], resume) <= room }
+
+    if total > room { return u16(count) }
+    total += resume.room_for(@notice_of(wait))
+  }
+
+  u16(waits.size)
+}
+
+spec fn Mailbox.room_for(self, waits: [Delivery], resume: Resume) -> Int {
+  waits.sum(wait => if @notices.row(wait.0) is some(notice) { resume.room_for(notice) } else { 0 })
 }
 
 spec fn Mailbox.is_missing_emergency(
