@@ -61,10 +61,6 @@ proof fn same_count_to_fill(a: Mailbox, b: Mailbox, waits: [Delivery], resume: R
       and b.count_to_fill(waits, resume, room) returns other {
     count == other
   }
-
-  prove every count in 0..=waits.size {
-    a.room_for(waits[..count], resume) == b.room_for(waits[..count], resume)
-  }
 }
 
 pub proof fn summaries_reveal_nothing(

@@ -72,7 +72,6 @@ fn Mailbox.count_to_fill(self, waits: [Delivery], resume: Resume, room: u16) -> 
   var total = 0
   for count, wait in waits {
     invariant total == @room_for(waits[..count], resume)
-    invariant every fewer in 0..count { @room_for(waits[..fewer], resume) <= room }
 
     if total > room { return u16(count) }
     total += resume.room_for(@notice_of(wait))
