@@ -40,7 +40,7 @@ PROTOCOL.md gives the sizes, quotas and replies.
 - A volunteer who's taken off the roster still counts as an addressee, so their notices remain until they expire.
 - Repeating a post that's on record gets `posted`, even if the notice has since expired or an addressee has left the roster.
 - If confirmations can't be saved, the whole request is refused, and no notices are sent with it. Part of a long summary may have been recorded by then.
-- When memory is full, new notices are told to try later, and a summary of many notices may be told to use lists. No memory is set aside for each author, so a few can fill it, and receipts keep it full until a week after their notices expire.
+- When memory is full, receipts keep it full until a week after their notices expire. A repeated post or carry still gets `posted`.
 - The demo phone takes a `.notice` file as whole if it's well formed and, where its name is an id, has that id. It skips one that it can't read. If it can't sync one to disk that's addressed to it or that it's writing, the command stops with an error.
 - If the demo phone is sent a notice that it already holds, byte for byte, it confirms it without storing or printing it again. That includes one that has expired by its own clock, except that an emergency which was never shown is first printed as held.
 - An emergency counts as shown once its line has been written out and the folder has its `.shown` file, whose name depends on the volunteer's key. Without that file, it's shown again as held, as after a change of key, or if an earlier version of the phone printed it. If the file can't be made, the phone says so and goes on.
