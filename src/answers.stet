@@ -16,9 +16,9 @@ import ./summary { Retry, Summary }
 import ./wire { Reply, Room }
 
 // A long list is confirmed in several changes. Once memory is nearly full, the store only allows
-// small ones, which in practice have at most about 40 confirmations.
+// about 40 confirmations in one, and a request may not have the memory for that many.
 const confirmations_per_change = 50
-const confirmations_per_small_change = 25
+const confirmations_per_small_change = 20
 
 // The most memory that decoding a summary takes, for each notice that it covers.
 const bytes_per_covered = 128

@@ -1,12 +1,12 @@
 // How the memory limit is shared out. The store refuses additions from 75%, and the runtime stops
-// large requests from 75%, all but small ones from 87%, and every one from 93%.
+// large requests from 75%, all but small ones from about 86%, and any of them from 90%.
 import runtime
 import serving
 
 const page_size = 4_096
 
 // What a restart and the store's own work can add, whatever the limit.
-const overhead = 3 << 20
+const overhead = 4 << 20
 
 // From here, the record of recent requests is held to its share.
 const short_percent = 60
@@ -29,8 +29,9 @@ pub fn has_room_for_post(recent_requests_size: Size) -> Bool {
 // From 84%, the runtime stops a request that adds to a shared value, such as that record.
 pub fn can_shared_values_grow() -> Bool { not serving.lasts_past(80, 0) }
 
-// Whether the store is only taking its smallest changes, or is about to be.
-pub fn is_nearly_full() -> Bool { serving.lasts_past(75, 0) }
+// Whether only the smallest changes are sure to be saved. The store goes by the memory that lasts,
+// and the runtime by all of it.
+pub fn is_nearly_full() -> Bool { serving.lasts_past(75, 0) or not can_spare(256 << 10) }
 
 // Whether a request can take this many bytes more without being stopped.
 pub fn can_spare(size: Int) -> Bool {

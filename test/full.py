@@ -81,17 +81,20 @@ def only_a_summary_that_is_too_large_falls_back_to_lists():
     with_full_memory("32M", fill, check, is_restarted=False)
 
 
-def many_phones_can_sync(memory, text_size, missing_count):
+def many_phones_can_sync(memory, text_size, missing_count, patience=20):
     """With no count, the phones hold nothing."""
 
     def check(notices):
         in_parallel(lambda each: check_sync(each, notices, missing_count or len(notices)), range(101, 301), 16)
 
-    with_full_memory(memory, lambda: fill_memory(text_size), check, is_restarted=False)
+    with_full_memory(memory, lambda: fill_memory(text_size, patience=patience), check, is_restarted=False)
 
 
 def every_request_is_answered_until_a_full_mailbox_is_all_confirmed(memory, seed):
-    """Confirming takes most memory when every phone is equally far along, each in an order of its own."""
+    """Confirming takes most memory when every phone is equally far along, each in an order of its own.
+
+    Only slow/full.py runs this, since a development build needs more memory than is kept for it.
+    """
     draw = random.Random(seed)
     text_size, is_restarted = [(8, True), (1000, False), (1000, True), (8, False)][seed % 4]
 
@@ -129,7 +132,7 @@ def main():
     write_roster(range(1, 301))
     a_phone_with_a_large_inbox_can_sync("32M", 16_000, is_restarted=True, patience=5)
     only_a_summary_that_is_too_large_falls_back_to_lists()
-    every_request_is_answered_until_a_full_mailbox_is_all_confirmed("32M", seed=0)
+    many_phones_can_sync("32M", text_size=1000, missing_count=3, patience=5)
 
 
 if __name__ == "__main__":
