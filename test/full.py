@@ -57,8 +57,10 @@ def a_phone_with_a_large_inbox_can_sync(memory, count, is_restarted, patience=20
 
 
 def only_a_summary_that_is_too_large_falls_back_to_lists():
+    """Once posts are refused at 32M, a summary can have at most 3.6 MB. The largest here needs 3.8 MB."""
+
     def fill():
-        notices = post_inbox(16_000)
+        notices = post_inbox(30_000)
         phone_of(1).post(boats)
         fill_memory(1000, patience=1)
         return notices
