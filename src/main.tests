@@ -195,7 +195,7 @@ test "three failures confirm nothing, and fall back to lists" {
   })
 }
 
-test "a summary of one span confirms nothing outside it" {
+test "a summary of one span leaves the notices outside it waiting, if it doesn't have them" {
   with_server(() => {
     rice = numbered("rice", 12)
     post_all(rice)
@@ -204,6 +204,22 @@ test "a summary of one span confirms nothing outside it" {
     expect phone(bilal).inbox() == rice.filter(notice => id_of(notice) >> 56 > middle)
     expect phone(bilal).ask(summary_bytes(rice, 4, first: middle + 1)) == noted
     expect phone(bilal).inbox().is_empty()
+  })
+}
+
+test "a summary confirms a notice that it has, even one that's outside its span" {
+  with_server(() => {
+    rice = notice_bytes("Rice")
+    post_all([rice])
+    other = u8(id_of(rice) >> 56) ^ 1
+    expect phone(bilal).ask(summary_bytes([], 4, first: other, last: other)) == noted
+    expect phone(amina).receipts(rice) == [4, 1, 0]
+
+    var with_rice = summary_bytes([rice], 4)
+    for at in 2..4 { with_rice[at] = other }  // its span
+    expect phone(bilal).ask(with_rice) == noted
+    report = phone(amina).receipts(rice)
+    expect report.size == 9 and report.starts_with([4, 0, 0, 0, 2])
   })
 }
 

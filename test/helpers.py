@@ -79,10 +79,13 @@ def run(volunteer, folder, *command):
     return output.getvalue().splitlines(), errors.getvalue().splitlines()
 
 
-def run_apart(volunteer, folder, *command, encoding="utf-8", **options):
+def run_apart(volunteer, folder, *command, encoding="utf-8", has_key=True, **options):
     """Runs a command in a process of its own. Returns its exit code, and the lines of its two outputs."""
     arguments = [sys.executable, phone.__file__, "--server", f"127.0.0.1:{PORT}", str(volunteer), folder, *command]
     settings = {"PHONE_KEY": KEYS[volunteer].hex(), "PYTHONIOENCODING": encoding, "PYTHONUNBUFFERED": ""}
+    environment = os.environ | settings
+    if not has_key:
+        del environment["PHONE_KEY"]
     options = {"stdout": subprocess.PIPE, "stderr": subprocess.PIPE} | options
-    result = subprocess.run(arguments, env=os.environ | settings, encoding=encoding, timeout=90, **options)
+    result = subprocess.run(arguments, env=environment, encoding=encoding, timeout=90, **options)
     return result.returncode, (result.stdout or "").splitlines(), result.stderr.splitlines()
