@@ -17,32 +17,12 @@ import struct
 import sys
 import time
 
+from notices import EMERGENCY, MAX_ADDRESSEES, MAX_TEXT_SIZE, SEAL_SIZE, URGENCIES, Notice, id_of, seal_of, write_notice
+
 POST, FETCH, LIST, RECEIPTS, SUMMARY, CARRY, OFFER = range(1, 8)
 REFUSED, POSTED, NOTICES, NOTED, REPORT, LARGER, LISTS, TOKEN, WANTED = range(9)
 TRY_LATER, UNKNOWN_NOTICE = b"\2", b"\x08"
-URGENCIES = ["emergency", "urgent", "routine"]
-EMERGENCY = 0
 REQUEST_OVERHEAD = 34
-MAX_ADDRESSEES, MAX_TEXT_SIZE = 200, 1000
-
-
-def write_notice(author, urgency, expires, addressees, text):
-    to = sorted(set(addressees))
-    return struct.pack(f">HBIB{len(to)}H", author, urgency, expires, len(to), *to) + text
-
-
-def read_notice(notice):
-    author, urgency, expires, count = struct.unpack_from(">HBIB", notice)
-    addressees = struct.unpack_from(f">{count}H", notice, 8)
-    return author, urgency, expires, addressees, notice[8 + 2 * count :]
-
-
-def id_of(notice):
-    return hashlib.sha256(notice).digest()[:8]
-
-
-def seal_of(notice, key):
-    return hmac.digest(key, b"seal" + hashlib.sha256(notice).digest(), "sha256")[:16]
 
 
 def sketch_of(ids, width):
@@ -143,7 +123,7 @@ class Phone:
         per_offer = self.room // 24
         for at in range(0, len(sealed), per_offer):
             batch = sealed[at : at + per_offer]
-            _, bits = self.ask(OFFER, b"".join(id_of(notice) + seal for notice, seal in batch))
+            _, bits = self.ask(OFFER, b"".join(notice.id + seal for notice, seal in batch))
             yield from (pair for i, pair in enumerate(batch) if bits[i // 8] & (0x80 >> i % 8))
 
     def receipts(self, id):
@@ -170,9 +150,9 @@ class Phone:
             kind, reply = self.ask(SUMMARY, header + sketch_of(covered, width))
             if kind not in (LARGER, LISTS):
                 return reply if kind == NOTICES else None
-            for id, _, _, notice in read_pieces(reply[5:] if kind == LARGER else reply):
-                if id_of(notice) == id:
-                    yield from hold(notice, held)
+            for id, _, _, contents in read_pieces(reply[5:] if kind == LARGER else reply):
+                if id_of(contents) == id:
+                    yield from hold(Notice(contents), held)
                     ids.add(id)
             if kind == LARGER:
                 return (yield from self.reconcile(ids, held, first, last, *struct.unpack_from(">BI", reply)))
@@ -187,10 +167,6 @@ class Phone:
             self.ask(LIST, b"".join(listed[at : at + per_list]))
         return None
 
-    def is_for_me(self, notice):
-        _, _, expires, addressees, _ = read_notice(notice)
-        return self.volunteer in addressees and time.time() < expires
-
     def sync(self, held):
         """Confirms the held notices, and yields each missing one.
 
@@ -198,43 +174,41 @@ class Phone:
         store each new one before it takes the next. It must also have shown any that's an emergency.
         """
         held = set(held)
-        pieces = yield from self.reconcile({id_of(notice) for notice in held if self.is_for_me(notice)}, held)
+        ids = {notice.id for notice in held if notice.is_for(self.volunteer) and not notice.has_expired()}
+        pieces = yield from self.reconcile(ids, held)
         partial_id, partial = bytes(8), b""
         while pieces != b"":
             arrived = []
             for id, notice_size, offset, contents in read_pieces(pieces):
-                notice = partial[:offset] + contents
-                if len(notice) < notice_size:
-                    partial_id, partial = id, notice
-                elif id_of(notice) == id:
-                    yield from hold(notice, held)
+                so_far = partial[:offset] + contents
+                if len(so_far) < notice_size:
+                    partial_id, partial = id, so_far
+                elif id_of(so_far) == id:
+                    yield from hold(Notice(so_far), held)
                     arrived.append(id)
             _, pieces = self.ask(FETCH, struct.pack(">8sH", partial_id, len(partial)) + b"".join(arrived))
 
 
-def is_whole(notice, name):
+def read_whole_notice(path):
+    """Returns None unless the file can be read, and is a whole notice."""
     try:
-        _, urgency, _, addressees, text = read_notice(notice)
-    except struct.error:
-        return False
+        with open(path, "rb", buffering=0) as file:
+            notice = Notice(file.read())
+    except (OSError, ValueError):
+        return None
 
     # Only the id in a file's name can show that the text was cut short.
-    if re.fullmatch("[0-9a-f]{16}", name.lower()) and name.lower() != id_of(notice).hex():
-        return False
-    are_rising = list(addressees) == sorted(set(addressees))
-    fits = 1 <= len(addressees) <= MAX_ADDRESSEES and 1 <= len(text) <= MAX_TEXT_SIZE
-    return urgency < len(URGENCIES) and are_rising and fits
+    name = path.stem.lower()
+    if name != notice.id.hex() and re.fullmatch("[0-9a-f]{16}", name):
+        return None
+    return notice if notice.is_well_formed() else None
 
 
 def load(folder):
     """Returns a folder's whole notices, by their paths."""
     held = {}
     for path in folder.glob("*.notice"):
-        try:
-            notice = path.read_bytes()
-        except OSError:
-            notice = b""
-        if is_whole(notice, path.stem):
+        if notice := read_whole_notice(path):
             held[path] = notice
         else:
             warn(f"skipping {printable(bytes(path))}, which can't be read as a whole notice")
@@ -242,13 +216,13 @@ def load(folder):
 
 
 def seal_paths(path, notice):
-    return [path.with_name(f"{id_of(notice).hex()}.seal"), path.with_suffix(".seal")]
+    return [path.with_name(f"{notice.id.hex()}.seal"), path.with_suffix(".seal")]
 
 
 def read_seal(path):
     """Returns None if there's no such file, and no bytes if it can't be a seal."""
     try:
-        return path.read_bytes() if path.stat().st_size == 16 else b""
+        return path.read_bytes() if path.stat().st_size == SEAL_SIZE else b""
     except OSError:
         return b"" if os.path.lexists(path) else None
 
@@ -258,13 +232,12 @@ def load_sealed(held):
     notices = {seal_path: notice for path, notice in held.items() for seal_path in seal_paths(path, notice)}
     sealed = set()
     for seal_path, notice in notices.items():
-        _, urgency, expires, _, _ = read_notice(notice)
-        if expires <= time.time() or (seal := read_seal(seal_path)) is None:
+        if notice.has_expired() or (seal := read_seal(seal_path)) is None:
             continue
-        if len(seal) == 16:
-            sealed.add((urgency, expires, notice, seal))
+        if len(seal) == SEAL_SIZE:
+            sealed.add((notice.urgency, notice.expires, notice, seal))
         else:
-            warn(f"can't carry {id_of(notice).hex()}: its seal can't be read as 16 bytes")
+            warn(f"can't carry {notice.id.hex()}: its seal can't be read as {SEAL_SIZE} bytes")
     return [(notice, seal) for _, _, notice, seal in sorted(sealed)]
 
 
@@ -279,7 +252,7 @@ def carry_all(phone, sealed):
 
     longest = math.inf
     for notice, seal in wanted:
-        name, size = id_of(notice).hex(), len(seal + notice)
+        name, size = notice.id.hex(), len(seal + notice)
         if size > longest:
             warn(f"can't carry {name}: an earlier one got no answer")
             continue
@@ -295,14 +268,14 @@ def carry_all(phone, sealed):
 
 
 def show_receipts(phone, path, notice):
-    text = printable(read_notice(notice)[4])
+    text = printable(notice.text)
     try:
-        times, unconfirmed = phone.receipts(id_of(notice))
+        times, unconfirmed = phone.receipts(notice.id)
     except Refused as refusal:
         if refusal.reason != UNKNOWN_NOTICE:
             raise
         if any(map(os.path.lexists, seal_paths(path, notice))):
-            warn(f"{id_of(notice).hex()} hasn't reached the server yet: {text}")
+            warn(f"{notice.id.hex()} hasn't reached the server yet: {text}")
         else:
             warn(f"skipping {printable(bytes(path))}, which the server has no record of")
     else:
@@ -338,7 +311,7 @@ def store(path, contents):
 
 
 def save(folder, notice):
-    store(folder / f"{id_of(notice).hex()}.notice", notice)
+    store(folder / f"{notice.id.hex()}.notice", notice)
 
 
 class Screen:
@@ -350,15 +323,14 @@ class Screen:
     def mark_of(self, notice):
         """Its name takes the volunteer's key, so nothing in someone else's folder can pass for it."""
         tag = hmac.digest(self.key, b"shown" + struct.pack(">H", self.volunteer) + notice, "sha256")[:16]
-        return self.folder / f"{id_of(notice).hex()}.{tag.hex()}.shown"
+        return self.folder / f"{notice.id.hex()}.{tag.hex()}.shown"
 
     def owes(self, notice):
-        _, urgency, _, addressees, _ = read_notice(notice)
-        return urgency == EMERGENCY and self.volunteer in addressees and not os.path.exists(self.mark_of(notice))
+        return notice.urgency == EMERGENCY and notice.is_for(self.volunteer) and not os.path.exists(self.mark_of(notice))
 
     def show(self, notice, is_held):
-        author, urgency, _, _, text = read_notice(notice)
-        print(f"{'held ' if is_held else ''}{URGENCIES[urgency]} from {author}: {printable(text)}", flush=True)
+        line = f"{URGENCIES[notice.urgency]} from {notice.author}: {printable(notice.text)}"
+        print(f"held {line}" if is_held else line, flush=True)
         if not self.owes(notice):
             return
         if sys.stdout is None:  # `print` does nothing then, and doesn't fail.
@@ -367,7 +339,7 @@ class Screen:
             self.mark_of(notice).touch()
             flush(self.folder)
         except OSError as error:
-            warn(f"{id_of(notice).hex()} may be shown again: {error}")
+            warn(f"{notice.id.hex()} may be shown again: {error}")
 
 
 def connect(options, key):
@@ -378,14 +350,14 @@ def connect(options, key):
 def sync_folder(options, key, held):
     screen, stored = Screen(options.folder, options.volunteer, key), set(held.values())
     unshown = set(filter(screen.owes, stored))
-    for expires, notice in sorted((read_notice(notice)[2], notice) for notice in unshown):
-        if time.time() < expires:
+    for notice in sorted(unshown, key=lambda notice: (notice.expires, notice)):
+        if not notice.has_expired():
             screen.show(notice, is_held=True)
             unshown.discard(notice)
 
     phone = connect(options, key)
     carry_all(phone, load_sealed(held))
-    own = [path for path, notice in held.items() if options.volunteer in read_notice(notice)[3]]
+    own = [path for path, notice in held.items() if notice.is_for(options.volunteer)]
     flush_folder(options.folder, own)
 
     # An emergency that has only expired by this phone's clock is left out, so the server sends it.
@@ -419,9 +391,9 @@ def write_sealed(options, key, notice):
     flush_folder(options.folder, [])
 
     # The seal goes first, since a notice that was left without one would never be carried.
-    store(options.folder / f"{id_of(notice).hex()}.seal", seal_of(notice, key))
+    store(options.folder / f"{notice.id.hex()}.seal", seal_of(notice, key))
     save(options.folder, notice)
-    print("written", id_of(notice).hex())
+    print("written", notice.id.hex())
 
 
 def parse_arguments():
@@ -472,8 +444,7 @@ def main():
         save(options.folder, composed)
     else:
         for path, notice in held.items():
-            author, _, expires, _, _ = read_notice(notice)
-            if author == options.volunteer and time.time() < expires + 7 * 86400:
+            if notice.author == options.volunteer and time.time() < notice.expires + 7 * 86400:
                 show_receipts(phone, path, notice)
 
 

@@ -8,7 +8,8 @@ from unittest import mock
 
 sys.dont_write_bytecode = True
 from helpers import KEYS, TOMORROW, fresh_server, phone_of, run, run_apart, running_server, write_roster
-from phone import OFFER, TOKEN, Phone, id_of, write_notice
+from notices import id_of, write_notice
+from phone import OFFER, TOKEN, Phone
 
 
 @fresh_server()

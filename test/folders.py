@@ -17,8 +17,9 @@ from unittest import mock
 sys.dont_write_bytecode = True
 from helpers import KEYS, PORT, TOMORROW, fresh_server, run, run_apart, run_to, running_server, write_roster
 import phone
+from notices import URGENCIES, Notice, id_of, seal_of, write_notice
 from phone import CARRY, FETCH, LARGER, LIST, LISTS, NOTED, OFFER, REFUSED, SUMMARY, TRY_LATER
-from phone import Phone, id_of, seal_of, sketch_of, write_notice
+from phone import Phone, sketch_of
 
 EXPIRIES = itertools.count(TOMORROW)
 AUTHOR = Phone(("127.0.0.1", PORT), 1, KEYS[1])
@@ -198,12 +199,12 @@ def writing_needs_no_network_and_outlasts_a_power_cut():
         assert all(path.with_suffix(".seal").name in disk.safe_files(folder) for path in folder.glob("*.notice"))
 
     [path] = folder.glob("*.notice")
-    notice = path.read_bytes()
+    notice = Notice(path.read_bytes())
     id = id_of(notice).hex()
     assert (output, warnings) == ([f"written {id}"], []) and disk.sync_count < failing_sync
     assert disk.safe_files(folder) == {f"{id}.notice": notice, f"{id}.seal": seal_of(notice, KEYS[1])}
-    author, urgency, expires, addressees, text = phone.read_notice(notice)
-    assert (author, urgency, addressees, text) == (1, 1, (2, 3), b"Boats") and 3000 < expires - time.time() <= 3600
+    assert (notice.author, notice.urgency, list(notice.addressees), notice.text) == (1, 1, [2, 3], b"Boats")
+    assert 3000 < notice.expires - time.time() <= 3600
 
 
 def a_malformed_notice_is_not_written():
@@ -439,7 +440,7 @@ def post_full_inbox(folder):
         AUTHOR.post(notice)
     for notice in rice[:40]:
         put_file(folder, notice, notice)
-    lines = ["urgent from 1: Road closed"] + [f"routine from 1: {notice[10:].decode()}" for notice in rice[40:]]
+    lines = ["urgent from 1: Road closed"] + [f"routine from 1: {notice.text.decode()}" for notice in rice[40:]]
     return [boats, road, *rice], lines
 
 
@@ -518,7 +519,7 @@ def each_emergency_is_printed_once_however_the_summaries_are_split():
     # The first emergency is all that's missing of the first quarter, which can be settled before it's sent.
     emergencies = [some(1, 0, quarter)[0] for quarter in range(4)]
     held, missing = some(100, 2, 1), sorted(some(120, 2, 1)[100:] + some(10, 2, 3), key=id_of)
-    lines = [f"{phone.URGENCIES[notice[2]]} from 1: {notice[10:].decode()}" for notice in emergencies + missing]
+    lines = [f"{URGENCIES[notice.urgency]} from 1: {notice.text.decode()}" for notice in emergencies + missing]
     for limit in ["64", "128", "200", "512"]:
         with fresh_server(), mock.patch.object(Phone, "ask", watched_ask):
             for notice in emergencies + held + missing:

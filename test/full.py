@@ -9,7 +9,8 @@ import sys
 
 sys.dont_write_bytecode = True
 from helpers import TOMORROW, fill_memory, phone_of, running_server, write_roster
-from phone import FETCH, LIST, LISTS, NOTED, NOTICES, SUMMARY, id_of, in_span, sketch_of, write_notice
+from notices import id_of, write_notice
+from phone import FETCH, LIST, LISTS, NOTED, NOTICES, SUMMARY, in_span, sketch_of
 
 
 def in_parallel(work, items, count):

@@ -14,6 +14,7 @@ import time
 
 sys.path.insert(0, str(pathlib.Path(__file__).resolve().parent.parent / "demo"))
 import phone
+from notices import write_notice
 
 PORT = int(os.environ["PORT"])
 COMMAND = [os.environ["PROGRAM"], "--listen", f"127.0.0.1:{PORT}", "--data", "data", "--roster", "roster"]
@@ -52,9 +53,9 @@ def fill_memory(text_size, most=100_000, patience=20):
     for author in authors:
         author.ask(phone.LIST, b"")  # This gets a token.
     for author in itertools.cycle(authors):  # They take turns, to stay under the rate limit.
-        notice = phone.write_notice(author.volunteer, 2, TOMORROW, range(101, 301), os.urandom(text_size))
+        notice = write_notice(author.volunteer, 2, TOMORROW, range(101, 301), os.urandom(text_size))
         reply = author.try_once(phone.POST, notice)
-        if reply == (phone.POSTED, phone.id_of(notice)):
+        if reply == (phone.POSTED, notice.id):
             notices.append(notice)
             refusals = 0
         else:

@@ -11,8 +11,9 @@ import sys
 
 sys.dont_write_bytecode = True
 from helpers import COMMAND, KEYS, PORT, TOMORROW, fill_memory, write_roster
+from notices import id_of, seal_of, write_notice
 from phone import CARRY, FETCH, LIST, NOTED, REFUSED, REQUEST_OVERHEAD, SUMMARY, TOKEN
-from phone import Phone, id_of, read_notice, seal_of, write_notice
+from phone import Phone
 
 
 class WatchedPhone(Phone):
@@ -51,7 +52,7 @@ def in_parallel(work, items):
 def post_all(notices):
     def post_batch(batch):
         for notice in batch:
-            assert WatchedPhone(read_notice(notice)[0]).post(notice) == id_of(notice)
+            assert WatchedPhone(notice.author).post(notice) == id_of(notice)
 
     in_parallel(post_batch, [notices[start::32] for start in range(32)])
 
@@ -81,7 +82,7 @@ def scattered_notices_on_bad_links():
 
     in_parallel(sync, addressees)
     for notice in notices[::50]:
-        times, unconfirmed = WatchedPhone(read_notice(notice)[0], limit=64).receipts(id_of(notice))
+        times, unconfirmed = WatchedPhone(notice.author, limit=64).receipts(id_of(notice))
         assert list(times) == list(addressees) and unconfirmed == 0
 
 

@@ -7,8 +7,8 @@ import sys
 
 sys.dont_write_bytecode = True
 from helpers import KEYS, TOMORROW, fill_memory, fresh_server, phone_of, write_roster
-from phone import CARRY, FETCH, LIST, NOTICES, OFFER, POST, POSTED, RECEIPTS, SUMMARY
-from phone import id_of, sketch_of, write_notice
+from notices import id_of, write_notice
+from phone import CARRY, FETCH, LIST, NOTICES, OFFER, POST, POSTED, RECEIPTS, SUMMARY, sketch_of
 
 
 def send_many(volunteers, count, kind, body):
