@@ -5,188 +5,19 @@ It keeps each notice as a file in its folder, so copying a file passes a notice 
 With the seal's file too, that phone can carry it to the server.
 """
 import argparse
-import hashlib
 import hmac
 import io
 import math
 import os
 import pathlib
 import re
-import socket
 import struct
 import sys
 import time
 
-from notices import EMERGENCY, MAX_ADDRESSEES, MAX_TEXT_SIZE, SEAL_SIZE, URGENCIES, Notice, id_of, seal_of, write_notice
-
-POST, FETCH, LIST, RECEIPTS, SUMMARY, CARRY, OFFER = range(1, 8)
-REFUSED, POSTED, NOTICES, NOTED, REPORT, LARGER, LISTS, TOKEN, WANTED = range(9)
-TRY_LATER, UNKNOWN_NOTICE = b"\2", b"\x08"
-REQUEST_OVERHEAD = 34
-
-
-def sketch_of(ids, width):
-    seed, cells = os.urandom(4), [[0, 0, 0] for _ in range(4 * width)]
-    for id in ids:
-        *positions, check = struct.unpack_from(">4IH", hashlib.sha256(seed + id).digest())
-        for row, position in enumerate(positions):
-            cell = cells[row * width + position % width]
-            cell[:] = (cell[0] + 1) % 256, cell[1] ^ int.from_bytes(id, "big"), cell[2] ^ check
-    return seed + b"".join(struct.pack(">BQH", *cell) for cell in cells)
-
-
-def in_span(ids, first, last):
-    return sorted(id for id in ids if first <= id[0] <= last)
-
-
-def read_pieces(pieces):
-    while pieces:
-        id, notice_size, offset, size = struct.unpack_from(">8sHHH", pieces)
-        yield id, notice_size, offset, pieces[14 : 14 + size]
-        pieces = pieces[14 + size :]
-
-
-def hold(notice, held):
-    """Yields a notice if it's new, and counts it as held once the caller has stored it."""
-    if notice not in held:
-        yield notice
-        held.add(notice)
-
-
-class Refused(OSError):
-    def __init__(self, reason):
-        super().__init__(f"refused, for reason {reason[0]} in PROTOCOL.md")
-        self.reason = reason
-
-
-class Phone:
-    def __init__(self, server, volunteer, key, limit=512, timeout=2.0):
-        self.volunteer, self.key, self.limit, self.timeout = volunteer, key, limit, timeout
-        family, kind, _, _, address = socket.getaddrinfo(*server, type=socket.SOCK_DGRAM)[0]
-        self.socket = socket.socket(family, kind)
-        self.socket.connect(address)
-        self.token = bytes(8)
-        self.unanswered = {}  # the tags of the current request's tries, by their nonces
-        self.room = min(max(limit, 128), 1472) - REQUEST_OVERHEAD  # for a request's body
-
-    def tag(self, message):
-        return hmac.digest(self.key, message, "sha256")[:16]
-
-    def send(self, datagram):
-        self.socket.send(datagram)
-
-    def receive(self):
-        return self.socket.recv(2048)
-
-    def try_once(self, kind, body):
-        """Returns the first reply to this try or an earlier one, since a round trip can outlast several."""
-        nonce = os.urandom(4)
-        header = struct.pack(">BH4sH8sB", 1, self.volunteer, nonce, self.limit, self.token, kind)
-        self.unanswered[nonce] = self.tag(b"request" + header + body)
-        self.send(header + body + self.unanswered[nonce])
-        deadline = time.monotonic() + self.timeout
-        while (left := deadline - time.monotonic()) > 0:
-            self.socket.settimeout(left)
-            reply = self.receive()
-            tag = self.unanswered.get(reply[:4])
-            if tag and hmac.compare_digest(reply[-16:], self.tag(b"reply" + tag + reply[:-16])):
-                del self.unanswered[reply[:4]]
-                return reply[4], reply[5:-16]
-        raise TimeoutError
-
-    def ask(self, kind, body):
-        self.unanswered.clear()
-        for _ in range(20):
-            try:
-                reply_kind, reply = self.try_once(kind, body)
-            except TimeoutError:
-                continue
-            if reply_kind == TOKEN:
-                self.token = reply
-                self.unanswered.clear()  # They'd only bring it again.
-            elif reply_kind != REFUSED:
-                return reply_kind, reply
-            elif reply == TRY_LATER and kind != CARRY:  # A carry waits for the next sync.
-                time.sleep(self.timeout)
-            else:
-                raise Refused(reply)
-        raise OSError("the server isn't answering")
-
-    def post(self, notice):
-        return self.ask(POST, notice)[1]
-
-    def carry(self, notice, seal):
-        return self.ask(CARRY, seal + notice)[1]
-
-    def offer(self, sealed):
-        """Takes pairs of a notice and its seal, and yields those that the server wants."""
-        per_offer = self.room // 24
-        for at in range(0, len(sealed), per_offer):
-            batch = sealed[at : at + per_offer]
-            _, bits = self.ask(OFFER, b"".join(notice.id + seal for notice, seal in batch))
-            yield from (pair for i, pair in enumerate(batch) if bits[i // 8] & (0x80 >> i % 8))
-
-    def receipts(self, id):
-        """Returns when each volunteer confirmed, and how many haven't."""
-        times, first = {}, 0
-        while True:
-            _, report = self.ask(RECEIPTS, id + struct.pack(">H", first))
-            times.update(struct.iter_unpack(">HI", report[2:]))
-            if not report[1]:
-                return times, report[0]
-            first = max(times) + 1
-
-    def reconcile(self, ids, held, first=0, last=255, attempt=1, cells=16):
-        """Tells the server which of a span's ids are held. Returns its notices, if it sent any.
-
-        On the way, it yields each new emergency that's sent early, and then adds it to `ids` and `held`.
-        """
-        width = -(-cells // 4)
-        parts = -(-width // ((self.room - 27) // 44))
-        if parts == 1:
-            covered = in_span(ids, first, last)
-            fingerprint = hashlib.sha256(b"".join(covered)).digest()[:16]
-            header = struct.pack(">BBBI16s", attempt, first, last, len(covered), fingerprint)
-            kind, reply = self.ask(SUMMARY, header + sketch_of(covered, width))
-            if kind not in (LARGER, LISTS):
-                return reply if kind == NOTICES else None
-            for id, _, _, contents in read_pieces(reply[5:] if kind == LARGER else reply):
-                if id_of(contents) == id:
-                    yield from hold(Notice(contents), held)
-                    ids.add(id)
-            if kind == LARGER:
-                return (yield from self.reconcile(ids, held, first, last, *struct.unpack_from(">BI", reply)))
-        elif parts <= last - first + 1:
-            starts = [first + (last - first + 1) * part // parts for part in range(parts + 1)]
-            for start, end in zip(starts, starts[1:]):
-                yield from self.reconcile(ids, held, start, end - 1, attempt, -(-cells // parts))
-            return None
-
-        listed, per_list = in_span(ids, first, last), self.room // 8
-        for at in range(0, len(listed), per_list):
-            self.ask(LIST, b"".join(listed[at : at + per_list]))
-        return None
-
-    def sync(self, held):
-        """Confirms the held notices, and yields each missing one.
-
-        A confirmation is final. So the caller must have safely stored those that it holds, and must
-        store each new one before it takes the next. It must also have shown any that's an emergency.
-        """
-        held = set(held)
-        ids = {notice.id for notice in held if notice.is_for(self.volunteer) and not notice.has_expired()}
-        pieces = yield from self.reconcile(ids, held)
-        partial_id, partial = bytes(8), b""
-        while pieces != b"":
-            arrived = []
-            for id, notice_size, offset, contents in read_pieces(pieces):
-                so_far = partial[:offset] + contents
-                if len(so_far) < notice_size:
-                    partial_id, partial = id, so_far
-                elif id_of(so_far) == id:
-                    yield from hold(Notice(so_far), held)
-                    arrived.append(id)
-            _, pieces = self.ask(FETCH, struct.pack(">8sH", partial_id, len(partial)) + b"".join(arrived))
+from client import UNKNOWN_NOTICE, Client, Refused
+from exchange import Exchange
+from notices import EMERGENCY, MAX_ADDRESSEES, MAX_TEXT_SIZE, SEAL_SIZE, URGENCIES, Notice, seal_of, write_notice
 
 
 def read_whole_notice(path):
@@ -241,11 +72,11 @@ def load_sealed(held):
     return [(notice, seal) for _, _, notice, seal in sorted(sealed)]
 
 
-def carry_all(phone, sealed):
+def carry_all(client, sealed):
     """Carries the notices that the server wants. No failure is passed on, since the phone's own come next."""
     wanted = []
     try:
-        for pair in phone.offer(sealed):
+        for pair in client.offer(sealed):
             wanted.append(pair)
     except OSError as error:
         warn(f"can't offer notices: {error}")
@@ -257,20 +88,20 @@ def carry_all(phone, sealed):
             warn(f"can't carry {name}: an earlier one got no answer")
             continue
         try:
-            phone.carry(notice, seal)
+            client.carry(notice, seal)
         except OSError as error:
             warn(f"can't carry {name}: {error}")
             if not isinstance(error, Refused):
-                # Each silence costs twenty tries, but the link may only be losing long datagrams.
-                longest = phone.room if size > phone.room else 0
+                # Each silence costs all of a request's tries, but the link may only be losing long datagrams.
+                longest = client.room if size > client.room else 0
         else:
             print("carried", name)
 
 
-def show_receipts(phone, path, notice):
+def show_receipts(client, path, notice):
     text = printable(notice.text)
     try:
-        times, unconfirmed = phone.receipts(notice.id)
+        times, unconfirmed = client.receipts(notice.id)
     except Refused as refusal:
         if refusal.reason != UNKNOWN_NOTICE:
             raise
@@ -344,7 +175,7 @@ class Screen:
 
 def connect(options, key):
     host, _, port = options.server.rpartition(":")
-    return Phone((host.strip("[]"), int(port)), options.volunteer, key, options.limit)
+    return Client((host.strip("[]"), int(port)), options.volunteer, key, options.limit)
 
 
 def sync_folder(options, key, held):
@@ -355,16 +186,19 @@ def sync_folder(options, key, held):
             screen.show(notice, is_held=True)
             unshown.discard(notice)
 
-    phone = connect(options, key)
-    carry_all(phone, load_sealed(held))
+    client = connect(options, key)
+    carry_all(client, load_sealed(held))
     own = [path for path, notice in held.items() if notice.is_for(options.volunteer)]
     flush_folder(options.folder, own)
 
-    # An emergency that has only expired by this phone's clock is left out, so the server sends it.
-    for notice in phone.sync(stored - unshown):
+    def keep(notice):
         if notice not in stored:
             save(options.folder, notice)
-        screen.show(notice, is_held=notice in stored)
+            screen.show(notice, is_held=False)
+        elif notice in unshown:  # It has only expired by this phone's clock, since the server sent it.
+            screen.show(notice, is_held=True)
+
+    Exchange(client, stored - unshown, keep).run()
 
 
 def compose(options):
@@ -430,7 +264,7 @@ def main():
     options = parse_arguments()
     key = bytes.fromhex(os.environ.get("PHONE_KEY") or sys.exit("set PHONE_KEY"))
     composed = compose(options) if options.command in ("post", "write") else None
-    if options.command == "write":  # With no network, even making a Phone can fail.
+    if options.command == "write":  # With no network, even making a Client can fail.
         return write_sealed(options, key, composed)
 
     options.folder.mkdir(parents=True, exist_ok=True)
@@ -438,14 +272,14 @@ def main():
     if options.command == "sync":
         return sync_folder(options, key, held)
 
-    phone = connect(options, key)
+    client = connect(options, key)
     if options.command == "post":
-        print("posted", phone.post(composed).hex())
+        print("posted", client.post(composed).hex())
         save(options.folder, composed)
     else:
         for path, notice in held.items():
             if notice.author == options.volunteer and time.time() < notice.expires + 7 * 86400:
-                show_receipts(phone, path, notice)
+                show_receipts(client, path, notice)
 
 
 if __name__ == "__main__":

@@ -7,9 +7,9 @@ import sys
 from unittest import mock
 
 sys.dont_write_bytecode = True
-from helpers import KEYS, TOMORROW, fresh_server, phone_of, run, run_apart, running_server, write_roster
+from helpers import KEYS, TOMORROW, fresh_server, client_of, run, run_apart, running_server, write_roster
+from client import OFFER, TOKEN, Client
 from notices import id_of, write_notice
-from phone import OFFER, TOKEN, Phone
 
 
 @fresh_server()
@@ -37,7 +37,7 @@ def a_new_key_shows_the_emergencies_once_more():
 @fresh_server()
 def a_text_is_printed_as_one_harmless_line_and_stored_unchanged():
     road = write_notice(1, 1, TOMORROW, [2], b"Road\nclosed\x1b[2J\xff")
-    phone_of(1).post(road)
+    client_of(1).post(road)
     assert run_apart(2, "escapes", "sync") == (0, ["urgent from 1: Road closed [2J\ufffd"], [])
     assert pathlib.Path(f"escapes/{id_of(road).hex()}.notice").read_bytes() == road
 
@@ -67,7 +67,7 @@ def receipts_leaves_out_a_notice_that_expired_over_a_week_ago():
 
 @fresh_server()
 def the_smallest_limit_offers_three_notices_at_a_time():
-    try_once, pair_counts = Phone.try_once, []
+    try_once, pair_counts = Client.try_once, []
 
     def watched_try(self, kind, body):
         reply = try_once(self, kind, body)
@@ -77,7 +77,7 @@ def the_smallest_limit_offers_three_notices_at_a_time():
 
     written = [run(1, "seven", "write", f"--hours={hours}", "routine", "Rice", "2")[0][0] for hours in range(1, 8)]
     shutil.copytree("seven", "narrow")
-    with mock.patch.object(Phone, "try_once", watched_try):
+    with mock.patch.object(Client, "try_once", watched_try):
         assert run(4, "narrow", "--limit", "64", "sync") == ([line.replace("written", "carried") for line in written], [])
     assert pair_counts == [3, 3, 1]
 

@@ -17,12 +17,12 @@ from unittest import mock
 sys.dont_write_bytecode = True
 from helpers import KEYS, PORT, TOMORROW, fresh_server, run, run_apart, run_to, running_server, write_roster
 import phone
+from client import CARRY, FETCH, LARGER, LIST, LISTS, NOTED, OFFER, REFUSED, SUMMARY, TRY_LATER, Client, Refused
+from exchange import sketch_of
 from notices import URGENCIES, Notice, id_of, seal_of, write_notice
-from phone import CARRY, FETCH, LARGER, LIST, LISTS, NOTED, OFFER, REFUSED, SUMMARY, TRY_LATER
-from phone import Phone, sketch_of
 
 EXPIRIES = itertools.count(TOMORROW)
-AUTHOR = Phone(("127.0.0.1", PORT), 1, KEYS[1])
+AUTHOR = Client(("127.0.0.1", PORT), 1, KEYS[1])
 
 
 def post(addressee, text):
@@ -100,7 +100,7 @@ class Disk:
 
 def watched_sync(volunteer, folder, disk):
     """Checks each id as the phone names it. Returns the kinds of request that named any."""
-    kinds, ask = set(), Phone.ask
+    kinds, ask = set(), Client.ask
 
     def check(kind, ids):
         for id in ids:
@@ -118,8 +118,8 @@ def watched_sync(volunteer, folder, disk):
 
     with (
         mock.patch("os.fsync", disk.fsync),
-        mock.patch("phone.Phone.ask", watched_ask),
-        mock.patch("phone.sketch_of", watched_sketch),
+        mock.patch("client.Client.ask", watched_ask),
+        mock.patch("exchange.sketch_of", watched_sketch),
     ):
         run(volunteer, folder, "sync")
     return kinds
@@ -191,7 +191,7 @@ def writing_needs_no_network_and_outlasts_a_power_cut():
         disk, folder = Disk(failing_sync), pathlib.Path(f"village-{failing_sync}/notices")
         with (
             mock.patch("os.fsync", disk.fsync),
-            mock.patch("phone.socket", None),
+            mock.patch("client.socket", None),
             contextlib.suppress(OSError),
         ):
             output, warnings = run(1, folder, "write", "--hours", "1", "urgent", "Boats", "3", "2")
@@ -243,13 +243,13 @@ def post_refuses_just_what_write_does():
     def outcome(command, arguments):
         """Returns why it was refused, or else None. The server must take whatever is sent as well formed."""
         shutil.rmtree("alike", ignore_errors=True)
-        with mock.patch.object(Phone, "send", autospec=True, side_effect=Phone.send) as send:
+        with mock.patch.object(Client, "send", autospec=True, side_effect=Client.send) as send:
             try:
                 run(1, "alike", command, *arguments)
             except SystemExit as stop:
                 assert not send.called and not os.path.exists("alike"), arguments
                 return stop.code
-            except phone.Refused as refusal:
+            except Refused as refusal:
                 assert refusal.reason != b"\1", arguments
 
     for hours, text, addressees in itertools.product(
@@ -276,7 +276,7 @@ def put_sealed(folder, text, urgency=2, expires=TOMORROW):
 
 def recorded_sync(volunteer, folder, *options):
     """Returns a sync's output, the number of pairs in each of its offers, and how many carries it sent."""
-    with mock.patch.object(Phone, "ask", autospec=True, side_effect=Phone.ask) as ask:
+    with mock.patch.object(Client, "ask", autospec=True, side_effect=Client.ask) as ask:
         output, [] = run(volunteer, folder, *options, "sync")
     sent = [call.args[1:] for call in ask.call_args_list]
     return output, [len(body) / 24 for kind, body in sent if kind == OFFER], sum(kind == CARRY for kind, _ in sent)
@@ -324,7 +324,7 @@ def each_live_sealed_notice_is_offered_once_and_carried_in_order():
 def check_own_notice_arrives(folder, failed, sound):
     """Checks that phone 4's sync names some notices, carries the others, and then gets its own."""
     road = write_notice(5, 1, next(EXPIRIES), [4], b"Road closed")
-    Phone(("127.0.0.1", PORT), 5, KEYS[5]).post(road)
+    Client(("127.0.0.1", PORT), 5, KEYS[5]).post(road)
     files = set(os.listdir(folder))
     output, warnings = run(4, folder, "sync")
     assert output == carried(sound) + ["urgent from 5: Road closed"], output
@@ -350,7 +350,7 @@ def bad_seals_and_refusals_do_not_stop_a_sync():
 
 
 def a_bad_link_or_a_busy_server_leaves_carrying_to_the_next_sync():
-    try_once = Phone.try_once
+    try_once = Client.try_once
     for folder, is_hit, reply, try_count, failed_count in [
         ("busy", lambda kind, body: kind == CARRY and len(body) > 500, (REFUSED, TRY_LATER), 3, 3),
         ("narrow", lambda kind, body: len(body) > 500, None, 20, 3),
@@ -371,7 +371,7 @@ def a_bad_link_or_a_busy_server_leaves_carrying_to_the_next_sync():
         sizes = [1000, 900, 800, 30, 20, 10]
         ids = [put_sealed(folder, os.urandom(size), expires=next(EXPIRIES)) for size in sizes]
         failed, sound = ids[:failed_count], ids[failed_count:]
-        with mock.patch.object(Phone, "try_once", faulty_try):
+        with mock.patch.object(Client, "try_once", faulty_try):
             check_own_notice_arrives(folder, ["can't offer"] if is_hit(OFFER, b"") else failed, sound)
         assert len(hits) == try_count, folder
         check_own_notice_arrives(folder, [], failed)
@@ -445,7 +445,7 @@ def post_full_inbox(folder):
 
 
 def an_emergency_is_stored_before_the_request_that_follows_a_failed_summary():
-    ask, steps = Phone.ask, []
+    ask, steps = Client.ask, []
 
     def watched_ask(self, kind, body):
         is_stored = os.path.exists(f"early/{id_of(boats).hex()}.notice")
@@ -455,7 +455,7 @@ def an_emergency_is_stored_before_the_request_that_follows_a_failed_summary():
 
     with fresh_server():
         [boats, *_], lines = post_full_inbox("early")
-        with mock.patch.object(Phone, "ask", watched_ask):
+        with mock.patch.object(Client, "ask", watched_ask):
             assert run(2, "early", "sync") == ([BOATS_LINE] + lines, [])
         assert steps[:2] == [(False, SUMMARY, LISTS), (True, LIST, NOTED)]
         times, unconfirmed = AUTHOR.receipts(id_of(boats))
@@ -504,7 +504,7 @@ def an_early_emergency_is_shown_and_kept_when_the_server_stops():
 
 
 def each_emergency_is_printed_once_however_the_summaries_are_split():
-    ask, early = Phone.ask, set()
+    ask, early = Client.ask, set()
 
     def watched_ask(self, kind, body):
         reply_kind, reply = ask(self, kind, body)
@@ -521,7 +521,7 @@ def each_emergency_is_printed_once_however_the_summaries_are_split():
     held, missing = some(100, 2, 1), sorted(some(120, 2, 1)[100:] + some(10, 2, 3), key=id_of)
     lines = [f"{URGENCIES[notice.urgency]} from 1: {notice.text.decode()}" for notice in emergencies + missing]
     for limit in ["64", "128", "200", "512"]:
-        with fresh_server(), mock.patch.object(Phone, "ask", watched_ask):
+        with fresh_server(), mock.patch.object(Client, "ask", watched_ask):
             for notice in emergencies + held + missing:
                 AUTHOR.post(notice)
             for notice in held:
@@ -616,7 +616,7 @@ def troubled_sync(volunteer, folder, draw):
     clock = draw.choice([[now], [now], [now + 2 * 86400], [now, now + 2 * 86400]])
     with (
         mock.patch("os.fsync", trouble.before(os.fsync)),
-        mock.patch.object(Phone, "ask", trouble.before(Phone.ask)),
+        mock.patch.object(Client, "ask", trouble.before(Client.ask)),
         mock.patch("time.time", lambda: draw.choice(clock)),
         contextlib.suppress(OSError, Killed, UnicodeError),
     ):

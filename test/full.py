@@ -8,9 +8,10 @@ import struct
 import sys
 
 sys.dont_write_bytecode = True
-from helpers import TOMORROW, fill_memory, phone_of, running_server, write_roster
+from helpers import TOMORROW, client_of, exchange_with, fill_memory, running_server, write_roster
+from client import FETCH, LIST, LISTS, NOTED, NOTICES, SUMMARY
+from exchange import Exchange, sketch_of
 from notices import id_of, write_notice
-from phone import FETCH, LIST, LISTS, NOTED, NOTICES, SUMMARY, in_span, sketch_of
 
 
 def in_parallel(work, items, count):
@@ -22,9 +23,9 @@ def post_inbox(count):
     """Has volunteers 1 to 50 post notices for 100. Returns them."""
 
     def post_share(author):
-        phone = phone_of(author)
+        client = client_of(author)
         for notice in notices[author - 1 :: 50]:
-            phone.post(notice)
+            client.post(notice)
 
     notices = [write_notice(1 + number % 50, 2, TOMORROW, [100], b"%020d" % number) for number in range(count)]
     in_parallel(post_share, range(1, 51), 50)
@@ -32,9 +33,9 @@ def post_inbox(count):
 
 
 def check_sync(volunteer, notices, missing_count):
-    phone = phone_of(volunteer)
-    assert sorted(phone.sync(notices[missing_count:])) == sorted(notices[:missing_count]), volunteer
-    assert phone.ask(FETCH, bytes(10)) == (NOTICES, b"")
+    client = client_of(volunteer)
+    assert sorted(exchange_with(client, notices[missing_count:])) == sorted(notices[:missing_count]), volunteer
+    assert client.ask(FETCH, bytes(10)) == (NOTICES, b"")
 
 
 def with_full_memory(memory, fill, check, is_restarted):
@@ -62,20 +63,20 @@ def only_a_summary_that_is_too_large_falls_back_to_lists():
 
     def fill():
         notices = post_inbox(30_000)
-        phone_of(1).post(boats)
+        client_of(1).post(boats)
         fill_memory(1000, patience=1)
         return notices
 
     def check(notices):
-        phone, replies = phone_of(100, timeout=30), []
-        phone.ask(LIST, b"")  # This gets a token.
+        client, replies = client_of(100, timeout=30), []
+        client.ask(LIST, b"")  # This gets a token.
         for last in [254, 200, 150, 100, 50, 25, 0]:
-            held = in_span(map(id_of, notices), 0, last)
+            held = sorted(notice.id for notice in notices if notice.id[0] <= last)
             fingerprint = hashlib.sha256(b"".join(held)).digest()[:16]
             header = struct.pack(">BBBI16s", 1, 0, last, len(held), fingerprint)
-            replies.append(phone.try_once(SUMMARY, header + sketch_of(held, 8)))
+            replies.append(client.try_once(SUMMARY, header + sketch_of(held, 8)))
             if last == 254:
-                assert phone_of(1).receipts(id_of(next(each for each in notices[::50] if id_of(each) in held)))[0] == {}
+                assert client_of(1).receipts(id_of(next(each for each in notices[::50] if id_of(each) in held)))[0] == {}
 
         lists, noted = (LISTS, struct.pack(">8sHHH", id_of(boats), len(boats), 0, len(boats)) + boats), (NOTED, b"")
         assert replies[0] == lists and replies[-2:] == [noted] * 2 and set(replies) == {lists, noted}
@@ -102,31 +103,32 @@ def every_request_is_answered_until_a_full_mailbox_is_all_confirmed(memory, seed
     text_size, is_restarted = [(8, True), (1000, False), (1000, True), (8, False)][seed % 4]
 
     def check(notices):
-        phones = [phone_of(volunteer, timeout=30) for volunteer in range(101, 301)]
-        orders = [draw.sample(list(map(id_of, notices)), len(notices)) for _ in phones]
-        for phone in phones:
-            phone.ask(LIST, b"")  # This gets a token.
-            phone.ask = phone.try_once  # From now on, silence or a refusal fails the test.
+        clients = [client_of(volunteer, timeout=30) for volunteer in range(101, 301)]
+        orders = [draw.sample(notices, len(notices)) for _ in clients]
+        for client in clients:
+            client.ask(LIST, b"")  # This gets a token.
+            client.ask = client.try_once  # From now on, silence or a refusal fails the test.
 
-        def take_turn(phone, order, way):
+        def take_turn(client, order, way):
+            ids = b"".join(notice.id for notice in order[done : done + count])
             if way == "fetch":
-                kind, pieces = phone.ask(FETCH, bytes(10) + b"".join(order[done : done + count]))
+                kind, pieces = client.ask(FETCH, bytes(10) + ids)
                 assert kind == NOTICES and bool(pieces) == (done + count < len(order))
             elif way == "list":
-                assert phone.ask(LIST, b"".join(order[done : done + count])) == (NOTED, b"")
+                assert client.ask(LIST, ids) == (NOTED, b"")
             else:
-                list(phone.reconcile(set(order[: done + count]), set(), *way))
-                take_turn(phone, order, "list")
+                Exchange(client, order[: done + count], keep=lambda notice: None).settle(way)
+                take_turn(client, order, "list")
 
         done = 0
         while done < len(notices):
             count = draw.choice([1, 25, 50, 178])
-            spans = [(0, 255), (0, draw.randrange(256))]
-            ways = draw.choices(["fetch", "list", *spans], [20, 20, 1, 1], k=len(phones))
-            in_parallel(lambda turn: take_turn(*turn), zip(phones, orders, ways), 16)
+            spans = [range(256), range(draw.randrange(256) + 1)]
+            ways = draw.choices(["fetch", "list", *spans], [20, 20, 1, 1], k=len(clients))
+            in_parallel(lambda turn: take_turn(*turn), zip(clients, orders, ways), 16)
             done += count
-        assert all(phone.ask(FETCH, bytes(10)) == (NOTICES, b"") for phone in phones)
-        assert all(phone_of(newcomer).ask(FETCH, bytes(10)) == (NOTICES, b"") for newcomer in range(1, 101))
+        assert all(client.ask(FETCH, bytes(10)) == (NOTICES, b"") for client in clients)
+        assert all(client_of(newcomer).ask(FETCH, bytes(10)) == (NOTICES, b"") for newcomer in range(1, 101))
 
     with_full_memory(memory, lambda: fill_memory(text_size, patience=5), check, is_restarted)
 

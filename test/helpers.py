@@ -14,6 +14,8 @@ import time
 
 sys.path.insert(0, str(pathlib.Path(__file__).resolve().parent.parent / "demo"))
 import phone
+from client import LIST, POST, POSTED, REFUSED, TRY_LATER, Client
+from exchange import Exchange
 from notices import write_notice
 
 PORT = int(os.environ["PORT"])
@@ -43,23 +45,30 @@ def fresh_server(**settings):
     shutil.rmtree("data")
 
 
-def phone_of(volunteer, limit=1472, timeout=2):
-    return phone.Phone(("127.0.0.1", PORT), volunteer, KEYS[volunteer], limit, timeout)
+def client_of(volunteer, limit=1472, timeout=2):
+    return Client(("127.0.0.1", PORT), volunteer, KEYS[volunteer], limit, timeout)
+
+
+def exchange_with(client, held):
+    """Confirms the held notices, and returns the others in the order that they arrive."""
+    arrived = []
+    Exchange(client, held, arrived.append).run()
+    return arrived
 
 
 def fill_memory(text_size, most=100_000, patience=20):
     """Posts for 101 to 300 until `patience` in a row are refused, or `most` are taken. Returns those."""
-    authors, notices, refusals = [phone_of(author, timeout=30) for author in range(51, 61)], [], 0
+    authors, notices, refusals = [client_of(author, timeout=30) for author in range(51, 61)], [], 0
     for author in authors:
-        author.ask(phone.LIST, b"")  # This gets a token.
+        author.ask(LIST, b"")  # This gets a token.
     for author in itertools.cycle(authors):  # They take turns, to stay under the rate limit.
         notice = write_notice(author.volunteer, 2, TOMORROW, range(101, 301), os.urandom(text_size))
-        reply = author.try_once(phone.POST, notice)
-        if reply == (phone.POSTED, notice.id):
+        reply = author.try_once(POST, notice)
+        if reply == (POSTED, notice.id):
             notices.append(notice)
             refusals = 0
         else:
-            assert reply == (phone.REFUSED, phone.TRY_LATER)
+            assert reply == (REFUSED, TRY_LATER)
             refusals += 1
             time.sleep(0.1)  # After the first refusal, there's often room a second later.
         if refusals == patience or len(notices) == most:

@@ -13,7 +13,7 @@ from unittest import mock
 
 sys.dont_write_bytecode = True
 from helpers import PORT, fresh_server, run, run_apart, write_roster
-from phone import Phone
+from client import Client
 
 SERVER = ("127.0.0.1", PORT)
 
@@ -121,13 +121,13 @@ class SimulatedLink:
             finally:
                 self.longest_wait = max(self.longest_wait, self.now - began)
 
-        ask = Phone.ask
+        ask = Client.ask
         with (
             socket.socket(type=socket.SOCK_DGRAM) as self.wire,
             mock.patch("socket.socket", return_value=self),
             mock.patch("time.monotonic", lambda: self.now),
             mock.patch("time.sleep", sleep),
-            mock.patch.object(Phone, "ask", timed_ask),
+            mock.patch.object(Client, "ask", timed_ask),
         ):
             self.wire.settimeout(30)
             return run(*arguments)

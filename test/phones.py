@@ -10,13 +10,13 @@ import subprocess
 import sys
 
 sys.dont_write_bytecode = True
-from helpers import COMMAND, KEYS, PORT, TOMORROW, fill_memory, write_roster
+from helpers import COMMAND, KEYS, PORT, TOMORROW, exchange_with, fill_memory, write_roster
+from client import CARRY, FETCH, LIST, NOTED, REFUSED, REQUEST_OVERHEAD, SUMMARY, TOKEN, Client
+from exchange import WHOLE_SPAN, Exchange
 from notices import id_of, seal_of, write_notice
-from phone import CARRY, FETCH, LIST, NOTED, REFUSED, REQUEST_OVERHEAD, SUMMARY, TOKEN
-from phone import Phone
 
 
-class WatchedPhone(Phone):
+class WatchedClient(Client):
     """Checks each reply's size, counts what it sends, and can lose and repeat datagrams."""
 
     def __init__(self, volunteer, limit=1472, loss=0.0):
@@ -52,7 +52,7 @@ def in_parallel(work, items):
 def post_all(notices):
     def post_batch(batch):
         for notice in batch:
-            assert WatchedPhone(notice.author).post(notice) == id_of(notice)
+            assert WatchedClient(notice.author).post(notice) == id_of(notice)
 
     in_parallel(post_batch, [notices[start::32] for start in range(32)])
 
@@ -65,10 +65,10 @@ def numbered(count, authors, addressees):
     ]
 
 
-def sync_without(phone, notices, missing_count):
-    missing = set(phone.random.sample(notices, missing_count))
-    arrived = list(phone.sync([notice for notice in notices if notice not in missing]))
-    assert arrived == [notice for notice in notices if notice in missing], phone.volunteer
+def sync_without(client, notices, missing_count):
+    missing = set(client.random.sample(notices, missing_count))
+    arrived = exchange_with(client, [notice for notice in notices if notice not in missing])
+    assert arrived == [notice for notice in notices if notice in missing], client.volunteer
 
 
 def scattered_notices_on_bad_links():
@@ -77,12 +77,12 @@ def scattered_notices_on_bad_links():
     post_all(notices)
 
     def sync(volunteer):
-        phone = WatchedPhone(volunteer, [64, 128, 512, 65535][volunteer % 4], loss=0.1)
-        sync_without(phone, notices, [0, 3, 40, 150, 300][volunteer % 5])
+        client = WatchedClient(volunteer, [64, 128, 512, 65535][volunteer % 4], loss=0.1)
+        sync_without(client, notices, [0, 3, 40, 150, 300][volunteer % 5])
 
     in_parallel(sync, addressees)
     for notice in notices[::50]:
-        times, unconfirmed = WatchedPhone(notice.author, limit=64).receipts(id_of(notice))
+        times, unconfirmed = WatchedClient(notice.author, limit=64).receipts(id_of(notice))
         assert list(times) == list(addressees) and unconfirmed == 0
 
 
@@ -90,9 +90,9 @@ def a_large_inbox_costs_little_to_summarize():
     notices = numbered(10_000, range(30, 50), [3, 4, 5])
     post_all(notices)
     for volunteer, missing_count, most_bytes in [(3, 5, 2_000), (4, 500, 30_000), (5, 5_000, 45_000)]:
-        phone = WatchedPhone(volunteer)
-        sync_without(phone, notices, missing_count)
-        spent = phone.bytes_sent[SUMMARY] + phone.bytes_sent[LIST]
+        client = WatchedClient(volunteer)
+        sync_without(client, notices, missing_count)
+        spent = client.bytes_sent[SUMMARY] + client.bytes_sent[LIST]
         print(f"{missing_count} missing of 10,000: {spent} bytes of summaries and lists")
         assert spent <= most_bytes
 
@@ -103,42 +103,50 @@ def carried_notices_count_toward_their_authors_quota():
         return notice, seal_of(notice, KEYS[author])
 
     def carry_share(start):
-        carrier = WatchedPhone(101 + start)
+        carrier = WatchedClient(101 + start)
         for notice, seal in on_record[start::32]:
             assert carrier.carry(notice, seal) == id_of(notice)
 
     on_record, extra, carriers_own = [sealed(1, number) for number in range(10_000)], sealed(1, -1), sealed(4, 0)
     in_parallel(carry_share, range(32))
 
-    carrier = WatchedPhone(4)
+    carrier = WatchedClient(4)
     carrier.timeout = 30
     assert list(carrier.offer(on_record + [extra])) == [extra]
     assert carrier.try_once(CARRY, extra[1] + extra[0]) == (REFUSED, b"\7")
     assert carrier.carry(*on_record[0]) == id_of(on_record[0][0])
-    assert WatchedPhone(1).carry(*carriers_own) == id_of(carriers_own[0])
+    assert WatchedClient(1).carry(*carriers_own) == id_of(carriers_own[0])
 
 
 def datagrams_of_the_wrong_size_are_ignored():
-    phone = WatchedPhone(6)
-    phone.timeout = 0.2
-    phone.socket.send(b"")
+    client = WatchedClient(6)
+    client.timeout = 0.2
+    client.socket.send(b"")
     for size in [1_473, 65_507]:
         try:
-            phone.try_once(LIST, bytes(size - REQUEST_OVERHEAD))
+            client.try_once(LIST, bytes(size - REQUEST_OVERHEAD))
         except TimeoutError:
             continue
         raise AssertionError(f"{size} bytes were answered")
 
-    phone.timeout = 10
-    assert phone.try_once(LIST, bytes(1_472 - REQUEST_OVERHEAD))[0] == TOKEN
+    client.timeout = 10
+    assert client.try_once(LIST, bytes(1_472 - REQUEST_OVERHEAD))[0] == TOKEN
 
 
 def send_more_requests_than_can_be_remembered():
-    for phone in map(WatchedPhone, range(61, 301)):
-        phone.timeout = 30
-        phone.ask(LIST, b"")
+    for client in map(WatchedClient, range(61, 301)):
+        client.timeout = 30
+        client.ask(LIST, b"")
         for _ in range(1_100):
-            assert phone.try_once(LIST, b"") == (NOTED, b"")
+            assert client.try_once(LIST, b"") == (NOTED, b"")
+
+
+def summarize(client, held):
+    """Settles the summaries, and fetches nothing. Returns the emergencies that came early."""
+    arrived = []
+    exchange = Exchange(client, held, arrived.append)
+    exchange.settle(WHOLE_SPAN)
+    return [notice for notice in arrived if notice.id not in exchange.arrived_ids]
 
 
 def phones_can_confirm_when_memory_is_full():
@@ -146,18 +154,18 @@ def phones_can_confirm_when_memory_is_full():
     post_all(notices)
     fill_memory(1000)
     send_more_requests_than_can_be_remembered()
-    sync_without(WatchedPhone(10), notices, 1)
+    sync_without(WatchedClient(10), notices, 1)
 
     # Each way to confirm works for any number of notices, up to the most that it can name.
-    phones = map(WatchedPhone, range(11, 40))
+    clients = map(WatchedClient, range(11, 40))
     for most, kind in [(179, LIST), (178, FETCH), (len(notices), SUMMARY)]:
         for count in [most >> halvings for halvings in range(8)]:
-            phone, ids, early = next(phones), [id_of(notice) for notice in notices[:count]], []
+            client, held, early = next(clients), notices[:count], []
             if kind == SUMMARY:
-                early = list(phone.reconcile(set(ids), set(notices[:count])))
+                early = summarize(client, held)
             else:
-                phone.ask(kind, (bytes(10) if kind == FETCH else b"") + b"".join(ids))
-            assert early + list(phone.sync([])) == notices[count:], count
+                client.ask(kind, (bytes(10) if kind == FETCH else b"") + b"".join(notice.id for notice in held))
+            assert early + exchange_with(client, []) == notices[count:], count
 
 
 def main():
@@ -171,14 +179,14 @@ def main():
         # The largest notice, and one confirmation of it, outlast a kill.
         largest = write_notice(1, 0, TOMORROW, range(101, 301), os.urandom(1000))
         post_all([largest])
-        assert list(WatchedPhone(101).sync([])) == [largest]
+        assert exchange_with(WatchedClient(101), []) == [largest]
         server.kill()
         server.wait()
         server = start_server()
-        assert list(WatchedPhone(101).sync([])) == []
-        for arrived in in_parallel(lambda each: list(WatchedPhone(each, 64).sync([])), range(102, 301)):
+        assert exchange_with(WatchedClient(101), []) == []
+        for arrived in in_parallel(lambda each: exchange_with(WatchedClient(each, 64), []), range(102, 301)):
             assert arrived == [largest]
-        assert len(WatchedPhone(1).receipts(id_of(largest))[0]) == 200
+        assert len(WatchedClient(1).receipts(id_of(largest))[0]) == 200
 
         assert subprocess.run(COMMAND, timeout=30).returncode == 3, "the data is in use"
         server.terminate()

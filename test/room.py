@@ -6,29 +6,30 @@ import struct
 import sys
 
 sys.dont_write_bytecode = True
-from helpers import KEYS, TOMORROW, fill_memory, fresh_server, phone_of, write_roster
+from helpers import KEYS, TOMORROW, fill_memory, fresh_server, client_of, write_roster
+from client import CARRY, FETCH, LIST, NOTICES, OFFER, POST, POSTED, RECEIPTS, SUMMARY
+from exchange import sketch_of
 from notices import id_of, write_notice
-from phone import CARRY, FETCH, LIST, NOTICES, OFFER, POST, POSTED, RECEIPTS, SUMMARY, sketch_of
 
 
 def send_many(volunteers, count, kind, body):
     """Has each volunteer in turn send a request `count` times. Returns the kinds of the replies."""
-    phone, kinds = phone_of(volunteers[0], timeout=30), set()
-    phone.ask(LIST, b"")  # This gets a token, which is the same for everyone at this address.
+    client, kinds = client_of(volunteers[0], timeout=30), set()
+    client.ask(LIST, b"")  # This gets a token, which is the same for everyone at this address.
     for volunteer in volunteers:
-        phone.key = KEYS[volunteer]
+        client.key = KEYS[volunteer]
         for sent in range(0, count, 50):
             for _ in range(sent, min(sent + 50, count)):
-                signed = struct.pack(">BH4sH8sB", 1, volunteer, os.urandom(4), 64, phone.token, kind) + body
-                phone.send(signed + phone.tag(b"request" + signed))
-            kinds.update(phone.receive()[4] for _ in range(sent, min(sent + 50, count)))
+                signed = struct.pack(">BH4sH8sB", 1, volunteer, os.urandom(4), 64, client.token, kind) + body
+                client.send(signed + client.tag(b"request" + signed))
+            kinds.update(client.receive()[4] for _ in range(sent, min(sent + 50, count)))
     return kinds
 
 
 def posts_are_taken_after_many_fetches(memory, volunteer_count):
     write_roster(range(1, volunteer_count + 1))
     with fresh_server(STET_MEMORY=memory):
-        author, step = phone_of(1, timeout=30), volunteer_count // 20
+        author, step = client_of(1, timeout=30), volunteer_count // 20
         author.ask(LIST, b"")
         for first in range(1, volunteer_count, step):
             assert send_many(range(first, first + step), 1_100, FETCH, bytes(10)) == {NOTICES}
