@@ -9,14 +9,13 @@ import random
 import select
 import shutil
 import socket
-import subprocess
 import sys
 import time
 from unittest import mock
 
 sys.dont_write_bytecode = True
-from helpers import KEYS, PORT, TOMORROW, fresh_server, run, run_apart, run_to, running_server, write_roster
-import phone
+from helpers import KEYS, PORT, TOMORROW, fresh_server, result_of, run, run_apart, run_to, running_server
+from helpers import start_apart, write_roster
 from client import CARRY, FETCH, LARGER, LIST, LISTS, NOTED, OFFER, REFUSED, SUMMARY, TRY_LATER, Client, Refused
 from exchange import sketch_of
 from notices import URGENCIES, Notice, id_of, seal_of, write_notice
@@ -43,6 +42,7 @@ def put_file(folder, notice, contents):
     return path
 
 
+@fresh_server()
 def an_empty_file_is_skipped_and_replaced():
     boats = post(2, b"Boats needed at Johi")
     path = put_file("empty", boats, b"")
@@ -52,6 +52,7 @@ def an_empty_file_is_skipped_and_replaced():
     assert run(2, "empty", "sync") == ([], [])
 
 
+@fresh_server()
 def a_notice_that_cannot_be_synced_is_not_confirmed():
     rice = post(3, b"Rice at the school")
     with mock.patch("os.fsync", side_effect=OSError), contextlib.suppress(OSError):
@@ -59,6 +60,7 @@ def a_notice_that_cannot_be_synced_is_not_confirmed():
     assert confirmers(rice) == []
 
 
+@fresh_server()
 def a_held_notice_is_not_printed_as_new_when_the_phones_clock_is_fast():
     boats, rice = post(7, b"Boats needed at Johi"), write_notice(1, 2, TOMORROW, [7], b"Rice")
     AUTHOR.post(rice)
@@ -125,6 +127,7 @@ def watched_sync(volunteer, folder, disk):
     return kinds
 
 
+@fresh_server()
 def whatever_fails_only_notices_that_would_survive_a_power_cut_are_named():
     kinds, folder = set(), pathlib.Path("card/notices")
     for passed_count, missing_count in [(0, 2), (2, 2), (2, 20)]:
@@ -147,6 +150,7 @@ def whatever_fails_only_notices_that_would_survive_a_power_cut_are_named():
     assert kinds == {FETCH, LIST, SUMMARY}
 
 
+@fresh_server()
 def every_command_skips_just_the_files_that_are_not_whole():
     cut = [post(5, b"cut %2d" % size) for size in range(16)]
     zeroed = post(5, b"zeroed")
@@ -208,10 +212,6 @@ def writing_needs_no_network_and_outlasts_a_power_cut():
 
 
 def a_malformed_notice_is_not_written():
-    def write(*arguments):
-        command = [sys.executable, phone.__file__, "1", "unwritten", "write", *arguments]
-        return subprocess.run(command, env=os.environ | {"PHONE_KEY": KEYS[1].hex()}, capture_output=True, text=True)
-
     for word, arguments in [
         ("text", ["routine", "", "2"]),
         ("text", ["routine", "é" * 500 + "x", "2"]),
@@ -220,14 +220,14 @@ def a_malformed_notice_is_not_written():
         *[("number", ["routine", "rice", addressee]) for addressee in ["-1", "65536"]],
         *[("expiry", [f"--hours={hours}", "routine", "rice", "2"]) for hours in ["1e9", "-1e9", "inf", "nan"]],
     ]:
-        result = write(*arguments)
-        [why] = result.stderr.splitlines()
-        assert (result.returncode, result.stdout) == (1, "") and word in why, why
+        code, output, [why] = run_apart(1, "unwritten", "write", *arguments)
+        assert (code, output) == (1, []) and word in why, why
         assert not os.path.exists("unwritten")
-    assert write("routine", "é" * 500, "0", *map(str, range(200))).returncode == 0
+    assert run_apart(1, "unwritten", "write", "routine", "é" * 500, "0", *map(str, range(200)))[0] == 0
 
 
 def post_says_at_once_what_is_wrong_with_a_notice():
+    """No server is running, so it can't be the one to say."""
     for why, arguments in [
         ("its text must be 1 to 1000 bytes", ["ٻ" * 720, "2"]),
         ("a volunteer's number is from 0 to 65535", ["Boats", "70000"]),
@@ -239,6 +239,7 @@ def post_says_at_once_what_is_wrong_with_a_notice():
         assert not os.path.exists("unposted")
 
 
+@fresh_server()
 def post_refuses_just_what_write_does():
     def outcome(command, arguments):
         """Returns why it was refused, or else None. The server must take whatever is sent as well formed."""
@@ -305,6 +306,7 @@ def notices_are_carried_out_of_a_village():
         assert output == ["emergency from 1: Boats needed at Johi", "routine from 1: Rice at the school"]
 
 
+@fresh_server()
 def each_live_sealed_notice_is_offered_once_and_carried_in_order():
     ids = [put_sealed("boat", b"rice", i // 40, TOMORROW + i % 40) for i in range(120)]
     for id in ids[::3]:
@@ -332,6 +334,7 @@ def check_own_notice_arrives(folder, failed, sound):
     assert files < set(os.listdir(folder))
 
 
+@fresh_server()
 def bad_seals_and_refusals_do_not_stop_a_sync():
     failed = [write("mixed", "emergency", text, to) for text, to in [("empty", "2"), ("flipped", "2"), ("lost", "99")]]
     sound = write("mixed", "routine", "sound", "2")
@@ -349,6 +352,7 @@ def bad_seals_and_refusals_do_not_stop_a_sync():
     check_own_notice_arrives("mixed", failed, [])
 
 
+@fresh_server()
 def a_bad_link_or_a_busy_server_leaves_carrying_to_the_next_sync():
     try_once = Client.try_once
     for folder, is_hit, reply, try_count, failed_count in [
@@ -377,6 +381,7 @@ def a_bad_link_or_a_busy_server_leaves_carrying_to_the_next_sync():
         check_own_notice_arrives(folder, [], failed)
 
 
+@fresh_server()
 def a_carried_file_that_cannot_be_synced_does_not_stop_a_sync():
     id, fsync = put_sealed("worn", b"worn"), os.fsync
 
@@ -389,6 +394,7 @@ def a_carried_file_that_cannot_be_synced_does_not_stop_a_sync():
         check_own_notice_arrives("worn", [], [id])
 
 
+@fresh_server()
 def a_notice_that_is_still_on_its_way_hides_no_receipts():
     arrived = write("author", "routine", "arrived", "2")
     assert run(1, "author", "sync") == (carried([arrived]), [])
@@ -397,6 +403,7 @@ def a_notice_that_is_still_on_its_way_hides_no_receipts():
     assert output == ["arrived: confirmed by [], and 1 to go"] and on_its_way in warning
 
 
+@fresh_server()
 def notices_that_the_server_does_not_know_hide_no_receipts():
     for number in range(6):
         run(4, "unknown", "post", "routine", f"notice {number}", "2")
@@ -410,6 +417,7 @@ def notices_that_the_server_does_not_know_hide_no_receipts():
     assert len(warnings) == 2 and all(any(path.name in line for line in warnings) for path in [cut, forged])
 
 
+@fresh_server()
 def no_other_file_changes_an_authors_receipts():
     folder, draw = pathlib.Path("littered"), random.Random(1)
     for text in ["Boats", "Rice", "Tents"]:
@@ -475,9 +483,7 @@ def an_early_emergency_is_shown_and_kept_when_the_server_stops():
         [boats, *_], lines = post_full_inbox("cut-off")
         relay.bind(("127.0.0.1", 0))
         relay.settimeout(30)
-        command = [sys.executable, phone.__file__, "--server", "%s:%d" % relay.getsockname(), "2", "cut-off", "sync"]
-        settings = {"PHONE_KEY": KEYS[2].hex(), "PYTHONUNBUFFERED": ""}
-        sync = subprocess.Popen(command, env=os.environ | settings, stdout=subprocess.PIPE, text=True)
+        sync = start_apart(2, "cut-off", "--server", "%s:%d" % relay.getsockname(), "sync")
         while True:
             datagram, sender = relay.recvfrom(2048)
             if sender[1] != PORT:
@@ -494,7 +500,7 @@ def an_early_emergency_is_shown_and_kept_when_the_server_stops():
             pass
         was_printed = bool(select.select([sync.stdout], [], [], 0)[0])
 
-    assert sync.communicate(timeout=60)[0].splitlines() == [BOATS_LINE] and sync.returncode == 1 and was_printed
+    assert result_of(sync, timeout=60)[:2] == (1, [BOATS_LINE]) and was_printed
     assert pathlib.Path(f"cut-off/{id_of(boats).hex()}.notice").read_bytes() == boats
     with running_server():
         assert confirmers(boats) == []
@@ -627,6 +633,7 @@ def troubled_sync(volunteer, folder, draw):
     return screen.getvalue().decode(errors="replace").splitlines(), is_clean
 
 
+@fresh_server()
 def whatever_happens_an_emergency_is_shown_before_it_is_confirmed(seed):
     draw, emergencies, shown, settled = random.Random(seed), [], {2: set(), 3: set()}, {2: set(), 3: set()}
     folders = {volunteer: pathlib.Path(f"drawn-{seed}-{volunteer}") for volunteer in shown}
@@ -662,26 +669,24 @@ def whatever_happens_an_emergency_is_shown_before_it_is_confirmed(seed):
 
 def main():
     write_roster(range(1, 10))
-    with fresh_server():
-        an_empty_file_is_skipped_and_replaced()
-        a_notice_that_cannot_be_synced_is_not_confirmed()
-        a_held_notice_is_not_printed_as_new_when_the_phones_clock_is_fast()
-        whatever_fails_only_notices_that_would_survive_a_power_cut_are_named()
-        every_command_skips_just_the_files_that_are_not_whole()
-        writing_needs_no_network_and_outlasts_a_power_cut()
-        a_malformed_notice_is_not_written()
-        post_refuses_just_what_write_does()
+    an_empty_file_is_skipped_and_replaced()
+    a_notice_that_cannot_be_synced_is_not_confirmed()
+    a_held_notice_is_not_printed_as_new_when_the_phones_clock_is_fast()
+    whatever_fails_only_notices_that_would_survive_a_power_cut_are_named()
+    every_command_skips_just_the_files_that_are_not_whole()
+    writing_needs_no_network_and_outlasts_a_power_cut()
+    a_malformed_notice_is_not_written()
+    post_refuses_just_what_write_does()
 
     post_says_at_once_what_is_wrong_with_a_notice()
     notices_are_carried_out_of_a_village()
-    with fresh_server():
-        bad_seals_and_refusals_do_not_stop_a_sync()
-        each_live_sealed_notice_is_offered_once_and_carried_in_order()
-        a_bad_link_or_a_busy_server_leaves_carrying_to_the_next_sync()
-        a_carried_file_that_cannot_be_synced_does_not_stop_a_sync()
-        a_notice_that_is_still_on_its_way_hides_no_receipts()
-        notices_that_the_server_does_not_know_hide_no_receipts()
-        no_other_file_changes_an_authors_receipts()
+    bad_seals_and_refusals_do_not_stop_a_sync()
+    each_live_sealed_notice_is_offered_once_and_carried_in_order()
+    a_bad_link_or_a_busy_server_leaves_carrying_to_the_next_sync()
+    a_carried_file_that_cannot_be_synced_does_not_stop_a_sync()
+    a_notice_that_is_still_on_its_way_hides_no_receipts()
+    notices_that_the_server_does_not_know_hide_no_receipts()
+    no_other_file_changes_an_authors_receipts()
 
     an_emergency_is_stored_before_the_request_that_follows_a_failed_summary()
     an_early_emergency_that_is_already_held_is_not_printed_as_new()
@@ -693,8 +698,7 @@ def main():
     held_emergencies_are_shown_by_expiry_even_with_no_network()
     an_emergency_is_not_confirmed_until_the_output_works()
     for seed in range(20):
-        with fresh_server():
-            whatever_happens_an_emergency_is_shown_before_it_is_confirmed(seed)
+        whatever_happens_an_emergency_is_shown_before_it_is_confirmed(seed)
 
 
 main()

@@ -40,6 +40,7 @@ def running_server(**settings):
 
 @contextlib.contextmanager
 def fresh_server(**settings):
+    """Runs a server, and then removes its data. As a decorator, it gives a test a server of its own."""
     with running_server(**settings):
         yield
     shutil.rmtree("data")
@@ -89,13 +90,25 @@ def run(volunteer, folder, *command):
     return output.getvalue().splitlines(), errors.getvalue().splitlines()
 
 
-def run_apart(volunteer, folder, *command, encoding="utf-8", has_key=True, **options):
-    """Runs a command in a process of its own. Returns its exit code, and the lines of its two outputs."""
+def start_apart(volunteer, folder, *command, encoding="utf-8", has_key=True, **options):
+    """Starts a command in a process of its own."""
     arguments = [sys.executable, phone.__file__, "--server", f"127.0.0.1:{PORT}", str(volunteer), folder, *command]
     settings = {"PHONE_KEY": KEYS[volunteer].hex(), "PYTHONIOENCODING": encoding, "PYTHONUNBUFFERED": ""}
     environment = os.environ | settings
     if not has_key:
         del environment["PHONE_KEY"]
     options = {"stdout": subprocess.PIPE, "stderr": subprocess.PIPE} | options
-    result = subprocess.run(arguments, env=environment, encoding=encoding, timeout=90, **options)
-    return result.returncode, (result.stdout or "").splitlines(), result.stderr.splitlines()
+    return subprocess.Popen(arguments, env=environment, encoding=encoding, **options)
+
+
+def result_of(process, timeout=90):
+    """Waits for a command. Returns its exit code, and the lines of its two outputs."""
+    try:
+        output, errors = process.communicate(timeout=timeout)
+    finally:
+        process.kill()
+    return process.returncode, (output or "").splitlines(), errors.splitlines()
+
+
+def run_apart(*arguments, **options):
+    return result_of(start_apart(*arguments, **options))
