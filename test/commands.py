@@ -7,7 +7,8 @@ import sys
 from unittest import mock
 
 sys.dont_write_bytecode = True
-from helpers import KEYS, TOMORROW, fresh_server, client_of, run, run_apart, running_server, write_roster
+from helpers import KEYS, TOMORROW, client_of, fresh_server, run, run_apart, running_server, write_roster
+from folder_helpers import carried, write
 from client import OFFER, TOKEN, Client
 from notices import id_of, write_notice
 
@@ -59,9 +60,8 @@ def no_command_starts_without_a_key():
 
 @fresh_server()
 def receipts_leaves_out_a_notice_that_expired_over_a_week_ago():
-    run(1, "late", "write", "--hours", "-169", "routine", "Old", "2")
-    [written], [] = run(1, "late", "write", "--hours", "-167", "routine", "Late", "2")
-    id = written.removeprefix("written ")
+    write("late", "--hours", "-169", "routine", "Old", "2")
+    id = write("late", "--hours", "-167", "routine", "Late", "2")
     assert run_apart(1, "late", "receipts") == (0, [], [f"phone: {id} hasn't reached the server yet: Late"])
 
 
@@ -75,10 +75,10 @@ def the_smallest_limit_offers_three_notices_at_a_time():
             pair_counts.append(len(body) / 24)
         return reply
 
-    written = [run(1, "seven", "write", f"--hours={hours}", "routine", "Rice", "2")[0][0] for hours in range(1, 8)]
+    ids = [write("seven", f"--hours={hours}", "routine", "Rice", "2") for hours in range(1, 8)]
     shutil.copytree("seven", "narrow")
     with mock.patch.object(Client, "try_once", watched_try):
-        assert run(4, "narrow", "--limit", "64", "sync") == ([line.replace("written", "carried") for line in written], [])
+        assert run(4, "narrow", "--limit", "64", "sync") == (carried(ids), [])
     assert pair_counts == [3, 3, 1]
 
 
