@@ -1,6 +1,5 @@
 #!/usr/bin/env python3
 """Checks that phones can get and confirm every notice when the built server's memory is full."""
-import concurrent.futures
 import hashlib
 import random
 import shutil
@@ -8,15 +7,11 @@ import struct
 import sys
 
 sys.dont_write_bytecode = True
-from helpers import TOMORROW, client_of, exchange_with, fill_memory, running_server, write_roster
+from helpers import TOMORROW, client_of, exchange_with, fill_memory, in_parallel, running_server, with_token
+from helpers import write_roster
 from client import FETCH, LIST, LISTS, NOTED, NOTICES, SUMMARY
 from exchange import Exchange, sketch_of
 from notices import id_of, write_notice
-
-
-def in_parallel(work, items, count):
-    with concurrent.futures.ThreadPoolExecutor(count) as pool:
-        return list(pool.map(work, items))
 
 
 def post_inbox(count):
@@ -68,8 +63,7 @@ def only_a_summary_that_is_too_large_falls_back_to_lists():
         return notices
 
     def check(notices):
-        client, replies = client_of(100, timeout=30), []
-        client.ask(LIST, b"")  # This gets a token.
+        client, replies = with_token(client_of(100)), []
         for last in [254, 200, 150, 100, 50, 25, 0]:
             held = sorted(notice.id for notice in notices if notice.id[0] <= last)
             fingerprint = hashlib.sha256(b"".join(held)).digest()[:16]
@@ -103,10 +97,9 @@ def every_request_is_answered_until_a_full_mailbox_is_all_confirmed(memory, seed
     text_size, is_restarted = [(8, True), (1000, False), (1000, True), (8, False)][seed % 4]
 
     def check(notices):
-        clients = [client_of(volunteer, timeout=30) for volunteer in range(101, 301)]
+        clients = [with_token(client_of(volunteer)) for volunteer in range(101, 301)]
         orders = [draw.sample(notices, len(notices)) for _ in clients]
         for client in clients:
-            client.ask(LIST, b"")  # This gets a token.
             client.ask = client.try_once  # From now on, silence or a refusal fails the test.
 
         def take_turn(client, order, way):

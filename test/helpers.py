@@ -2,6 +2,7 @@
 
 The test runner sets PROGRAM and PORT, and starts each script in an empty folder.
 """
+import concurrent.futures
 import contextlib
 import io
 import itertools
@@ -41,13 +42,30 @@ def running_server(**settings):
 @contextlib.contextmanager
 def fresh_server(**settings):
     """Runs a server, and then removes its data. As a decorator, it gives a test a server of its own."""
-    with running_server(**settings):
-        yield
+    with running_server(**settings) as server:
+        yield server
     shutil.rmtree("data")
 
 
-def client_of(volunteer, limit=1472, timeout=2):
-    return Client(("127.0.0.1", PORT), volunteer, KEYS[volunteer], limit, timeout)
+def check_stops_cleanly(server):
+    server.terminate()
+    assert server.wait(30) == 0
+
+
+def in_parallel(work, items, count=32):
+    with concurrent.futures.ThreadPoolExecutor(count) as pool:
+        return list(pool.map(work, items))
+
+
+def client_of(volunteer, limit=1472):
+    return Client(("127.0.0.1", PORT), volunteer, KEYS[volunteer], limit)
+
+
+def with_token(client):
+    """Readies a client for requests that are each tried just once. It has a token, and waits long."""
+    client.timeout = 30
+    client.ask(LIST, b"")
+    return client
 
 
 def exchange_with(client, held):
@@ -59,9 +77,7 @@ def exchange_with(client, held):
 
 def fill_memory(text_size, most=100_000, patience=20):
     """Posts for 101 to 300 until `patience` in a row are refused, or `most` are taken. Returns those."""
-    authors, notices, refusals = [client_of(author, timeout=30) for author in range(51, 61)], [], 0
-    for author in authors:
-        author.ask(LIST, b"")  # This gets a token.
+    authors, notices, refusals = [with_token(client_of(author)) for author in range(51, 61)], [], 0
     for author in itertools.cycle(authors):  # They take turns, to stay under the rate limit.
         notice = write_notice(author.volunteer, 2, TOMORROW, range(101, 301), os.urandom(text_size))
         reply = author.try_once(POST, notice)

@@ -1,16 +1,15 @@
 #!/usr/bin/env python3
 """Runs the built server against the demo's phone, which shares no code with it."""
 import collections
-import concurrent.futures
 import os
 import pathlib
 import random
-import shutil
 import subprocess
 import sys
 
 sys.dont_write_bytecode = True
-from helpers import COMMAND, KEYS, PORT, TOMORROW, exchange_with, fill_memory, write_roster
+from helpers import COMMAND, KEYS, PORT, TOMORROW, check_stops_cleanly, exchange_with, fill_memory, fresh_server
+from helpers import in_parallel, running_server, with_token, write_roster
 from client import CARRY, FETCH, LIST, NOTED, REFUSED, REQUEST_OVERHEAD, SUMMARY, TOKEN, Client
 from exchange import WHOLE_SPAN, Exchange
 from notices import id_of, seal_of, write_notice
@@ -36,17 +35,6 @@ class WatchedClient(Client):
         if self.random.random() < self.loss:
             raise TimeoutError
         return reply
-
-
-def start_server(**settings):
-    server = subprocess.Popen(COMMAND, stdout=subprocess.PIPE, env=os.environ | settings)
-    assert server.stdout.readline() == b"ready\n"
-    return server
-
-
-def in_parallel(work, items):
-    with concurrent.futures.ThreadPoolExecutor(32) as pool:
-        return list(pool.map(work, items))
 
 
 def post_all(notices):
@@ -134,9 +122,8 @@ def datagrams_of_the_wrong_size_are_ignored():
 
 
 def send_more_requests_than_can_be_remembered():
-    for client in map(WatchedClient, range(61, 301)):
-        client.timeout = 30
-        client.ask(LIST, b"")
+    for volunteer in range(61, 301):
+        client = with_token(WatchedClient(volunteer))
         for _ in range(1_100):
             assert client.try_once(LIST, b"") == (NOTED, b"")
 
@@ -168,46 +155,47 @@ def phones_can_confirm_when_memory_is_full():
             assert early + exchange_with(client, []) == notices[count:], count
 
 
-def main():
-    write_roster(range(1, 301))
-    server = start_server()
-    try:
-        datagrams_of_the_wrong_size_are_ignored()
-        scattered_notices_on_bad_links()
-        a_large_inbox_costs_little_to_summarize()
+def the_largest_notice_and_one_confirmation_of_it_outlast_a_kill(server):
+    largest = write_notice(1, 0, TOMORROW, range(101, 301), os.urandom(1000))
+    post_all([largest])
+    assert exchange_with(WatchedClient(101), []) == [largest]
+    server.kill()
+    server.wait()
 
-        # The largest notice, and one confirmation of it, outlast a kill.
-        largest = write_notice(1, 0, TOMORROW, range(101, 301), os.urandom(1000))
-        post_all([largest])
-        assert exchange_with(WatchedClient(101), []) == [largest]
-        server.kill()
-        server.wait()
-        server = start_server()
+    with fresh_server() as restarted:  # It starts on the killed one's data.
         assert exchange_with(WatchedClient(101), []) == []
         for arrived in in_parallel(lambda each: exchange_with(WatchedClient(each, 64), []), range(102, 301)):
             assert arrived == [largest]
         assert len(WatchedClient(1).receipts(id_of(largest))[0]) == 200
 
         assert subprocess.run(COMMAND, timeout=30).returncode == 3, "the data is in use"
-        server.terminate()
-        assert server.wait(30) == 0
+        check_stops_cleanly(restarted)
 
-        shutil.rmtree("data")
-        server = start_server()
+
+def a_bad_roster_is_refused():
+    pathlib.Path("roster").write_text("1 short\n")
+    assert subprocess.run(COMMAND, timeout=30).returncode == 2
+
+
+def main():
+    write_roster(range(1, 301))
+
+    # These share a server, so that the last one restarts it on a large mailbox.
+    with running_server() as server:
+        datagrams_of_the_wrong_size_are_ignored()
+        scattered_notices_on_bad_links()
+        a_large_inbox_costs_little_to_summarize()
+        the_largest_notice_and_one_confirmation_of_it_outlast_a_kill(server)
+
+    with fresh_server() as server:
         carried_notices_count_toward_their_authors_quota()
-        server.terminate()
-        assert server.wait(30) == 0
+        check_stops_cleanly(server)
 
-        shutil.rmtree("data")
-        server = start_server(STET_MEMORY="96M")
+    with fresh_server(STET_MEMORY="96M") as server:
         phones_can_confirm_when_memory_is_full()
-        server.terminate()
-        assert server.wait(30) == 0
+        check_stops_cleanly(server)
 
-        pathlib.Path("roster").write_text("1 short\n")
-        assert subprocess.run(COMMAND, timeout=30).returncode == 2, "the roster is bad"
-    finally:
-        server.kill()
+    a_bad_roster_is_refused()
 
 
 main()

@@ -6,7 +6,7 @@ import struct
 import sys
 
 sys.dont_write_bytecode = True
-from helpers import KEYS, TOMORROW, fill_memory, fresh_server, client_of, write_roster
+from helpers import KEYS, TOMORROW, client_of, fill_memory, fresh_server, with_token, write_roster
 from client import CARRY, FETCH, LIST, NOTICES, OFFER, POST, POSTED, RECEIPTS, SUMMARY
 from exchange import sketch_of
 from notices import id_of, write_notice
@@ -14,8 +14,7 @@ from notices import id_of, write_notice
 
 def send_many(volunteers, count, kind, body):
     """Has each volunteer in turn send a request `count` times. Returns the kinds of the replies."""
-    client, kinds = client_of(volunteers[0], timeout=30), set()
-    client.ask(LIST, b"")  # This gets a token, which is the same for everyone at this address.
+    client, kinds = with_token(client_of(volunteers[0])), set()  # One token does for everyone at this address.
     for volunteer in volunteers:
         client.key = KEYS[volunteer]
         for sent in range(0, count, 50):
@@ -29,8 +28,7 @@ def send_many(volunteers, count, kind, body):
 def posts_are_taken_after_many_fetches(memory, volunteer_count):
     write_roster(range(1, volunteer_count + 1))
     with fresh_server(STET_MEMORY=memory):
-        author, step = client_of(1, timeout=30), volunteer_count // 20
-        author.ask(LIST, b"")
+        author, step = with_token(client_of(1)), volunteer_count // 20
         for first in range(1, volunteer_count, step):
             assert send_many(range(first, first + step), 1_100, FETCH, bytes(10)) == {NOTICES}
             rice = write_notice(1, 2, TOMORROW, [2], b"rice %d" % first)
