@@ -1,5 +1,5 @@
-// Requests that arrive when memory is nearly full. A scene stops no task, so test/room.py has the
-// rest.
+// Requests that arrive when memory is nearly full. A scene stops no task, so the rest are in
+// test/room_for_posts.py and test/syncing_when_full.py.
 import runtime
 import server/scenarios
 import ./phones { phone, post_all, posted, refused, with_server }

@@ -1,62 +1,16 @@
 #!/usr/bin/env python3
-"""Runs the built server against the demo's phone, which shares no code with it."""
-import collections
+"""Runs the built server against the demo phone's client, which shares no code with it."""
 import os
 import pathlib
-import random
 import subprocess
 import sys
 
 sys.dont_write_bytecode = True
-from helpers import COMMAND, KEYS, PORT, TOMORROW, check_stops_cleanly, exchange_with, fill_memory, fresh_server
-from helpers import in_parallel, running_server, with_token, write_roster
-from client import CARRY, FETCH, LIST, NOTED, REFUSED, REQUEST_OVERHEAD, SUMMARY, TOKEN, Client
-from exchange import WHOLE_SPAN, Exchange
+from helpers import COMMAND, KEYS, TOMORROW, check_stops_cleanly, exchange_with, fresh_server, in_parallel
+from helpers import running_server, write_roster
+from watched import WatchedClient, numbered, post_all, sync_without
+from client import CARRY, LIST, REFUSED, REQUEST_OVERHEAD, SUMMARY, TOKEN
 from notices import id_of, seal_of, write_notice
-
-
-class WatchedClient(Client):
-    """Checks each reply's size, counts what it sends, and can lose and repeat datagrams."""
-
-    def __init__(self, volunteer, limit=1472, loss=0.0):
-        super().__init__(("127.0.0.1", PORT), volunteer, KEYS[volunteer], limit, timeout=1.0)
-        self.loss, self.random = loss, random.Random(volunteer)
-        self.bytes_sent = collections.Counter()
-
-    def send(self, datagram):
-        self.bytes_sent[datagram[17]] += len(datagram)
-        super().send(datagram)
-        if self.random.random() < self.loss:
-            super().send(datagram)
-
-    def receive(self):
-        reply = super().receive()
-        assert len(reply) <= min(self.limit, 1472), len(reply)
-        if self.random.random() < self.loss:
-            raise TimeoutError
-        return reply
-
-
-def post_all(notices):
-    def post_batch(batch):
-        for notice in batch:
-            assert WatchedClient(notice.author).post(notice) == id_of(notice)
-
-    in_parallel(post_batch, [notices[start::32] for start in range(32)])
-
-
-def numbered(count, authors, addressees):
-    """Returns notices in the order that they should arrive."""
-    return [
-        write_notice(authors[i % len(authors)], 3 * i // count, TOMORROW + i, addressees, b"rice %d" % i)
-        for i in range(count)
-    ]
-
-
-def sync_without(client, notices, missing_count):
-    missing = set(client.random.sample(notices, missing_count))
-    arrived = exchange_with(client, [notice for notice in notices if notice not in missing])
-    assert arrived == [notice for notice in notices if notice in missing], client.volunteer
 
 
 def scattered_notices_on_bad_links():
@@ -121,40 +75,6 @@ def datagrams_of_the_wrong_size_are_ignored():
     assert client.try_once(LIST, bytes(1_472 - REQUEST_OVERHEAD))[0] == TOKEN
 
 
-def send_more_requests_than_can_be_remembered():
-    for volunteer in range(61, 301):
-        client = with_token(WatchedClient(volunteer))
-        for _ in range(1_100):
-            assert client.try_once(LIST, b"") == (NOTED, b"")
-
-
-def summarize(client, held):
-    """Settles the summaries, and fetches nothing. Returns the emergencies that came early."""
-    arrived = []
-    exchange = Exchange(client, held, arrived.append)
-    exchange.settle(WHOLE_SPAN)
-    return [notice for notice in arrived if notice.id not in exchange.arrived_ids]
-
-
-def phones_can_confirm_when_memory_is_full():
-    notices = numbered(1_200, [1], range(10, 40))
-    post_all(notices)
-    fill_memory(1000)
-    send_more_requests_than_can_be_remembered()
-    sync_without(WatchedClient(10), notices, 1)
-
-    # Each way to confirm works for any number of notices, up to the most that it can name.
-    clients = map(WatchedClient, range(11, 40))
-    for most, kind in [(179, LIST), (178, FETCH), (len(notices), SUMMARY)]:
-        for count in [most >> halvings for halvings in range(8)]:
-            client, held, early = next(clients), notices[:count], []
-            if kind == SUMMARY:
-                early = summarize(client, held)
-            else:
-                client.ask(kind, (bytes(10) if kind == FETCH else b"") + b"".join(notice.id for notice in held))
-            assert early + exchange_with(client, []) == notices[count:], count
-
-
 def the_largest_notice_and_one_confirmation_of_it_outlast_a_kill(server):
     largest = write_notice(1, 0, TOMORROW, range(101, 301), os.urandom(1000))
     post_all([largest])
@@ -189,10 +109,6 @@ def main():
 
     with fresh_server() as server:
         carried_notices_count_toward_their_authors_quota()
-        check_stops_cleanly(server)
-
-    with fresh_server(STET_MEMORY="96M") as server:
-        phones_can_confirm_when_memory_is_full()
         check_stops_cleanly(server)
 
     a_bad_roster_is_refused()

@@ -7,10 +7,11 @@ import struct
 import sys
 
 sys.dont_write_bytecode = True
-from helpers import TOMORROW, client_of, exchange_with, fill_memory, in_parallel, running_server, with_token
-from helpers import write_roster
+from helpers import TOMORROW, check_stops_cleanly, client_of, exchange_with, fill_memory, fresh_server, in_parallel
+from helpers import running_server, with_token, write_roster
+from watched import WatchedClient, numbered, post_all, sync_without
 from client import FETCH, LIST, LISTS, NOTED, NOTICES, SUMMARY
-from exchange import Exchange, sketch_of
+from exchange import WHOLE_SPAN, Exchange, sketch_of
 from notices import id_of, write_notice
 
 
@@ -88,10 +89,44 @@ def many_phones_can_sync(memory, text_size, missing_count, patience=20):
     with_full_memory(memory, lambda: fill_memory(text_size, patience=patience), check, is_restarted=False)
 
 
+def send_more_requests_than_can_be_remembered():
+    for volunteer in range(61, 301):
+        client = with_token(WatchedClient(volunteer))
+        for _ in range(1_100):
+            assert client.try_once(LIST, b"") == (NOTED, b"")
+
+
+def summarize(client, held):
+    """Settles the summaries, and fetches nothing. Returns the emergencies that came early."""
+    arrived = []
+    exchange = Exchange(client, held, arrived.append)
+    exchange.settle(WHOLE_SPAN)
+    return [notice for notice in arrived if notice.id not in exchange.arrived_ids]
+
+
+def each_way_to_confirm_works_for_any_number_of_notices():
+    notices = numbered(1_200, [1], range(10, 40))
+    post_all(notices)
+    fill_memory(1000)
+    send_more_requests_than_can_be_remembered()
+    sync_without(WatchedClient(10), notices, 1)
+
+    # Each way goes up to the most that it can name.
+    clients = map(WatchedClient, range(11, 40))
+    for most, kind in [(179, LIST), (178, FETCH), (len(notices), SUMMARY)]:
+        for count in [most >> halvings for halvings in range(8)]:
+            client, held, early = next(clients), notices[:count], []
+            if kind == SUMMARY:
+                early = summarize(client, held)
+            else:
+                client.ask(kind, (bytes(10) if kind == FETCH else b"") + b"".join(notice.id for notice in held))
+            assert early + exchange_with(client, []) == notices[count:], count
+
+
 def every_request_is_answered_until_a_full_mailbox_is_all_confirmed(memory, seed):
     """Confirming takes most memory when every phone is equally far along, each in an order of its own.
 
-    Only slow/full.py runs this, since a development build needs more memory than is kept for it.
+    Only slow/syncing_when_full.py runs this, since a development build needs more memory than is kept for it.
     """
     draw = random.Random(seed)
     text_size, is_restarted = [(8, True), (1000, False), (1000, True), (8, False)][seed % 4]
@@ -131,6 +166,9 @@ def main():
     a_phone_with_a_large_inbox_can_sync("32M", 16_000, is_restarted=True, patience=5)
     only_a_summary_that_is_too_large_falls_back_to_lists()
     many_phones_can_sync("32M", text_size=1000, missing_count=3, patience=5)
+    with fresh_server(STET_MEMORY="96M") as server:
+        each_way_to_confirm_works_for_any_number_of_notices()
+        check_stops_cleanly(server)
 
 
 if __name__ == "__main__":
