@@ -15,14 +15,6 @@ import ./seals { Seal }
 import ./summary { Retry, Summary }
 import ./wire { Reply, Room }
 
-// A long list is confirmed in several changes. Once memory is nearly full, the store only allows
-// about 40 confirmations in one, and a request may not have the memory for that many.
-const confirmations_per_change = 50
-const confirmations_per_small_change = 20
-
-// The most memory that decoding a summary takes, for each notice that it covers.
-const bytes_per_covered = 128
-
 // However short a summary is, decoding it takes about 0.5 us for each notice that it covers.
 const max_covered_at_once = 1_000_000
 const covered_per_volunteer = rate.Rate { name: "covered", n: 100_000, burst: max_covered_at_once }
@@ -230,9 +222,7 @@ fn reconcile(caller: Volunteer, summary: Summary, room: Room, arrival: Arrival) 
 
   // Lists take little memory, however many notices the phone holds.
   covered = database.state().count_deliveries(caller, summary.span)
-  if not memory.can_spare(covered * bytes_per_covered) {
-    return ask_again(caller, summary, :lists, room)
-  }
+  if not memory.can_decode_summary(covered) { return ask_again(caller, summary, :lists, room) }
 
   charge_for_summary(caller, covered, arrival)
   addressed = database.state().addressed_to(caller, summary.span, Clock.now())
@@ -266,13 +256,7 @@ fn confirm(caller: Volunteer, held: [NoticeId]) {
   }
 
   ids = unconfirmed(caller, held)
-  batch_size = if memory.is_nearly_full() {
-    confirmations_per_small_change
-  } else {
-    confirmations_per_change
-  }
-
-  for batch in ids.chunks(batch_size) {
+  for batch in ids.chunks(memory.confirmations_per_change()) {
     invariant every id in ids {
       is_settled(caller, id) or _rest.remaining().any(later => later.has(id))
     }

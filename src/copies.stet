@@ -139,5 +139,5 @@ pub fn Histories.fit_in(edit self, room: Size) {
 // Records that a request has arrived. Returns none for a copy that isn't to be answered.
 pub fn admit(caller: Volunteer, id: RequestId) -> Arrival? {
   if memory.room_for_recent_requests() is some(room) { Requests.fit_in(room) }
-  Requests.admit(caller, id, Clock.monotonic(), memory.can_shared_values_grow())
+  Requests.admit(caller, id, Clock.monotonic(), memory.can_recent_requests_grow())
 }
