@@ -115,7 +115,7 @@ pub fn answer(
 
   // A notice is only looked up or posted on its author's word.
   claim before Mailbox.has_posted(_, notice) { is_from_author(notice, roster, caller, request) }
-  claim before Mailbox.post(_, notice, _) { is_from_author(notice, roster, caller, request) }
+  claim before Mailbox.post(_, notice, _, _) { is_from_author(notice, roster, caller, request) }
 
   carry_out(roster, caller, request, room, arrival) catch e {
     match e {
@@ -184,12 +184,7 @@ fn post(roster: Roster, notice: Notice) -> Reply {
   }
 
   has_room = memory.has_room_for_post(copies.Requests.size())
-  changes.save((mailbox, tx) => {
-    is_new = not mailbox.has_posted(notice)
-    mailbox.post(notice, tx.now)
-    if is_new and not has_room { fail Refusal.try_later }  // A notice's own faults come first.
-  })
-
+  changes.save((mailbox, tx) => mailbox.post(notice, tx.now, has_room))
   :posted(notice.id())
 }
 

@@ -188,7 +188,7 @@ pub proof fn new_mailbox_is_valid() { claim Mailbox {}.is_valid() }
 
 // A phone can retry, since posting a notice again normally changes nothing. But if a fast clock has
 // removed it too soon, it's put back for those who haven't confirmed it.
-pub fn Mailbox.post(edit self, notice: Notice, now: Moment) fails Refusal {
+pub fn Mailbox.post(edit self, notice: Notice, now: Moment, has_room: Bool = true) fails Refusal {
   claim if succeeds and not (old @postings).has(notice.id()) {
     @notices.row(notice.id()) == notice
       and every addressee in notice.addressees { @awaits(addressee, notice.id(), now) }
@@ -207,11 +207,12 @@ pub fn Mailbox.post(edit self, notice: Notice, now: Moment) fails Refusal {
     @notices.row(other) == (old @notices).row(other) or @notices.row(other) == notice
   }
 
-  // A new notice is accepted if its expiry and its author's quota allow.
+  // A new notice is accepted if its expiry, its author's quota and the room in memory allow.
   claim if not (old @postings).has(notice.id()) {
     succeeds
       == (now < notice.expires <= now + 24h * 366
-        and (old @postings).count_by(it => it.author, notice.author) < 10_000)
+        and (old @postings).count_by(it => it.author, notice.author) < 10_000
+        and has_room)
   }
 
   id = notice.id()
@@ -234,6 +235,8 @@ pub fn Mailbox.post(edit self, notice: Notice, now: Moment) fails Refusal {
   if @postings.count_by(it => it.author, notice.author) >= max_postings_per_author {
     fail :over_quota
   }
+
+  if not has_room { fail :try_later }  // This is last, since waiting wouldn't mend the others.
 
   @postings.insert(id, posting)
   @enqueue(notice, notice.addressees)

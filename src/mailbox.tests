@@ -73,8 +73,26 @@ test "an author's quota stops only that author's new notices" {
   var mailbox = Mailbox {}
   for i in 0..10_000 { mailbox.post(notice.parse(notice_bytes("{i}")), today) }
   expect mailbox.post(notice.parse(notice_bytes("one more")), today) fails :over_quota
+  expect mailbox.post(
+    notice.parse(notice_bytes("one more")),
+    today,
+    has_room: false,
+  ) fails :over_quota
   mailbox.post(notice.parse(notice_bytes("0")), today)
   mailbox.post(notice.parse(notice_bytes("one more", author: chand)), today)
+}
+
+test "a lack of room only refuses a new notice that has no fault of its own" {
+  var mailbox = Mailbox {}
+  (rice, boats) = (notice.parse(notice_bytes("rice")), notice.parse(notice_bytes("boats")))
+  mailbox.post(rice, today)
+  expect mailbox.post(boats, today, has_room: false) fails :try_later
+  expect mailbox.post(boats, expiry, has_room: false) fails :bad_expiry
+
+  // Even one that a fast clock removed is put back.
+  _ = mailbox.sweep(expiry, 9)
+  mailbox.post(rice, today, has_room: false)
+  expect mailbox.notices.all().values() == [rice] and not mailbox.has_posted(boats)
 }
 
 test "a sweep removes a notice when it expires, and its receipts a week later" {

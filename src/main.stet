@@ -63,7 +63,7 @@ fn handle_datagram(socket: net.Socket, gate: Gate, datagram: Datagram) {
   }
 
   // No notice is posted unless its author's key signed its post or sealed it, byte for byte.
-  claim before Mailbox.post(_, notice, _) {
+  claim before Mailbox.post(_, notice, _, _) {
     datagram.bytes.be16(1) is some(caller)
       and envelope.is_signed_by(datagram.bytes, gate.roster, caller)
       and answers.is_from_author(notice, gate.roster, caller, envelope.request_in(datagram.bytes))

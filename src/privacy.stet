@@ -195,16 +195,23 @@ pub proof fn offers_reveal_nothing(a: Mailbox, b: Mailbox, offered: Offered, ros
   claim a.wants(offered, roster) == b.wants(offered, roster)
 }
 
-// A post or a carry is refused or not by the postings alone, which hold no text and no receipts.
-pub fn posts_reveal_nothing(edit a: Mailbox, edit b: Mailbox, notice: Notice, now: Moment) -> Bool
-    fails nothing {
+// A post or a carry is refused or not by the room in memory and the postings alone, which hold no
+// text and no receipts.
+pub fn posts_reveal_nothing(
+  edit a: Mailbox,
+  edit b: Mailbox,
+  notice: Notice,
+  now: Moment,
+  has_room: Bool,
+) -> Bool fails nothing {
   claim if identical(old a.postings, old b.postings) { result }
 
   a.has_posted(notice) == b.has_posted(notice)
-    and refusal_of_post(edit a, notice, now) == refusal_of_post(edit b, notice, now)
+    and refusal_of_post(edit a, notice, now, has_room)
+      == refusal_of_post(edit b, notice, now, has_room)
 }
 
-fn refusal_of_post(edit mailbox: Mailbox, notice: Notice, now: Moment) -> Refusal? {
-  mailbox.post(notice, now) catch reason { return reason }
+fn refusal_of_post(edit mailbox: Mailbox, notice: Notice, now: Moment, has_room: Bool) -> Refusal? {
+  mailbox.post(notice, now, has_room) catch reason { return reason }
   none
 }
