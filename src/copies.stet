@@ -18,7 +18,10 @@ const answers_at_once = 3
 const max_answers = 50
 
 // Smaller histories would give back only part of their memory when they're freed.
-const first_capacity = 64
+const reserved_count = 64
+
+// A history that can't grow may still fill the room that was reserved for it.
+const max_remembered_without_growing = reserved_count
 
 // The most bytes that each takes, with the spare room in its collection.
 const seen_size = 48
@@ -46,7 +49,12 @@ fn Seen.try_answer(edit self, now: MonotonicTime) -> Bool {
 type History { seen: Deque<Seen> = Deque() }
   claim @seen.size <= 2_000
 
-fn History.admit(edit self, id: RequestId, now: MonotonicTime, can_grow: Bool) -> Arrival? {
+fn History.look_up_or_add(
+  edit self,
+  id: RequestId,
+  now: MonotonicTime,
+  can_grow: Bool,
+) -> Arrival? {
   // Only a request that isn't known counts as new, and it always does.
   claim (result == :new) == every at in 0..(old @seen).size { (old @seen)[at].id != id }
 
@@ -75,9 +83,9 @@ fn History.admit(edit self, id: RequestId, now: MonotonicTime, can_grow: Bool) -
 }
 
 fn History.add(edit self, latest: Seen, can_grow: Bool = true) {
-  if @seen.is_empty() { @seen.reserve(first_capacity) }
-  capacity = if can_grow { max_remembered } else { first_capacity }
-  if @seen.size >= capacity { @seen.pop_front() }
+  if @seen.is_empty() { @seen.reserve(reserved_count) }
+  most = if can_grow { max_remembered } else { max_remembered_without_growing }
+  if @seen.size >= most { @seen.pop_front() }
   @seen.push_back(latest)
 }
 
@@ -107,7 +115,7 @@ pub fn Histories.admit(
   if not can_grow and not @by_volunteer.has(caller) { return :new }
   edit history = @by_volunteer.get_or_insert(caller, History {})
   count = history.seen.size
-  arrival = history.admit(id, now, can_grow)
+  arrival = history.look_up_or_add(id, now, can_grow)
   if history.seen.size > count { @seen_count += 1 }
   arrival
 }
