@@ -1,4 +1,4 @@
-// Carries out each request. A reply is only made once the request's change is on disk.
+// Performs each request. A reply is only made once the request's change is on disk.
 import error
 import sha256
 import server/rate
@@ -117,7 +117,7 @@ pub fn answer(
   claim before Mailbox.has_posted(_, notice) { is_from_author(notice, roster, caller, request) }
   claim before Mailbox.post(_, notice, _, _) { is_from_author(notice, roster, caller, request) }
 
-  carry_out(roster, caller, request, room, arrival) catch e {
+  perform(roster, caller, request, room, arrival) catch e {
     match e {
       Refusal(reason) => :refused(reason)
       error.Error(failure) => {
@@ -128,7 +128,7 @@ pub fn answer(
   }
 }
 
-fn carry_out(
+fn perform(
   roster: Roster,
   caller: Volunteer,
   request: [u8],

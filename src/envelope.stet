@@ -10,7 +10,7 @@ const header_size = 9 + tokens.size
 const tag_size = 16
 const reply_overhead = 4 + tag_size
 
-// The most that UDP carries in one Ethernet frame.
+// The most that UDP fits in one Ethernet frame.
 pub const max_datagram_size = 1_472
 
 type Tag = List<u8> where it.size == tag_size
@@ -88,15 +88,15 @@ pub fn open(datagram: [u8], roster: Roster) -> Envelope? {
   }
 }
 
-pub spec fn carries(datagram: [u8], reply: Reply) -> Bool {
+pub spec fn holds_reply(datagram: [u8], reply: Reply) -> Bool {
   datagram.size > 20 and reply.is_spelled_by(datagram[4..datagram.size - 16])
 }
 
-// Returns the datagram that carries `reply` back to the caller. Its signature covers the request's,
+// Returns the datagram that takes `reply` back to the caller. Its signature covers the request's,
 // so that it can't be passed off as the reply to another.
-pub fn Envelope.seal(self, reply: Reply) -> List<u8> {
+pub fn Envelope.wrap_reply(self, reply: Reply) -> List<u8> {
   claim result.size == reply.size() + reply_overhead
-  claim carries(result, reply)
+  claim holds_reply(result, reply)
 
   var datagram = List<u8>()
   datagram.put_be32(@nonce)

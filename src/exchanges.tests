@@ -15,7 +15,7 @@ with scenarios
 type Event =
   | nothing
   | new_notice
-  | carried_notice_is_posted
+  | held_notice_is_posted
   | hour_passes
   | sweep
   | chand_confirms
@@ -84,11 +84,11 @@ fn World.happen(edit self, event: Event) {
   match event {
     :nothing | :reply_is_lost => {}
     :new_notice => @add_notice(:server)
-    :carried_notice_is_posted => {
-      edit carried =
+    :held_notice_is_posted => {
+      edit held =
         @notices.first_where(each => not each.is_posted and now < each.expires) else return
-      post_all([carried.bytes])
-      carried.is_posted = true
+      post_all([held.bytes])
+      held.is_posted = true
     }
     :hour_passes => {
       move_clock(1h)

@@ -20,14 +20,14 @@ pub fn Gate.respond(self, datagram: [u8], sender: addr.Addr) -> List<u8>? {
   call = try envelope.open(datagram, @roster)
   now = Clock.now()
   if not @issuer.accepts(call.token, sender, now) {
-    return call.seal(:token(@issuer.issue(sender, now)))
+    return call.wrap_reply(:token(@issuer.issue(sender, now)))
   }
 
   // This comes after the token, so that old datagrams can't push a volunteer's latest out of mind,
   // and copies from another address cost them nothing. A surplus copy isn't told to try later,
   // since that could reach the phone ahead of its real answer.
   arrival = try copies.admit(call.caller, call.id())
-  call.seal(@reply_to(call, arrival))
+  call.wrap_reply(@reply_to(call, arrival))
 }
 
 fn Gate.reply_to(self, call: Envelope, arrival: Arrival) -> Reply {

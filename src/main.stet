@@ -92,7 +92,7 @@ fn handle_datagram(socket: net.Socket, gate: Gate, datagram: Datagram) {
     bytes.get(4) is some(0 | 7) or any answers.answer(_, caller, request, _, _) returned answer {
       envelope.is_signed_by(datagram.bytes, gate.roster, caller)
         and request == envelope.request_in(datagram.bytes)
-        and envelope.carries(bytes, answer)
+        and envelope.holds_reply(bytes, answer)
     }
   }
 
