@@ -91,7 +91,7 @@ fn History.add(edit self, latest: Seen, can_grow: Bool = true) {
 
 pub type Histories { by_volunteer: Map<Volunteer, History>, seen_count: Size }
 
-pub shared port Requests = Histories { admit, fit_in, size }
+pub shared port Requests = Histories { record, fit_in, size }
 
 pub fn Histories.new() -> Histories { Histories { by_volunteer: Map(), seen_count: 0 } }
 
@@ -101,7 +101,7 @@ pub fn Histories.size(self) -> Int {
   seen_size * @seen_count + history_size * Int(caller_count)
 }
 
-pub fn Histories.admit(
+pub fn Histories.record(
   edit self,
   caller: Volunteer,
   id: RequestId,
@@ -147,5 +147,5 @@ pub fn Histories.fit_in(edit self, room: Size) {
 // Records that a request has arrived. Returns none for a copy that isn't to be answered.
 pub fn admit(caller: Volunteer, id: RequestId) -> Arrival? {
   if memory.room_for_recent_requests() is some(room) { Requests.fit_in(room) }
-  Requests.admit(caller, id, Clock.monotonic(), memory.can_recent_requests_grow())
+  Requests.record(caller, id, Clock.monotonic(), memory.can_recent_requests_grow())
 }

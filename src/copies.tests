@@ -221,26 +221,26 @@ test "each volunteer's latest 2,000 requests are known, or fewer when memory is 
   (room, known) = each((Size(100_000), 2_000), (Size(90_000), 32))
   var histories = Histories()
   now = Clock.monotonic()
-  for id in u64(1)..=3_000 { expect histories.admit(amina, id, now) == :new }
-  expect histories.admit(bilal, 3_000, now) == :new
+  for id in u64(1)..=3_000 { expect histories.record(amina, id, now) == :new }
+  expect histories.record(bilal, 3_000, now) == :new
   histories.fit_in(room)
 
   for age in 0..known {
     expected: Arrival = if age < 32 { :copy_of_recent } else { :copy_of_older }
-    expect histories.admit(amina, u64(3_000 - age), now) == expected
+    expect histories.record(amina, u64(3_000 - age), now) == expected
   }
 
-  expect histories.admit(amina, u64(3_000 - known), now) == :new
+  expect histories.record(amina, u64(3_000 - known), now) == :new
 }
 
 test "when too many volunteers have called, those who called last are still known" {
   var histories = Histories()
   start = Clock.monotonic()
   for volunteer in u16(0)..100 {
-    for id in u64(0)..40 { _ = histories.admit(volunteer, id, start + 1s * volunteer) }
+    for id in u64(0)..40 { _ = histories.record(volunteer, id, start + 1s * volunteer) }
   }
 
-  _ = histories.admit(0, 40, start + 100s)
+  _ = histories.record(0, 40, start + 100s)
   histories.fit_in(68_000)
   expect histories.size() <= 34_000
   expect histories.by_volunteer.keys() == [91, 92, 93, 94, 95, 96, 97, 98, 99, 0]
@@ -251,7 +251,7 @@ test "the size of the record is counted rightly" (calls: List<(u8, u8, Bool)>, r
   for (volunteer, id, can_grow) in calls {
     histories.fit_in(room)
     expect histories.size() <= room
-    _ = histories.admit(volunteer, id, Clock.monotonic(), can_grow)
+    _ = histories.record(volunteer, id, Clock.monotonic(), can_grow)
     expect histories.seen_count == histories.by_volunteer.values().sum(each => each.seen.size)
   }
 }
@@ -259,12 +259,12 @@ test "the size of the record is counted rightly" (calls: List<(u8, u8, Bool)>, r
 test "a record that can't grow still knows its volunteers' latest 64 requests" {
   var histories = Histories()
   now = Clock.monotonic()
-  _ = histories.admit(amina, 0, now)
-  for id in u64(1)..=100 { expect histories.admit(amina, id, now, false) == :new }
+  _ = histories.record(amina, 0, now)
+  for id in u64(1)..=100 { expect histories.record(amina, id, now, false) == :new }
   for id in u64(37)..=100 {
-    expect histories.admit(amina, id, now, false) is some(:copy_of_recent | :copy_of_older)
+    expect histories.record(amina, id, now, false) is some(:copy_of_recent | :copy_of_older)
   }
 
-  expect histories.admit(amina, 36, now, false) == :new
-  expect histories.admit(bilal, 0, now, false) == :new and histories.by_volunteer.size == 1
+  expect histories.record(amina, 36, now, false) == :new
+  expect histories.record(bilal, 0, now, false) == :new and histories.by_volunteer.size == 1
 }
