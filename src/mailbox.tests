@@ -15,6 +15,11 @@ test "a notice can be posted twice, but a different one can't take its id" {
   expect mailbox.notices.all().values() == [rice]
 }
 
+// Reads a queue to a given length, where the server stops once it has enough for a reply.
+fn Mailbox.first_notices(self, volunteer: Volunteer, now: Moment, count: u16) -> List<Notice> {
+  @notices_of(first_waits(@waiting, volunteer, now, count))
+}
+
 test "a queue goes by urgency and then by expiry, and has only that volunteer's live notices" {
   var mailbox = Mailbox {}
   notices = [
@@ -25,11 +30,11 @@ test "a queue goes by urgency and then by expiry, and has only that volunteer's 
   ].map(bytes => notice.parse(bytes))
   for each in reverse notices { mailbox.post(each, today) }
 
-  expect mailbox.queue(bilal, expiry - 1us, 9) == notices
-  expect mailbox.queue(bilal, expiry - 1us, 2) == notices[..2]
-  expect mailbox.queue(bilal, expiry, 9) == notices[..3]
-  expect mailbox.queue(chand, expiry, 9) == notices[1..2]
-  expect mailbox.queue(amina, expiry, 9).is_empty()
+  expect mailbox.first_notices(bilal, expiry - 1us, 9) == notices
+  expect mailbox.first_notices(bilal, expiry - 1us, 2) == notices[..2]
+  expect mailbox.first_notices(bilal, expiry, 9) == notices[..3]
+  expect mailbox.first_notices(chand, expiry, 9) == notices[1..2]
+  expect mailbox.first_notices(amina, expiry, 9).is_empty()
 }
 
 test "a reply is as full as if the whole queue had been read" (
@@ -43,7 +48,7 @@ test "a reply is as full as if the whole queue had been read" (
     mailbox.post(notice.parse(bytes), today)
   }
 
-  queue = mailbox.queue(bilal, today, u16(sizes.size))
+  queue = mailbox.first_notices(bilal, today, u16(sizes.size))
   resume = Resume { id: queue.first()?.id() else 0, offset }
   expect mailbox.next_pieces(bilal, resume, room, today) == pieces.pack(queue, resume, room)
   expect mailbox.emergency_pieces(bilal, room, today) == pieces.pack_whole(queue, room)
@@ -194,7 +199,7 @@ fn check_against(mailbox: Mailbox, model: [Modeled], now: Moment) {
       == theirs.map(each => each.notice.id()).sorted()
 
     missing = theirs.filter(each => not each.confirmed_by.has(volunteer)).map(each => each.notice)
-    expect mailbox.queue(volunteer, now, 999)
+    expect mailbox.first_notices(volunteer, now, 999)
       == missing.sorted_by(each => (Int(each.urgency), each.expires, each.id()))
 
     emergencies = missing.filter(each => each.urgency is :emergency)

@@ -58,8 +58,7 @@ pub fn Mailbox.next_pieces(
     @should_send(result, volunteer, resume, now)
   }
 
-  waits = first_waits(@waiting, volunteer, now, room / pieces.header_size)
-  pieces.pack(@queue(volunteer, now, @count_to_fill(waits, resume, room)), resume, room)
+  pieces.pack(@queue(volunteer, resume, room, now), resume, room)
 }
 
 // Returns how many of these notices a reply could need. When memory is full, a request can't hold
@@ -174,12 +173,22 @@ spec fn Mailbox.has_queue(
 
 spec fn place_of(notice: Notice) -> (u8, Moment) { (notice.urgency.rank, notice.expires) }
 
-// Returns the first `count` notices that wait for a volunteer and haven't expired. The most urgent
-// come first, and among those, the ones that expire soonest.
-fn Mailbox.queue(self, volunteer: Volunteer, now: Moment, count: u16) -> List<Notice> {
-  claim if @is_valid() { @has_queue(result, volunteer, now, count) }
+// Returns the first notices that wait for a volunteer and haven't expired, as many as a reply could
+// need. The most urgent come first, and among those, the ones that expire soonest.
+fn Mailbox.queue(
+  self,
+  volunteer: Volunteer,
+  resume: Resume,
+  room: u16,
+  now: Moment,
+) -> List<Notice> {
+  claim if @is_valid() { @has_queue(result, volunteer, now, result.size) }
+  claim if @is_valid() and room > pieces.header_size and result.is_empty() {
+    every id: NoticeId { not @is_missing(volunteer, id, now) }
+  }
 
-  @notices_of(first_waits(@waiting, volunteer, now, count))
+  waits = first_waits(@waiting, volunteer, now, room / pieces.header_size)
+  @notices_of(waits[..@count_to_fill(waits, resume, room)])
 }
 
 fn Mailbox.notices_of(self, waits: [Delivery]) -> List<Notice> {
