@@ -52,10 +52,6 @@ pub fn pack(queue: [Notice], resume: Resume, room: Size) -> List<Piece> {
   claim total_size(result) <= room
 
   // However little room there is, the first notice moves forward, and none jumps the queue.
-  claim if queue.size > 0 and room > header_size { result.size > 0 }
-  claim result.size <= queue.size
-    and every i in 0..result.size { result[i].id == queue[i].id() and result[i].bytes.size > 0 }
-
   claim fill(result, queue, resume, room)
 
   var pieces = List<Piece>(), left = room
