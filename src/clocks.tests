@@ -1,6 +1,6 @@
 // Posts and confirmations while the server's clock is set forward and back.
-import server/scenarios { checkpoint, move_clock, wait }
-import ./phones { noted, phone, post_all, posted, with_server }
+import server/scenarios { checkpoint, move_clock }
+import ./phones { noted, phone, post_all, posted, run_clock_fast, with_server }
 import ./samples { amina, bilal, chand, notice_bytes }
 
 with scenarios
@@ -10,9 +10,7 @@ test "a post that's repeated after a fast clock removed its notice delivers it t
     boats = notice_bytes("boats", to: [bilal, chand])
     post_all([boats])
     expect phone(bilal).list([boats]) == noted
-    move_clock(48h)
-    wait(1m)
-    move_clock(-48h)
+    run_clock_fast()
 
     expect phone(amina).post(boats) == posted(boats)
     expect phone(chand).inbox() == [boats]

@@ -1,39 +1,22 @@
 // Datagrams that arrive again, from an eavesdropper or from a phone whose reply was lost.
 import tasks
-import server/scenarios { checkpoint, move_clock, udp_connect_to, wait, write_bytes }
+import server/scenarios { checkpoint, move_clock, wait }
 import ./notice { Volunteer }
 import ./phones {
-  carrying, exchange, no_token, noted, notices_in, numbered, offering, phone, post_all, posted,
-  refused, summary_bytes, with_server,
+  carrying, exchange, fetching, listing, noted, notices_in, numbered, offering, opened, phone,
+  post_all, posted, posting, refused, summary_bytes, with_server,
 }
 import ./samples { amina, bilal, chand, id_of, notice_bytes }
+import ./waves { count_answered, is_answer, wave, wrap_all }
 
 with scenarios
 
 // Returns different datagrams that each have this request and a good token.
 fn datagrams(volunteer: Volunteer, request: [u8], count: Int) -> List<List<u8>> {
-  token = phone(volunteer).send(no_token, [])[1..]
-  List.filled_by(count, _ => phone(volunteer).wrap(token, request))
+  wrap_all(volunteer, List.filled(count, copy request))
 }
 
 fn datagram(volunteer: Volunteer, request: [u8]) -> List<u8> { datagrams(volunteer, request, 1)[0] }
-
-// Returns a reply's kind and body, or nothing if there was no reply.
-fn opened(reply: [u8]) -> List<u8> {
-  if reply.is_empty() { [] } else { reply[4..reply.size - 16] }
-}
-
-// Sends datagrams all at once, and returns their replies a tenth of a second later.
-fn wave(sent: [List<u8>]) -> List<List<u8>> {
-  (replies, _) = tasks.all(
-    () => tasks.map_index(sent.size, i => {
-      udp_connect_to("wave-{i}", 8090)
-      opened(write_bytes("wave-{i}", sent[i], 100ms).bytes())
-    }),
-    () => tasks.sleep(100ms),
-  )
-  replies
-}
 
 fn flood(overheard: List<u8>, per_second: Int, seconds: Int) {
   for _ in 0..10 * seconds { _ = wave(List.filled(per_second / 10, overheard)) }
@@ -42,7 +25,7 @@ fn flood(overheard: List<u8>, per_second: Int, seconds: Int) {
 test "a volunteer can post emergencies while their list is copied 1,000 times a second" {
   set_time_limit(120s)
   with_server(() => {
-    overheard = datagram(amina, [3])
+    overheard = datagram(amina, listing([]))
     expect opened(exchange("phone", overheard)) == noted
     boats = List.filled_by(10, i => notice_bytes("boats {i}", urgency: 0))
     flood(overheard, 1_000, 4)
@@ -76,7 +59,7 @@ test "a volunteer can summarize 2,000 notices while their summary is copied 90 t
 test "the same post is answered twenty times, two seconds apart, and delivered once" {
   with_server(() => {
     rice = notice_bytes("rice")
-    post = datagram(amina, concat([[1], rice]))
+    post = datagram(amina, posting(rice))
     for _ in 0..20 {
       expect wave([post]) == [posted(rice)]
       wait(1.9s)
@@ -90,19 +73,12 @@ test "a copy of a fetch doesn't bring a notice that has since been confirmed" {
   with_server(() => {
     rice = notice_bytes("Rice at the school")
     post_all([rice])
-    fetch = datagram(bilal, concat([[2], [0; 10]]))
+    fetch = datagram(bilal, fetching())
     expect notices_in(opened(exchange("phone", fetch))) == [rice]
     expect phone(bilal).list([rice]) == noted
     wait(2s)
     expect opened(exchange("phone", fetch)) == [2]
   })
-}
-
-fn is_answer(reply: [u8]) -> Bool { not reply.is_empty() and reply != refused(2) }
-
-// Sends datagrams at 2,500 a second.
-fn count_answered(sent: [List<u8>]) -> Int {
-  sent.chunks(250).map(batch => wave(batch).count(reply => is_answer(reply))).sum()
 }
 
 fn copies_of(overheard: [List<u8>], count: Int) -> List<List<u8>> {
@@ -114,9 +90,9 @@ fn every_kind() -> List<List<u8>> {
   boats = notice_bytes("boats", to: [chand], author: bilal)
   tents = notice_bytes("tents", to: [chand])
   [
-    concat([[1], boats]),
-    concat([[2], [0; 10]]),
-    [3],
+    posting(boats),
+    fetching(),
+    listing([]),
     concat([[4], id_of(boats).be_bytes(), [0, 0]]),
     summary_bytes([], 4),
     carrying(phone(amina).seal(tents), tents),
@@ -127,8 +103,8 @@ fn every_kind() -> List<List<u8>> {
 
 // Returns different datagrams from Bilal, which take each kind of request in turn.
 fn mixed_datagrams(count: Int) -> List<List<u8>> {
-  (token, requests) = (phone(bilal).send(no_token, [])[1..], every_kind())
-  List.filled_by(count, i => phone(bilal).wrap(token, requests[i % requests.size]))
+  requests = every_kind()
+  wrap_all(bilal, List.filled_by(count, i => requests[i % requests.size]))
 }
 
 test "copies of any of the latest 2,000 requests leave the whole allowance for new ones" {
@@ -164,7 +140,7 @@ test "copies of summaries cover a bounded number of notices, and leave new ones 
 test "a volunteer can't escape the allowance by sending each request twice" {
   set_time_limit(120s)
   with_server(() => {
-    twice = datagrams(bilal, [3], 5_000).flat_map(each => List.filled(2, each))
+    twice = datagrams(bilal, listing([]), 5_000).flat_map(each => List.filled(2, each))
     began = checkpoint().at
     answered = count_answered(twice)
     expect answered <= 2 * (2_000 + (checkpoint().at - began) / 10)
@@ -187,7 +163,7 @@ test "each kind of request is answered twenty times, while earlier ones are bein
 
 test "a datagram is answered three times at once, then once a second, and 50 times in all" {
   with_server(() => {
-    list = datagram(amina, [3])
+    list = datagram(amina, listing([]))
     expect wave(List.filled(5, list)).sorted() == [[], [], noted, noted, noted]
     for answers in 3..52 {
       wait(0.9s)
@@ -198,8 +174,8 @@ test "a datagram is answered three times at once, then once a second, and 50 tim
 
 test "a request that was told to try later is answered when the same datagram comes again" {
   with_server(() => {
-    expect count_answered(datagrams(amina, [3], 2_000)) == 2_000
-    extra = datagrams(amina, [3], 200)
+    expect count_answered(datagrams(amina, listing([]), 2_000)) == 2_000
+    extra = datagrams(amina, listing([]), 200)
     expect wave(extra).has(refused(2))
     wait(2s)
     expect wave(extra).all(reply => reply == noted)
@@ -208,9 +184,9 @@ test "a request that was told to try later is answered when the same datagram co
 
 test "datagrams whose token has ended don't make the server forget later ones" {
   with_server(() => {
-    stale = datagrams(amina, [3], 2_000)
+    stale = datagrams(amina, listing([]), 2_000)
     move_clock(2h)
-    list = datagram(amina, [3])
+    list = datagram(amina, listing([]))
     flood(list, 10, 50)
     expect stale.chunks(250).all(batch => wave(batch).all(reply => reply.first() == 7))
     expect count_answered([list]) == 0

@@ -3,7 +3,7 @@ import tasks
 import server/scenarios { checkpoint, move_clock, power_loss, set_disk_fault, start, stored_rows }
 import ./notice { Volunteer }
 import ./phones {
-  noted, phone, post_all, posted, summary_bytes, use_lists, whole_piece, with_server,
+  fetching, noted, phone, post_all, posted, summary_bytes, use_lists, whole_piece, with_server,
 }
 import ./samples { amina, bilal, chand, dawood, id_of, notice_bytes }
 
@@ -52,7 +52,7 @@ test "a failed first summary brings an emergency, which keeps waiting" {
     }
 
     expect phone(amina).receipts(boats()) == [4, 1, 0]
-    expect phone(bilal).ask(concat([[2], [u8(0); 10]])).starts_with(concat([[2], boats_piece()]))
+    expect phone(bilal).ask(fetching()).starts_with(concat([[2], boats_piece()]))
   })
 }
 

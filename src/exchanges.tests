@@ -4,8 +4,8 @@ import random
 import server/scenarios { checkpoint, move_clock, power_loss, start, stored_rows, wait }
 import ./notice { NoticeId }
 import ./phones {
-  Phone, ids_of, noted, phone, pieces_in, post_all, summary_bytes, use_lists, whole_piece,
-  with_server,
+  Phone, fetching, listing, noted, phone, pieces_in, post_all, summary_bytes, use_lists,
+  whole_piece, with_server,
 }
 import ./samples { bilal, chand, id_of, notice_bytes }
 
@@ -152,7 +152,7 @@ fn World.settle(edit self, first: u8, last: u8, attempt: u8, cells: Int) {
   @summary_replies.push((attempt, reply[0]))
   if reply[0] == 6 {
     expect reply == use_lists + @early_pieces(attempt, header_size: 1)
-    for batch in held.chunks(10) { expect @ask(concat([[3], ids_of(batch)]), batch) == noted }
+    for batch in held.chunks(10) { expect @ask(listing(batch), batch) == noted }
   } else if reply[0] == 5 {
     more_cells = reply.be32(2) else panic("`larger` has a count of cells")
     expect attempt < 3 and reply[1] == attempt + 1 and more_cells >= 2 * cells
@@ -166,8 +166,7 @@ fn World.settle(edit self, first: u8, last: u8, attempt: u8, cells: Int) {
 fn World.fetch_all(edit self) {
   var partial_id: NoticeId = 0, partial = List<u8>(), arrived = List<List<u8>>()
   for _ in 0..1_000 {
-    request = concat([[2], partial_id.be_bytes(), u16(partial.size).be_bytes(), ids_of(arrived)])
-    pieces = pieces_in(@ask(request, arrived))
+    pieces = pieces_in(@ask(fetching(partial_id, u16(partial.size), arrived), arrived))
     if pieces.is_empty() { return }
 
     arrived.clear()

@@ -2,7 +2,8 @@
 import tasks
 import server/scenarios { power_loss, set_disk_fault, start, stored_rows }
 import ./phones {
-  ids_of, noted, notices_in, numbered, phone, post_all, refused, summary_bytes, with_server,
+  exchange, fetching, listing, notices_in, numbered, opened, phone, post_all, refused,
+  summary_bytes, with_server,
 }
 import ./samples { bilal, chand, id_of, notice_bytes }
 
@@ -14,8 +15,8 @@ type Way = fetch | list | summary | summary_of_span
 fn holding(notice: List<u8>, way: Way) -> List<u8> {
   first_byte = u8(id_of(notice) >> 56)
   match way {
-    :fetch => concat([[2], [0; 10], ids_of([notice])])
-    :list => concat([[3], ids_of([notice])])
+    :fetch => fetching(held: [notice])
+    :list => listing([notice])
     :summary => summary_bytes([notice], 12)
     :summary_of_span => summary_bytes([notice], 12, first: first_byte, last: first_byte)
   }
@@ -49,11 +50,11 @@ test "if a sync fails, no copy of the request that arrived with it is acknowledg
   with_server(() => {
     rice = notice_bytes("rice")
     post_all([rice])
-    token = phone(bilal).send(phones.no_token, [])[1..]
+    token = phone(bilal).get_token()
     datagram = phone(bilal).wrap(token, holding(rice, way))
     set_disk_fault(:error)
-    replies = tasks.map_index(3, i => phones.exchange("copy-{i}", datagram))
-    expect replies.all(reply => reply.slice(4, 6) == refused(2))
+    replies = tasks.map_index(3, i => exchange("copy-{i}", datagram))
+    expect replies.all(reply => opened(reply) == refused(2))
   })
 }
 

@@ -7,10 +7,12 @@ import server/scenarios {
 }
 import ./notice { Volunteer }
 import ./phones {
-  Phone, carrying, exchange, ids_of, key_of, no_token, noted, notices_in, numbered, offering, phone,
-  post_all, posted, refused, restart_with, roster_of, summary_bytes, use_lists, with_server,
+  Phone, carrying, exchange, fetching, key_of, listing, no_token, noted, notices_in, numbered,
+  offering, opened, phone, post_all, posted, posting, refused, restart_with, roster_of,
+  summary_bytes, use_lists, with_server,
 }
-import ./samples { amina, bilal, chand, id_of, notice_bytes }
+import ./samples { amina, bilal, chand, colliding_notices, id_of, notice_bytes }
+import ./waves { ask_in_waves, is_answer }
 
 with scenarios
 
@@ -32,7 +34,7 @@ test "a notice for someone who isn't on the roster is refused" {
 
 test "of two notices that have one id, only the first is posted" {
   with_server(() => {
-    (first, second) = (notice_bytes("n dipcdbdblglpphpj"), notice_bytes("n jemhdlnddcopcmgj"))
+    (first, second) = colliding_notices()
     expect id_of(first) == id_of(second)
     post_all([first])
     expect phone(amina).post(second) == refused(4)
@@ -107,7 +109,7 @@ test "a list that ends partway through an id confirms nothing" {
   with_server(() => {
     rice = notice_bytes("rice")
     expect phone(amina).post(rice) == posted(rice)
-    expect phone(bilal).ask(concat([[3], ids_of([rice]), [0]])) == refused(1)
+    expect phone(bilal).ask(listing([rice]) + [0]) == refused(1)
     expect phone(bilal).inbox() == [rice]
   })
 }
@@ -308,13 +310,13 @@ test "receipts come in pages that fit the caller's limit" {
 
 // Returns the reply to each kind of request that might tell a volunteer something of a notice.
 fn pry(volunteer: Volunteer, notice: List<u8>) -> List<List<u8>> {
-  id = id_of(notice).be_bytes()
+  id = id_of(notice)
   unknown = numbered("not posted", 60)
   requests = [
-    concat([[1], notice]),
-    concat([[2], id, [0, 0]]),
-    concat([[2], id, [0, 12]]),
-    concat([[4], id, [0, 0]]),
+    posting(notice),
+    fetching(id),
+    fetching(id, offset: 12),
+    concat([[4], id.be_bytes(), [0, 0]]),
     carrying(phone(volunteer).seal(notice), notice),
     offering([phone(volunteer).pair(notice)]),
     summary_bytes([], 12),
@@ -392,8 +394,8 @@ test "a new key shuts out a lost phone, and its volunteer keeps their notices an
 
     restart_with([phone(amina), replacement])
     expect lost.list(rice).is_empty()
-    token = replacement.send(no_token, [])[1..]
-    expect lost.send(token, concat([[3], ids_of(rice)])).is_empty()
+    token = replacement.get_token()
+    expect lost.send(token, listing(rice)).is_empty()
     expect replacement.inbox() == rice[1..]
   })
 }
@@ -464,13 +466,13 @@ test "a datagram of over 1,472 bytes is ignored, and isn't cut to size" {
   with_server(() => {
     rice = notice_bytes("rice")
     post_all([rice])
-    token = phone(bilal).send(no_token, [])[1..]
+    token = phone(bilal).get_token()
     largest = phone(bilal).wrap(token, List.filled(1_439, u8(0)))
-    expect largest.size == 1_472 and exchange("large", largest).slice(4, 6) == refused(1)
+    expect largest.size == 1_472 and opened(exchange("large", largest)) == refused(1)
     expect exchange("large", largest + [0]).is_empty()
     expect phone(bilal).send(token, List.filled(1_440, u8(0))).is_empty()
 
-    expect phone(bilal).send(token, concat([[3], ids_of(List.filled(180, rice))])).is_empty()
+    expect phone(bilal).send(token, listing(List.filled(180, rice))).is_empty()
     expect phone(bilal).inbox() == [rice]
     expect phone(bilal).list(List.filled(179, rice)) == noted
     expect phone(bilal).inbox().is_empty()
@@ -493,7 +495,7 @@ test "a stranger, a wrong key and a change to any byte all get no reply" {
     expect phone(9).post(rice).is_empty()
     expect Phone { ..phone(amina), key: key_of(bilal) }.post(rice).is_empty()
 
-    datagram = phone(amina).wrap(no_token, concat([[1], rice]))
+    datagram = phone(amina).wrap(no_token, posting(rice))
     for at in 0..datagram.size {
       var changed = copy datagram
       changed[at] ^= 2
@@ -509,44 +511,23 @@ test "without a live token, a request does nothing, and its reply is shorter tha
     shortest = phone(amina).wrap(no_token, [])
     expect 0 < exchange("victim", shortest).size < shortest.size
 
-    token = phone(amina).send(no_token, [])[1..]
+    token = phone(amina).get_token()
     move_clock(2h)
-    expect phone(amina).send(token, concat([[1], notice_bytes("rice")]))[0] == 7
+    expect phone(amina).send(token, posting(notice_bytes("rice")))[0] == 7
     expect phone(bilal).inbox().is_empty()
   })
 }
 
 test "a volunteer who floods the server is told to wait, and the others are still served" {
   with_server(() => {
-    flooder = phone(bilal)
-    token = flooder.send(no_token, [])[1..]
-
-    // Each wave takes about 100 ms, which earns back 10 requests.
-    var refusals = 0
-    for _ in 0..25 {
-      replies = tasks.map_index(100, i => exchange("flood-{i}", flooder.wrap(token, [3])))
-      refusals += replies.count(reply => reply[4..].starts_with(refused(2)))
-    }
-
+    // These take about 2.5 seconds, which earns back 250 requests.
+    refusals =
+      ask_in_waves(bilal, List.filled(2_500, listing([]))).count(reply => reply == refused(2))
     expect 200 <= refusals <= 500
     expect phone(amina).list([]) == noted
     wait(1s)
-    expect flooder.list([]) == noted
+    expect phone(bilal).list([]) == noted
   })
-}
-
-// Sends a request as Bilal 800 times, and returns how many were answered and not refused.
-fn count_answers(request: [u8]) -> Int {
-  token = phone(bilal).send(no_token, [])[1..]
-  var replies = List<List<u8>>()
-  for _ in 0..8 {
-    replies.append(
-      tasks.map_index(100, i => exchange("flood-{i}", phone(bilal).wrap(token, request)))
-    )
-  }
-
-  expect replies.all(reply => not reply.is_empty())
-  replies.count(reply => reply.slice(4, 6) != refused(2))
 }
 
 type Stage = waiting | confirmed | expired
@@ -564,7 +545,8 @@ test "a volunteer's summaries may cover a million notices at once, and then 100,
     for (held, first) in [(rice[..0], u8(0)), (rice[..], u8(32))] {
       covered = rice.count(notice => id_of(notice) >> 56 >= first)
       began = checkpoint().at
-      answered = count_answers(summary_bytes(held, 4, first: first))
+      summaries = List.filled(800, summary_bytes(held, 4, first: first))
+      answered = ask_in_waves(bilal, summaries).count(reply => is_answer(reply))
       expect answered * covered <= 1_000_000 + 100 * (checkpoint().at - began)
       expect answered >= 1_000_000 / covered
 

@@ -3,7 +3,7 @@
 import codec
 import cursor
 import sha256
-import server/scenarios { start, udp_connect_to, write_bytes, write_file }
+import server/scenarios { move_clock, start, udp_connect_to, wait, write_bytes, write_file }
 import ./main
 import ./notice { NoticeId, Volunteer }
 import ./samples { amina, id_of, notice_bytes }
@@ -29,10 +29,22 @@ pub fn restart_with(roster: [Phone]) {
   start([])
 }
 
+// Sets the server's clock two days ahead for long enough to remove what has expired by it.
+pub fn run_clock_fast() {
+  move_clock(48h)
+  wait(1m)
+  move_clock(-48h)
+}
+
 // Sends a datagram from the named socket, and returns the reply, which is empty if none came.
 pub fn exchange(socket: Str, datagram: [u8]) -> List<u8> {
   udp_connect_to(socket, 8090)
   write_bytes(socket, datagram, 5s).bytes()
+}
+
+// Returns a reply's kind and body, or nothing if there was no reply.
+pub fn opened(reply: [u8]) -> List<u8> {
+  if reply.is_empty() { [] } else { reply[4..reply.size - 16] }
 }
 
 pub data Phone { volunteer: Volunteer, key: List<u8>, limit: u16 }
@@ -62,10 +74,12 @@ pub fn Phone.send(self, token: [u8], request: [u8]) -> List<u8> {
   expect reply.size <= @limit
   signed = reply[..reply.size - 16]
   expect reply.last_items(16) == @tag(concat(["reply", datagram.last_items(16), signed]))
-  signed[4..]
+  opened(reply)
 }
 
 pub const no_token = [u8(0); 8]
+
+pub fn Phone.get_token(self) -> List<u8> { @send(no_token, [])[1..] }
 
 // Sends a request, and sends it again with the token that comes back.
 pub fn Phone.ask(self, request: [u8]) -> List<u8> {
@@ -75,7 +89,9 @@ pub fn Phone.ask(self, request: [u8]) -> List<u8> {
   @send(first_reply[1..], request)
 }
 
-pub fn Phone.post(self, notice: [u8]) -> List<u8> { @ask(concat([[1], notice])) }
+pub fn posting(notice: [u8]) -> List<u8> { concat([[1], notice]) }
+
+pub fn Phone.post(self, notice: [u8]) -> List<u8> { @ask(posting(notice)) }
 
 pub fn Phone.seal(self, notice: [u8]) -> List<u8> { @tag(concat(["seal", sha256.sha256(notice)])) }
 
@@ -110,10 +126,14 @@ pub fn whole_piece(notice: [u8]) -> List<u8> {
   concat([id_of(notice).be_bytes(), size, [0, 0], size, notice])
 }
 
-pub fn ids_of(notices: [List<u8>]) -> List<u8> {
+fn ids_of(notices: [List<u8>]) -> List<u8> {
   var ids = List<u8>()
   for notice in notices { ids.put_be64(id_of(notice)) }
   ids
+}
+
+pub fn fetching(resume: NoticeId = 0, offset: u16 = 0, held: [List<u8>] = []) -> List<u8> {
+  concat([[2], resume.be_bytes(), offset.be_bytes(), ids_of(held)])
 }
 
 pub fn Phone.fetch(
@@ -122,10 +142,12 @@ pub fn Phone.fetch(
   offset: u16 = 0,
   held: [List<u8>] = [],
 ) -> List<Piece> {
-  pieces_in(@ask(concat([[2], resume.be_bytes(), offset.be_bytes(), ids_of(held)])))
+  pieces_in(@ask(fetching(resume, offset, held)))
 }
 
-pub fn Phone.list(self, held: [List<u8>]) -> List<u8> { @ask(concat([[3], ids_of(held)])) }
+pub fn listing(held: [List<u8>]) -> List<u8> { concat([[3], ids_of(held)]) }
+
+pub fn Phone.list(self, held: [List<u8>]) -> List<u8> { @ask(listing(held)) }
 
 // Returns the notices that fit in one reply.
 pub fn Phone.inbox(self) -> List<List<u8>> { @fetch().map(piece => piece.bytes) }

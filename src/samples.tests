@@ -30,6 +30,12 @@ pub fn notice_bytes(
 
 pub fn id_of(bytes: [u8]) -> NoticeId { sha256.sha256(bytes).be64(0) else panic("it has 32 bytes") }
 
+// Two different notices that have one id. A search found these texts, whose notices' SHA-256 hashes
+// begin with the same 8 bytes. That only holds with these very defaults, including `tomorrow`.
+pub fn colliding_notices() -> (List<u8>, List<u8>) {
+  (notice_bytes("n dipcdbdblglpphpj"), notice_bytes("n jemhdlnddcopcmgj"))
+}
+
 pub fn sketch_of(ids: [NoticeId], cell_count: Int, seed: u32 = 0) -> Sketch {
   var cells = List.filled(cell_count, Cell {})
   width = cell_count / 4

@@ -3,10 +3,11 @@ import codec
 import tasks
 import server/scenarios { kill, move_clock, power_loss, set_disk_fault, start, stored_rows, wait }
 import ./phones {
-  Phone, carrying, exchange, key_of, no_token, noted, numbered, offering, phone, post_all, posted,
-  refused, restart_with, wanted, with_server,
+  Phone, carrying, key_of, no_token, noted, numbered, phone, post_all, posted, refused,
+  restart_with, run_clock_fast, wanted, with_server,
 }
-import ./samples { amina, bilal, chand, dawood, notice_bytes, tomorrow }
+import ./samples { amina, bilal, chand, colliding_notices, dawood, notice_bytes, tomorrow }
+import ./waves { ask_in_waves }
 
 with scenarios
 
@@ -84,7 +85,7 @@ test "a seal is only good for the very notice that its author sealed" {
 
 test "a seal is no good for another notice that has the same id" {
   with_server(() => {
-    (first, second) = (notice_bytes("n dipcdbdblglpphpj"), notice_bytes("n jemhdlnddcopcmgj"))
+    (first, second) = colliding_notices()
     expect phone(dawood).carry(phone(amina).seal(first), second) == refused(9)
     expect carry(dawood, first) == posted(first)
     expect carry(dawood, second) == refused(4) and offer([first, second]) == wanted([0x40])
@@ -116,28 +117,19 @@ test "a carried notice's addressees must be on the roster, unless it's on record
   })
 }
 
-// Has a volunteer carry an author's notices all at once, and returns each reply's kind and body.
-fn carry_at_once(carrier: Volunteer, author: Volunteer, notices: [List<u8>]) -> List<List<u8>> {
-  token = phone(carrier).send(no_token, [])[1..]
-  tasks.map_index(notices.size, i => {
-    request = carrying(phone(author).seal(notices[i]), notices[i])
-    reply = exchange("flood-{i}", phone(carrier).wrap(token, request))
-    copy reply[4..reply.size - 16]
-  })
-}
-
 test "carrying spends the carrier's allowance of requests, and not the author's" {
   set_time_limit(120s)
   with_server(() => {
     rice = List.filled_by(100, i => notice_bytes("rice {i}", author: chand))
-    var waves = 0
-    while waves < 30 and not carry_at_once(dawood, chand, rice).has(refused(2)) { waves += 1 }
-    expect 20 <= waves < 30
+    carries = rice.map(each => carrying(phone(chand).seal(each), each))
+    var wave_count = 0
+    while wave_count < 30 and not ask_in_waves(dawood, carries).has(refused(2)) { wave_count += 1 }
+    expect 20 <= wave_count < 30
 
     boats = notice_bytes("boats", author: chand)
     expect phone(chand).post(boats) == posted(boats)
     for _ in 0..19 {
-      expect carry_at_once(chand, chand, rice) == rice.map(each => posted(each))
+      expect ask_in_waves(chand, carries) == rice.map(each => posted(each))
     }
   })
 }
@@ -158,9 +150,7 @@ test "a carry puts back a notice that a fast clock removed, for those who haven'
   with_server(() => {
     boats = notice_bytes("boats", to: [bilal, chand])
     expect carry(dawood, boats) == posted(boats) and phone(bilal).list([boats]) == noted
-    move_clock(48h)
-    wait(1m)
-    move_clock(-48h)
+    run_clock_fast()
 
     expect carry(dawood, boats) == posted(boats)
     expect phone(chand).inbox() == [boats] and phone(bilal).inbox().is_empty()
@@ -282,9 +272,7 @@ test "failing to put back a notice doesn't show a carrier that it's unconfirmed"
     (confirmed, unconfirmed) = (notice_bytes("rice"), notice_bytes("boats"))
     post_all([confirmed, unconfirmed])
     expect phone(bilal).list([confirmed]) == noted
-    move_clock(48h)
-    wait(1m)
-    move_clock(-48h)
+    run_clock_fast()
 
     set_disk_fault(:full)
     for notice in [confirmed, unconfirmed] { expect carry(dawood, notice) == posted(notice) }
