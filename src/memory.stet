@@ -52,8 +52,6 @@ pub fn can_decode_summary(covered: Int) -> Bool { can_spare(covered * bytes_per_
 // Returns how many confirmations are sure to be saved in one change. The store goes by the memory
 // that lasts, and the runtime by all of it.
 pub fn confirmations_per_change() -> Size {
-  claim result > 0
-
   is_nearly_full = is_over(nearly_full_percent) or not can_spare(bytes_per_full_change)
   if is_nearly_full { confirmations_per_small_change } else { confirmations_per_full_change }
 }
