@@ -16,7 +16,7 @@ Numbers are unsigned and big-endian, and `name:4` is a field of four bytes. A ti
 A datagram gets no reply if it has another version, a wrong tag or a limit under 64, is too short, or is over 1,472 bytes.
 
 ## Copies
-A copy is a datagram that's the same, byte for byte, as one of the volunteer's latest 2,000 that came with a good token, or fewer when memory is short (see README.md's Limits). It's performed afresh, so its reply shows the mailbox as it is now.
+A copy is a datagram that's the same, byte for byte, as one of the volunteer's latest 2,000 that came with a good token, or fewer when memory is short (see LIMITS.md). It's performed afresh, so its reply shows the mailbox as it is now.
 
 A datagram is answered three times at once and then once a second, up to 50 times in all. Faster or further copies get no reply. That allows for a phone's twenty tries, two seconds apart. But an eavesdropper's copies of that datagram count too, so a phone that keeps hearing nothing should ask with a new nonce.
 
